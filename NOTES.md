@@ -1,0 +1,28 @@
+# Notes
+
+## Open questions about the spec
+- **Does a cycle refuse an edit that could avoid it by letting a pin go?** Here it doesn't. A pin
+  that isn't required gives way to a cycle as it does to a conflict, so a weaker pin that has no
+  part in the cycle may hold while it doesn't. Only required relationships, required pins and the
+  drag itself can get an edit refused.
+- **Should a pin give way when the numbers are impossible,** as with a triangle that can't close?
+  Here it doesn't. Directions are chosen without looking at values, and an edit whose plan gives a
+  measurement no finite value is refused.
+- **Does a pin that gave way keep its value?** Here it does, and it comes back as soon as it can,
+  since a tube that was cut to 560 mm is still 560 mm long.
+
+## What must always hold
+1. No plan writes a measurement twice, or reads it before it's been updated.
+2. A weaker pin always gives way before a stronger one, and no pin gives way needlessly.
+3. An edit is refused when the required relationships can't be ordered without a cycle, and an edit
+   that can be planned and computed is never refused.
+4. A refused edit leaves every value, pin and relationship as it was.
+5. A drag returns all the other measurements that changed, and no more.
+6. After every edit the drawing adds up: each relationship that holds is true of the values, each
+   pin that holds has its value, and every value is a finite number.
+
+## Other rules
+- A routine counts as reading all of its relationship's other measurements, even one that its own
+  formula leaves out.
+- Relationships that say the same thing twice are refused if both are required, even when their
+  numbers agree.
