@@ -1,0 +1,95 @@
+import ./bytecode { Change }
+import ./formula { Term, Token }
+import ./plain { evaluate, measurement }
+
+const names: List<Text> = ["a", "b", "c", "d"]
+const a = measurement(0)
+const b = measurement(1)
+const c = measurement(2)
+const d = measurement(3)
+
+test "work that doesn't depend on the input is done once, and common work is shared" {
+  var linker = Linker.new([1.0, 9.0, 0.0, 0.0])
+  linker.take_from_input(0)
+  linker.solve(2, a.times(2.0).sin().plus(b.sqrt()))
+  linker.solve(3, c.over(a.times(2.0).sin()))
+  expect linker.finish().listing(names) == [
+    "r1 = multiply input, 2",
+    "r2 = sin r1",
+    "r3 = add r2, 3",
+    "r4 = divide r3, r2",
+    "c = r3",
+    "d = r4",
+  ]
+}
+
+test "a commit returns only the values that differ" {
+  var values = [1.0, 2.0, 3.0, 4.0], linker = Linker.new(values)
+  linker.take_from_input(0)
+  linker.set(1, 2.0)
+  linker.solve(2, a.at_most(3.0))
+  linker.solve(3, a.plus(b))
+  var program = linker.finish()
+  program.run(8.0)
+  expect program.commit(edit values) == [Change { measurement: d, value: 10.0 }]
+  expect values == [1.0, 2.0, 3.0, 10.0]
+}
+
+test "the first impossible value is found, and doesn't spoil the next run" {
+  var linker = Linker.new([1.0, 1.0, 1.0, 1.0])
+  linker.take_from_input(0)
+  linker.solve(1, a.sqrt())
+  linker.solve(2, 1.0.over(b))
+  var program = linker.finish()
+  program.run(-1.0)
+  expect program.impossible() == b
+  program.run(0.0)
+  expect program.impossible() == c
+  program.run(4.0)
+  expect program.impossible() is none
+}
+
+type Part = read(u8) | number(F64) | apply(Op)
+
+// Makes a formula of any parts, which reads only the first `count` measurements.
+fn formula_of(parts: [Part], count: u8) -> Formula {
+  var tokens: List<Token> = [:measurement(0)], depth = 1
+  for part in parts {
+    match part {
+      :read(pick) => tokens.push(:measurement(pick % count))
+      :number(number) => tokens.push(:number(number))
+      :apply(op) => if op.operands <= depth { tokens.push(:apply(op)) } else { continue }
+    }
+
+    depth += if part is :apply(op) { 1 - op.operands } else { 1 }
+  }
+
+  for _ in 1..depth { tokens.push(:apply(:subtract)) }
+  Formula { tokens }
+}
+
+test "bytecode gives exactly the formulas' answers, run after run" (
+  first: List<Part>,
+  second: List<Part>,
+  fixed: F64,
+  inputs: [F64; 3],
+) {
+  for_c = formula_of(first, 2)
+  for_d = formula_of(second + first, 3)
+  var values = [0.0, fixed, 0.0, 0.0], linker = Linker.new(values)
+  linker.take_from_input(0)
+  linker.solve(2, for_c)
+  linker.solve(3, for_d)
+  var program = linker.finish()
+  for input in inputs {
+    var expected = [input, fixed, 0.0, 0.0]
+    expected[2] = evaluate(for_c, expected)
+    expected[3] = evaluate(for_d, expected)
+    program.run(input)
+    _ = program.commit(edit values)
+    for at in 2..4 {
+      expect values[at].bits() == expected[at].bits()
+        or (values[at].is_nan() and expected[at].is_nan())
+    }
+  }
+}
