@@ -1,0 +1,195 @@
+// Chooses a direction for each relationship, and an order to run them in.
+//
+// The caller offers pins and relationships from the strongest to the weakest. Each is taken if it
+// can hold along with all that were taken before it, so a weaker one never displaces a stronger.
+//
+// That question is answered by peeling, as in Vander Zanden's QuickPlan. A relationship that can
+// solve for a measurement that no other one mentions may as well run last, so it's set aside, and
+// the rest are tried without it. An order with no cycle exists exactly when this sets them all
+// aside. Two things keep it quick:
+// - Only the relationships upstream of a new offer are peeled again.
+// - A measurement is *known* once it's pinned, or follows from known ones alone. Nothing weaker can
+//   change how it's worked out, so searches stop there.
+import ./graph { Graph, Step, Users }
+
+type MeasurementState {
+  writer: u32? = none,
+  is_known: Bool = false,
+
+  // While peeling: how many of the remaining relationships mention it, and the xor of their
+  // numbers, which is the relationship itself when there's just one.
+  mentions: u32 = 0,
+  mentioned_by: u32 = 0,
+}
+
+type RelationshipState {
+  output: u32? = none,  // None unless the relationship has been taken.
+  unknowns: u32,
+  is_in_region: Bool = false,
+}
+
+internal type Planner {
+  graph: Graph,
+  users: Users,
+  measurements: List<MeasurementState>,
+  relationships: List<RelationshipState>,
+  steps: List<Step> = [],  // In the order that their outputs became known.
+
+  // These are only kept to reuse their memory.
+  region: List<u32> = [],
+  peeled: List<Step> = [],
+  pending: List<u32> = [],
+}
+
+// Starts with what's required, or returns none if that can't all hold.
+internal fn Planner.new(take graph: Graph, required: [u32], required_pins: [u32]) -> Planner? {
+  var planner = Planner {
+    users: graph.users(),
+    measurements: List.filled(graph.measurement_count, MeasurementState {}),
+    relationships: List.filled_by(graph.relationship_count(), relationship => {
+      RelationshipState { unknowns: u32(graph.members(u32(relationship)).size) }
+    }),
+    graph,
+  }
+
+  for pin in required_pins { planner.measurements[pin].is_known = true }
+  for relationship in required { planner.add_to_region(relationship) }
+  if not planner.peel() { return none }
+  planner.pending.extend(required_pins)
+  for relationship in required { planner.schedule_if_ready(relationship) }
+  planner.spread()
+  planner
+}
+
+// Returns whether the pin was taken.
+internal fn Planner.offer_pin(edit self, measurement: u32) -> Bool {
+  if @measurements[measurement].is_known { return false }
+  @measurements[measurement].is_known = true
+  if @measurements[measurement].writer is some(writer) and not @redirect(writer) {
+    @measurements[measurement].is_known = false
+    return false
+  }
+
+  @pending.push(measurement)
+  @spread()
+  true
+}
+
+// Returns whether the relationship was taken.
+internal fn Planner.offer_relationship(edit self, relationship: u32) -> Bool {
+  if not @redirect(relationship) { return false }
+  @schedule_if_ready(relationship)
+  @spread()
+  true
+}
+
+// Returns the steps in the order to run them. Every measurement has to have been offered as a pin
+// by now, however weakly, since only then does each step have all that it reads.
+internal fn Planner.finish(take self) -> List<Step> {
+  require @measurements.all(measurement => measurement.is_known)
+
+  take @steps
+}
+
+// Looks for new directions for a relationship and all that feed it. Those downstream can keep
+// theirs, since nothing in the region mentions what they write.
+fn Planner.redirect(edit self, first: u32) -> Bool {
+  @region.clear()
+  @add_to_region(first)
+  var next = 0
+  while next < @region.size {
+    for member in @graph.members(@region[next]) {
+      state = @measurements[member]
+      if not state.is_known and state.writer is some(writer) {
+        if not @relationships[writer].is_in_region {
+          @relationships[writer].is_in_region = true
+          @region.push(writer)
+        }
+      }
+    }
+
+    next += 1
+  }
+
+  @peel()
+}
+
+fn Planner.add_to_region(edit self, relationship: u32) {
+  @relationships[relationship].is_in_region = true
+  @region.push(relationship)
+}
+
+// Gives every relationship in the region a direction, or else changes none of them.
+fn Planner.peel(edit self) -> Bool {
+  for relationship in @region {
+    for member in @graph.members(relationship) {
+      edit state = @measurements[member]
+      state.mentions += 1
+      state.mentioned_by ^= relationship
+      if state.mentions == 1 { @pending.push(member) }
+    }
+  }
+
+  @peeled.clear()
+  while @pending.pop() is some(output) {
+    if @measurements[output].mentions != 1 or @measurements[output].is_known { continue }
+    relationship = @measurements[output].mentioned_by
+    if not @graph.solvable(relationship).has(output) { continue }
+    @peeled.push(Step { relationship, output })
+    @relationships[relationship].is_in_region = false
+    for member in @graph.members(relationship) {
+      edit state = @measurements[member]
+      state.mentions -= 1
+      state.mentioned_by ^= relationship
+      if state.mentions == 1 { @pending.push(member) }
+    }
+  }
+
+  is_solved = @peeled.size == @region.size
+  if is_solved { @adopt_peeled() } else { @clear_stuck() }
+  is_solved
+}
+
+fn Planner.adopt_peeled(edit self) {
+  for relationship in @region {
+    if @relationships[relationship].output is some(output) { @measurements[output].writer = none }
+  }
+
+  for step in @peeled {
+    @relationships[step.relationship].output = step.output
+    @measurements[step.output].writer = step.relationship
+  }
+}
+
+// Leaves just the relationships that couldn't be peeled in the region, and clears their marks.
+fn Planner.clear_stuck(edit self) {
+  @region.retain(relationship => @relationships[relationship].is_in_region)
+  for relationship in @region {
+    @relationships[relationship].is_in_region = false
+    for member in @graph.members(relationship) {
+      @measurements[member].mentions = 0
+      @measurements[member].mentioned_by = 0
+    }
+  }
+}
+
+// Works out what follows from the pending measurements, which have just become known.
+fn Planner.spread(edit self) {
+  while @pending.pop() is some(measurement) {
+    for at in 0..@users.of(measurement).size {
+      user = @users.of(measurement)[at]
+      @relationships[user].unknowns -= 1
+      @schedule_if_ready(user)
+    }
+  }
+}
+
+// When a relationship that was taken has one unknown left, that can only be its output.
+fn Planner.schedule_if_ready(edit self, relationship: u32) {
+  state = @relationships[relationship]
+  if state.unknowns == 1 and state.output is some(output) {
+    @steps.push(Step { relationship, output })
+    @measurements[output].is_known = true
+    @pending.push(output)
+  }
+}

@@ -1,0 +1,76 @@
+import random
+import ./plain_planner { Shape, can_order }
+
+fn graph_of(measurement_count: Size, shapes: [Shape]) -> Graph {
+  var graph = Graph.new(measurement_count)
+  for shape in shapes { graph.add(shape.outputs + shape.inputs, shape.outputs.size) }
+  graph
+}
+
+fn any_way(take members: List<u32>) -> Shape { Shape { outputs: members, inputs: [] } }
+
+test "a chain runs away from whichever end is pinned" {
+  chain = graph_of(3, [any_way([0, 1]), any_way([1, 2])])
+  forward = Planner.new(chain, [0, 1], [0])?.finish()
+  expect forward == [Step { relationship: 0, output: 1 }, Step { relationship: 1, output: 2 }]
+  backward = Planner.new(chain, [0, 1], [2])?.finish()
+  expect backward == [Step { relationship: 1, output: 1 }, Step { relationship: 0, output: 0 }]
+}
+
+test "a loop in the graph is fine as long as it can be ordered" {
+  // These might be a sum and a difference of measurements 0 and 1.
+  graph = graph_of(4, [any_way([0, 1, 2]), any_way([0, 1, 3])])
+  expect Planner.new(graph, [0, 1], [0, 3]) is not none
+  expect Planner.new(graph, [0, 1], [2, 3]) is none
+}
+
+// Mostly two or three members, and now and then one that it can't solve for.
+fn random_shape(edit rng: random.Rng, measurement_count: Size) -> Shape {
+  var members = List.filled_by(measurement_count, at => u32(at))
+  rng.shuffle(edit members)
+  size = [1, 2, 2, 3, 3, 3, 3, 4][rng.below(8)]
+  solvable = if rng.below(3) == 0 { 1 + rng.below(size) } else { size }
+  Shape { outputs: copy members[..solvable], inputs: copy members[solvable..size] }
+}
+
+type Offer = pin(u32) | relationship(u32)
+
+test "an offer is taken exactly when some order allows it" (seed: u64) {
+  var rng = random.new(seed)
+  for _ in 0..20 {
+    count = 4 + rng.below(5)
+    shapes = List.filled_by(1 + rng.below(6), _ => random_shape(edit rng, count))
+    required = List.filled_by(rng.below(shapes.size + 1), at => u32(at))
+    var pins = List.filled_by(rng.below(3), at => u32(at)), held = copy shapes[..required.size]
+    started = Planner.new(graph_of(count, shapes), required, pins)
+    expect (started is not none) == can_order(held, pins)
+    var planner = started else continue
+    var offers = List.filled_by(count, at => Offer.pin(u32(at)))
+    for at in required.size..shapes.size { offers.push(:relationship(u32(at))) }
+    rng.shuffle(edit offers)
+    for offer in offers {
+      match offer {
+        :pin(pin) => {
+          can_hold = not pins.has(pin) and can_order(held, pins + [pin])
+          expect planner.offer_pin(pin) == can_hold
+          if can_hold { pins.push(pin) }
+        }
+        :relationship(at) => {
+          can_hold = can_order(held + [shapes[at]], pins)
+          expect planner.offer_relationship(at) == can_hold
+          if can_hold { held.push(shapes[at]) }
+        }
+      }
+    }
+
+    steps = planner.finish()
+    expect steps.size == held.size
+    var ready = pins
+    for step in steps {
+      shape = shapes[step.relationship]
+      expect held.has(shape) and shape.outputs.has(step.output) and not ready.has(step.output)
+      ready.push(step.output)
+      expect (shape.outputs + shape.inputs).all(member => ready.has(member))
+    }
+  }
+}
