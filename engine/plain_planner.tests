@@ -16,3 +16,9 @@ pub fn can_order(shapes: [Shape], used: [u32]) -> Bool {
 
   false
 }
+
+// Whether each can be given a measurement of its own to solve for, whatever the order.
+pub fn can_match(shapes: [Shape], used: [u32]) -> Bool {
+  first = shapes.first() else return true
+  first.outputs.any(output => not used.has(output) and can_match(shapes[1..], used + [output]))
+}

@@ -11,6 +11,7 @@
 // - A measurement is *known* once it's pinned, or follows from known ones alone. Nothing weaker can
 //   change how it's worked out, so searches stop there.
 import ./graph { Graph, Step, Users }
+import ./obstacle { Obstacle, diagnose }
 
 type MeasurementState {
   writer: u32? = none,
@@ -35,14 +36,16 @@ internal type Planner {
   relationships: List<RelationshipState>,
   steps: List<Step> = [],  // In the order that their outputs became known.
 
+  region: List<u32> = [],  // What's being peeled. If that fails, the part that's stuck.
+
   // These are only kept to reuse their memory.
-  region: List<u32> = [],
   peeled: List<Step> = [],
   pending: List<u32> = [],
 }
 
-// Starts with what's required, or returns none if that can't all hold.
-internal fn Planner.new(take graph: Graph, required: [u32], required_pins: [u32]) -> Planner? {
+// Starts with what's required, and fails if that can't all hold.
+internal fn Planner.new(take graph: Graph, required: [u32], required_pins: [u32]) -> Planner
+    fails Obstacle {
   var planner = Planner {
     users: graph.users(),
     measurements: List.filled(graph.measurement_count, MeasurementState {}),
@@ -54,7 +57,7 @@ internal fn Planner.new(take graph: Graph, required: [u32], required_pins: [u32]
 
   for pin in required_pins { planner.measurements[pin].is_known = true }
   for relationship in required { planner.add_to_region(relationship) }
-  if not planner.peel() { return none }
+  if not planner.peel() { fail planner.obstacle() }
   planner.pending.extend(required_pins)
   for relationship in required { planner.schedule_if_ready(relationship) }
   planner.spread()
@@ -73,6 +76,16 @@ internal fn Planner.offer_pin(edit self, measurement: u32) -> Bool {
   @pending.push(measurement)
   @spread()
   true
+}
+
+// Takes a pin, or fails with what's in its way.
+internal fn Planner.insist_on_pin(edit self, measurement: u32) fails Obstacle {
+  state = @measurements[measurement]
+  if state.is_known {
+    fail Obstacle.conflict(if state.writer is some(writer) { [writer] } else { [] })
+  }
+
+  if not @offer_pin(measurement) { fail @obstacle(pin: measurement) }
 }
 
 // Returns whether the relationship was taken.
@@ -171,6 +184,13 @@ fn Planner.clear_stuck(edit self) {
       @measurements[member].mentioned_by = 0
     }
   }
+}
+
+// Explains the last peel, which failed. `pin` is the one that it was making room for.
+fn Planner.obstacle(self, pin: u32? = none) -> Obstacle {
+  var is_known = @measurements.map(measurement => measurement.is_known)
+  if pin is some(measurement) { is_known[measurement] = true }
+  diagnose(@graph, @region, is_known)
 }
 
 // Works out what follows from the pending measurements, which have just become known.

@@ -1,5 +1,5 @@
 import random
-import ./plain_planner { Shape, can_order }
+import ./plain_planner { Shape, can_match, can_order }
 
 fn graph_of(measurement_count: Size, shapes: [Shape]) -> Graph {
   var graph = Graph.new(measurement_count)
@@ -11,17 +11,41 @@ fn any_way(take members: List<u32>) -> Shape { Shape { outputs: members, inputs:
 
 test "a chain runs away from whichever end is pinned" {
   chain = graph_of(3, [any_way([0, 1]), any_way([1, 2])])
-  forward = Planner.new(chain, [0, 1], [0])?.finish()
+  forward = Planner.new(chain, [0, 1], [0]).finish()
   expect forward == [Step { relationship: 0, output: 1 }, Step { relationship: 1, output: 2 }]
-  backward = Planner.new(chain, [0, 1], [2])?.finish()
+  backward = Planner.new(chain, [0, 1], [2]).finish()
   expect backward == [Step { relationship: 1, output: 1 }, Step { relationship: 0, output: 0 }]
 }
 
 test "a loop in the graph is fine as long as it can be ordered" {
   // These might be a sum and a difference of measurements 0 and 1.
   graph = graph_of(4, [any_way([0, 1, 2]), any_way([0, 1, 3])])
-  expect Planner.new(graph, [0, 1], [0, 3]) is not none
-  expect Planner.new(graph, [0, 1], [2, 3]) is none
+  expect Planner.new(graph, [0, 1], [0, 3]) succeeds
+  expect Planner.new(graph, [0, 1], [2, 3]) fails :cycle([0, 1])
+}
+
+test "an obstacle names the relationships at fault, and not those that feed them" {
+  graph = graph_of(5, [any_way([4, 3]), any_way([0, 1, 2]), any_way([0, 1, 3])])
+  expect Planner.new(graph, [0, 1, 2], [2, 4]) fails :cycle([1, 2])
+  expect Planner.new(graph, [0, 1, 2], [0, 1, 2, 4]) fails :conflict([1])
+}
+
+test "a pin that's insisted on says what's in its way" {
+  graph = graph_of(5, [any_way([4, 2]), any_way([0, 1, 2]), any_way([0, 1, 3])])
+  var planner = Planner.new(graph, [0, 1, 2], [4])
+  expect planner.insist_on_pin(3) fails :cycle([1, 2])
+  expect planner.insist_on_pin(2) fails :conflict([0])
+  expect planner.insist_on_pin(0) succeeds
+}
+
+fn is_real(obstacle: Obstacle, shapes: [Shape], pins: [u32]) -> Bool {
+  match obstacle {
+    :conflict(named) => not can_match(named.map(at => shapes[at]), pins)
+    :cycle(named) => named.size >= 2 and every at, writer in named {
+      reader = shapes[named[(at + 1) % named.size]]
+      shapes[writer].outputs.any(output => (reader.outputs + reader.inputs).has(output))
+    }
+  }
 }
 
 // Mostly two or three members, and now and then one that it can't solve for.
@@ -42,9 +66,14 @@ test "an offer is taken exactly when some order allows it" (seed: u64) {
     shapes = List.filled_by(1 + rng.below(6), _ => random_shape(edit rng, count))
     required = List.filled_by(rng.below(shapes.size + 1), at => u32(at))
     var pins = List.filled_by(rng.below(3), at => u32(at)), held = copy shapes[..required.size]
-    started = Planner.new(graph_of(count, shapes), required, pins)
-    expect (started is not none) == can_order(held, pins)
-    var planner = started else continue
+    var planner = Planner.new(graph_of(count, shapes), required, pins) catch obstacle {
+      expect not can_order(held, pins)
+      expect (obstacle is :cycle(_)) == can_match(held, pins)
+      expect is_real(obstacle, shapes, pins)
+      continue
+    }
+
+    expect can_order(held, pins)
     var offers = List.filled_by(count, at => Offer.pin(u32(at)))
     for at in required.size..shapes.size { offers.push(:relationship(u32(at))) }
     rng.shuffle(edit offers)
