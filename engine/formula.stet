@@ -94,6 +94,13 @@ pub fn Term.atan2(take self, take run: any Term) -> Formula { binary(:atan2, sel
 pub fn Term.to_radians(take self) -> Formula { binary(:multiply, self, 1.0.to_radians()) }
 pub fn Term.to_degrees(take self) -> Formula { binary(:multiply, self, 1.0.to_degrees()) }
 
+pub type Routine { internal target: Measurement, internal formula: Formula }
+
+// The routine that works out this measurement from a formula of the others.
+pub fn Measurement.from(self, take formula: any Term) -> Routine {
+  Routine { target: self, formula: formula.formula() }
+}
+
 fn unary(op: Op, take operand: any Term) -> Formula {
   var built = operand.formula()
   built.tokens.push(:apply(op))

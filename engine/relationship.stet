@@ -1,0 +1,78 @@
+// A relationship between measurements, with one routine for each that it can solve for.
+import ./formula { Formula, Measurement, Routine, Term }
+
+// How hard a pin, a drag or a relationship insists. What's required never gives way.
+pub type Strength = required | strong | medium | weak
+
+// Why some routines don't make a relationship.
+pub type Flaw = no_routines | solved_twice(Measurement) | reads_its_target(Measurement)
+
+Flaw is Shown {
+  fn text(self) -> Text {
+    match self {
+      :no_routines => "a relationship needs a routine"
+      :solved_twice(_) => "two of a relationship's routines solve for the same measurement"
+      :reads_its_target(_) => "a routine reads the measurement that it solves for"
+    }
+  }
+}
+
+pub type Relationship {
+  pub readonly name: Text,
+  pub readonly strength: Strength,
+  internal readonly members: List<u32>,  // The targets come first, in the order of `formulas`.
+  internal readonly formulas: List<Formula>,
+}
+
+// The routines should all be rearrangements of one equation. A measurement that's read but has no
+// routine is never changed by this relationship.
+pub fn Relationship.new(
+  take name: Text,
+  routines: [Routine],
+  strength: Strength = :required,
+) -> Relationship fails Flaw {
+  if routines.is_empty() { fail :no_routines }
+  var members = Set<u32>()
+  for routine in routines {
+    if members.has(routine.target.index) { fail :solved_twice(routine.target) }
+    members.add(routine.target.index)
+  }
+
+  for routine in routines {
+    for token in routine.formula.tokens {
+      :measurement(index) = token else continue
+      if index == routine.target.index { fail :reads_its_target(routine.target) }
+      members.add(index)
+    }
+  }
+
+  formulas = routines.map(routine => routine.formula)
+  Relationship { name, strength, members: members.keys(), formulas }
+}
+
+internal fn Relationship.formula_for(self, output: u32) -> read Formula {
+  @formulas[@members.find(output) else panic("the planner chooses among the members")]
+}
+
+// The routines for a = b.
+pub fn equal(a: Measurement, b: Measurement) -> List<Routine> { [a.from(b), b.from(a)] }
+
+// The routines for total = a + b.
+pub fn sum(total: Measurement, a: Measurement, b: Measurement) -> List<Routine> {
+  [total.from(a.plus(b)), a.from(total.minus(b)), b.from(total.minus(a))]
+}
+
+// The routines for total = a × b.
+pub fn product(total: Measurement, a: Measurement, b: Measurement) -> List<Routine> {
+  [total.from(a.times(b)), a.from(total.over(b)), b.from(total.over(a))]
+}
+
+// The routines for the sides of a right triangle. A side that's solved for is never negative.
+pub fn right_triangle(hypotenuse: Measurement, a: Measurement, b: Measurement) -> List<Routine> {
+  [hypotenuse.from(a.hypot(b)), a.from(other_leg(hypotenuse, b)), b.from(other_leg(hypotenuse, a))]
+}
+
+// √(h² − leg²), factored so that a negative hypotenuse has no answer either.
+fn other_leg(hypotenuse: Measurement, leg: Measurement) -> Formula {
+  hypotenuse.minus(leg.abs()).times(hypotenuse.abs().plus(leg.abs())).sqrt()
+}
