@@ -2,7 +2,7 @@
 //
 // A program works in its own registers, and only `commit` touches the drawing's values. So a run
 // that goes wrong has nothing to undo.
-import ./formula { Measurement, Op, compute }
+import ./formula { Measurement, Op, compute, measurement_at }
 
 // A measurement whose value is no longer what it was, and its new value.
 pub data Change { measurement: Measurement, value: F64 }
@@ -14,7 +14,7 @@ type Instruction { op: Op, to: u32, left: u32, right: u32 }
 type Store { measurement: u32, register: u32 }
 
 // A register that's neither the input nor written by an instruction holds a constant.
-internal type Program {
+pub type Program {
   registers: List<F64> = [0.0],
   code: List<Instruction> = [],
   stores: List<Store> = [],
@@ -45,7 +45,7 @@ internal fn Program.add_store(edit self, measurement: u32, register: u32) {
   @stores.push(Store { measurement, register })
 }
 
-internal fn Program.run(edit self, input: F64) {
+pub fn Program.run(edit self, input: F64) {
   @registers[input_register] = input
   execute(@code, edit @registers)
 }
@@ -57,19 +57,19 @@ fn execute(code: [Instruction], edit registers: [F64]) {
 }
 
 // Returns the first measurement that the last run gave no finite value.
-internal fn Program.impossible(self) -> Measurement? {
+pub fn Program.impossible(self) -> Measurement? {
   store = try @stores.first_where(store => not @registers[store.register].is_finite())
-  Measurement { index: store.measurement }
+  measurement_at(store.measurement)
 }
 
 // Writes the last run's results, and returns those that differ from what was there.
-internal fn Program.commit(self, edit values: [F64]) -> List<Change> {
+pub fn Program.commit(self, edit values: [F64]) -> List<Change> {
   var changes = List<Change>()
   changes.reserve(@stores.size)
   for store in @stores {
     value = @registers[store.register]
     if value != values[store.measurement] {
-      changes.push(Change { measurement: Measurement { index: store.measurement }, value })
+      changes.push(Change { measurement: measurement_at(store.measurement), value })
     }
 
     values[store.measurement] = value
@@ -79,7 +79,7 @@ internal fn Program.commit(self, edit values: [F64]) -> List<Change> {
 }
 
 // One line for each instruction, and then one for each measurement that's written.
-internal fn Program.listing(self, names: [Text]) -> List<Text> {
+pub fn Program.listing(self, names: [Text]) -> List<Text> {
   var operands = @registers.map(value => "{value}"), lines = List<Text>()
   operands[input_register] = "input"
   for number, step in @code {

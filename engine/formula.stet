@@ -1,9 +1,12 @@
 // Arithmetic on measurements, built by calls, as in `stack.over(seat_angle.tan())`.
 
-// Refers to a measurement. Use it only with the drawing that it came from.
-pub type Measurement { internal index: u32 }
+// Refers to a measurement. Use it only with the drawing that it came from. A drawing numbers its
+// measurements from 0, so `index` can be used for a list of your own.
+pub type Measurement { pub readonly index: u32 }
 
 pub Measurement is Equal
+
+pub fn measurement_at(index: u32) -> Measurement { Measurement { index } }
 
 // The instruction set, which formulas and bytecode share.
 pub table Op | operands: Int {

@@ -1,8 +1,8 @@
 import math { pi }
-import ./plain { evaluate, measurement }
+import ./plain { evaluate }
 
-const x = measurement(0)
-const y = measurement(1)
+const x = measurement_at(0)
+const y = measurement_at(1)
 
 fn value_of(formula: Formula) -> F64 { evaluate(formula, [3.0, 4.0]) }
 

@@ -1,12 +1,12 @@
 import ./bytecode { Change }
-import ./formula { Term, Token }
-import ./plain { evaluate, measurement }
+import ./formula { Term, Token, measurement_at }
+import ./plain { evaluate }
 
 const names: List<Text> = ["a", "b", "c", "d"]
-const a = measurement(0)
-const b = measurement(1)
-const c = measurement(2)
-const d = measurement(3)
+const a = measurement_at(0)
+const b = measurement_at(1)
+const c = measurement_at(2)
+const d = measurement_at(3)
 
 test "work that doesn't depend on the input is done once, and common work is shared" {
   var linker = Linker.new([1.0, 9.0, 0.0, 0.0])

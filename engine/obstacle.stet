@@ -1,7 +1,7 @@
 // Says why some relationships can't be planned, and which ones to look at.
 import ./graph { Graph }
 
-internal type Obstacle =
+pub type Obstacle =
   // Each has a measurement to solve for, but it's read by the next, and the last one's by the
   // first.
   | cycle(List<u32>)

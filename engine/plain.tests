@@ -1,7 +1,5 @@
 // The plain way to work out a formula, which the bytecode is tested against.
-import ./formula { Formula, Measurement, compute }
-
-pub fn measurement(index: u32) -> Measurement { Measurement { index } }
+import ./formula { Formula, compute }
 
 pub fn evaluate(formula: Formula, values: [F64]) -> F64 {
   var stack = List<F64>()

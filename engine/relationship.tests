@@ -1,8 +1,9 @@
-import ./plain { evaluate, measurement }
+import ./formula { measurement_at }
+import ./plain { evaluate }
 
-const a = measurement(0)
-const b = measurement(1)
-const c = measurement(2)
+const a = measurement_at(0)
+const b = measurement_at(1)
+const c = measurement_at(2)
 
 test "a relationship has its targets, and then what it only reads" {
   relationship = Relationship("scale", [c.from(b.times(a).plus(a)), b.from(c.over(a).minus(1.0))])

@@ -1,0 +1,121 @@
+import ./engine/relationship { equal, product, right_triangle, sum }
+
+const reach = formula.measurement_at(0)
+const setback = formula.measurement_at(1)
+const top_tube = formula.measurement_at(2)
+
+// top tube = reach + setback
+fn sketch() -> Drawing {
+  var drawing = Drawing.new()
+  expect drawing.measure("reach", 380.0) == reach
+  expect drawing.measure("setback", 170.0) == setback
+  expect drawing.measure("top tube", 0.0) == top_tube
+  _ = drawing.relate(Relationship("top tube", sum(top_tube, reach, setback)))
+  drawing
+}
+
+fn change(measurement: Measurement, value: F64) -> Change { Change { measurement, value } }
+
+test "a formula runs from the rider's reach, or from a tube that's already cut" {
+  var drawing = sketch()
+  expect drawing.value(top_tube) == 550.0
+  expect drawing.pin(setback, 170.0, :required) == []
+  expect drawing.pin(reach, 390.0, :medium) == [change(reach, 390.0), change(top_tube, 560.0)]
+  expect drawing.pin(top_tube, 545.0, :required) == [change(top_tube, 545.0), change(reach, 375.0)]
+}
+
+test "the weakest pin gives way, in whatever order they were placed, and later comes back" {
+  var drawing = sketch()
+  var pins: List<(Measurement, F64, Strength)> = [
+    (reach, 400.0, :weak),
+    (setback, 160.0, :medium),
+    (top_tube, 540.0, :strong),
+  ]
+  pins.swap(0, each(0..3))
+  pins.swap(1, each(1..3))
+  for (measurement, value, strength) in pins { _ = drawing.pin(measurement, value, strength) }
+  expect drawing.values == [380.0, 160.0, 540.0]
+  _ = drawing.unpin(top_tube)
+  expect drawing.values == [400.0, 160.0, 560.0]
+}
+
+test "of equal pins, the oldest gives way" {
+  var drawing = sketch()
+  for measurement in [setback, top_tube, reach] { _ = drawing.pin(measurement, 100.0, :medium) }
+  expect drawing.values == [100.0, 0.0, 100.0]
+}
+
+test "a relationship that isn't required gives way to a pin that's as strong, and comes back" {
+  var drawing = Drawing.new()
+  head = drawing.measure("head angle", 73.0)
+  seat = drawing.measure("seat angle", 70.0)
+  expect drawing.relate(Relationship("parallel", equal(head, seat), :medium))
+    == [change(seat, 73.0)]
+  _ = drawing.pin(head, 72.0, :strong)
+  expect drawing.pin(seat, 75.0, :weak) == []
+  expect drawing.pin(seat, 75.0, :medium) == [change(seat, 75.0)]
+  expect drawing.unpin(seat) == [change(seat, 72.0)]
+  expect drawing.unrelate("parallel") == []
+  expect drawing.pin(head, 71.0, :strong) == [change(head, 71.0)]
+}
+
+test "a cycle is refused, whether a pin or a relationship closes it" {
+  var drawing = sketch()
+  gap = drawing.measure("gap", 210.0)
+  difference = Relationship("gap", sum(reach, setback, gap))
+  _ = drawing.pin(top_tube, 550.0, :required)
+  _ = drawing.pin(gap, 200.0, :required)
+  var before = drawing
+  expect drawing.relate(difference) fails :cycle(["top tube", "gap"])
+  expect drawing == before
+  _ = drawing.unpin(gap)
+  _ = drawing.relate(difference)
+  before = drawing
+  expect drawing.pin(gap, 200.0, :required) fails :cycle(["top tube", "gap"])
+  expect drawing == before
+}
+
+test "required pins that conflict are refused" {
+  var drawing = sketch()
+  for measurement in [reach, setback] { _ = drawing.pin(measurement, 100.0, :required) }
+  before = drawing
+  expect drawing.pin(top_tube, 500.0, :required) fails :conflict(["top tube"])
+  expect drawing == before
+}
+
+test "a triangle that can't close is refused" {
+  var drawing = Drawing.new()
+  drop = drawing.measure("drop", 70.0)
+  rear = drawing.measure("rear center", 400.0)
+  stay = drawing.measure("chainstay", 0.0)
+  _ = drawing.relate(Relationship("chainstay", right_triangle(stay, drop, rear)))
+  before = drawing
+  expect drawing.pin(stay, 60.0, :strong) fails :impossible("rear center")
+  expect drawing == before
+}
+
+test "a relationship that's only turned around isn't run" {
+  var drawing = Drawing.new()
+  width = drawing.measure("width", 0.0)
+  height = drawing.measure("height", 5.0)
+  area = drawing.measure("area", 1.0)
+  _ = drawing.relate(Relationship("area", product(area, width, height)))
+
+  // The plan now has height = area / width, which would be 0 / 0.
+  expect drawing.pin(area, 0.0, :strong) == []
+  expect drawing.value(height) == 5.0
+}
+
+test "bad numbers and names are refused" {
+  var drawing = sketch()
+  bad = each(F64.nan(), F64.infinity(), -F64.infinity())
+  expect drawing.measure("stack", bad) fails :not_finite("stack")
+  expect drawing.pin(reach, bad, :weak) fails :not_finite("reach")
+  expect drawing.unrelate("trail") fails :unknown_relationship("trail")
+  expect drawing.relate(
+    Relationship("top tube", equal(reach, setback))
+  ) fails :duplicate_relationship("top tube")
+  square = Relationship("square", equal(reach, setback), :weak)
+  expect drawing.relate_all([square, square]) fails :duplicate_relationship("square")
+  expect drawing == sketch()
+}

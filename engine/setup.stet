@@ -1,0 +1,101 @@
+// What the user has asked for, and how that becomes a plan and then a program.
+import ./graph { Graph, Step }
+import ./linker { Linker }
+import ./bytecode { Program }
+import ./obstacle { Obstacle }
+import ./planner { Planner }
+import ./relationship { Relationship, Strength }
+
+pub data Pin { value: F64, strength: Strength }
+
+// `is_met` says that the drawing's values agree with the relationship.
+pub data Entry { relationship: Frozen<Relationship>, is_met: Bool = false }
+
+// An edit changes a copy of this, which replaces the drawing's only if the edit is accepted.
+pub data Setup {
+  entries: List<Entry> = [],  // The oldest is first.
+  pins: List<Pin?> = [],      // By measurement.
+
+  // Every measurement, starting with the one that's least willing to move: those that were
+  // touched, the latest first, and then the others as they were added.
+  precedence: List<u32> = [],
+}
+
+pub type Plan { held_pins: List<u32>, steps: List<Step> }
+
+pub fn Setup.add_measurement(edit self) -> u32 {
+  measurement = u32(@pins.size)
+  @pins.push(none)
+  @precedence.push(measurement)
+  measurement
+}
+
+pub fn Setup.touch(edit self, measurement: u32) {
+  @precedence.retain(other => other != measurement)
+  @precedence.insert(0, measurement)
+}
+
+pub fn Setup.plan(self) -> Plan fails Obstacle {
+  var held_pins = @pins_of(:required)
+  var planner = Planner.new(@graph(), @relationships_of(:required), held_pins)
+  for strength in [Strength.strong, :medium, :weak] {
+    for pin in @pins_of(strength) {
+      if planner.offer_pin(pin) { held_pins.push(pin) }
+    }
+
+    for relationship in reverse @relationships_of(strength) {
+      _ = planner.offer_relationship(relationship)
+    }
+  }
+
+  // Whatever is still free stays where it is, as if it had the weakest of pins.
+  for measurement in @precedence { _ = planner.offer_pin(measurement) }
+  Plan { held_pins, steps: planner.finish() }
+}
+
+fn Setup.graph(self) -> Graph {
+  var graph = Graph.new(@pins.size)
+  for entry in @entries {
+    graph.add(entry.relationship.members, entry.relationship.formulas.size)
+  }
+
+  graph
+}
+
+fn Setup.pins_of(self, strength: Strength) -> List<u32> {
+  @precedence.filter(measurement => @pins[measurement]?.strength == strength)
+}
+
+fn Setup.relationships_of(self, strength: Strength) -> List<u32> {
+  var found = List<u32>()
+  for at, entry in @entries {
+    if entry.relationship.strength == strength { found.push(u32(at)) }
+  }
+
+  found
+}
+
+// Joins the routines that the edit disturbs. The others are left out, and not only for speed:
+// turning one around could round differently, or pick the other root, and move what nobody touched.
+pub fn Setup.link(self, plan: Plan, values: [F64]) -> Program {
+  var linker = Linker.new(values)
+  for measurement in plan.held_pins {
+    pin = @pins[measurement] else panic("only a pin can be held")
+    if pin.value != values[measurement] { linker.set(measurement, pin.value) }
+  }
+
+  for step in plan.steps {
+    entry = @entries[step.relationship]
+    if not entry.is_met or entry.relationship.members.any(member => linker.has_updated(member)) {
+      linker.solve(step.output, entry.relationship.formula_for(step.output))
+    }
+  }
+
+  linker.finish()
+}
+
+// Records that the plan has been carried out.
+pub fn Setup.mark_met(edit self, plan: Plan) {
+  for edit entry in @entries { entry.is_met = false }
+  for step in plan.steps { @entries[step.relationship].is_met = true }
+}
