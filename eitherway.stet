@@ -6,11 +6,11 @@
 
 pub module
 
-import ./engine/bytecode
+import ./engine/bytecode { Program }
 import ./engine/formula
 import ./engine/obstacle { Obstacle }
 import ./engine/relationship as relationships
-import ./engine/setup { Entry, Pin, Setup }
+import ./engine/setup { Entry, Grip, Pin, Plan, Setup }
 
 pub type Measurement = formula.Measurement
 pub type Formula = formula.Formula
@@ -28,6 +28,8 @@ pub type Refusal =
   | cycle(List<Text>)
   // These relationships can't give way, and have too few measurements left to solve for.
   | conflict(List<Text>)
+  // This measurement's own pin is stronger than the drag.
+  | pinned(Text)
   // This measurement's routine has no finite answer, as when a triangle can't close.
   | impossible(Text)
   // The value that was given for this measurement is infinite or not a number.
@@ -40,6 +42,7 @@ Refusal is Shown {
     match self {
       :cycle(names) => "these can't be ordered without a cycle: {names.join(", ")}"
       :conflict(names) => "too much is fixed to satisfy: {names.join(", ")}"
+      :pinned(name) => "{name} is pinned more strongly than it's being dragged"
       :impossible(name) => "no {name} fits those values"
       :not_finite(name) => "{name} has to be a finite number"
       :duplicate_relationship(name) => "there's already a relationship called {name}"
@@ -48,7 +51,13 @@ Refusal is Shown {
   }
 }
 
-pub type Drawing { names: List<Text> = [], values: List<F64> = [], setup: Setup = Setup {} }
+pub type Drawing {
+  names: List<Text> = [],
+  values: List<F64> = [],
+  setup: Setup = Setup {},
+  plan: Plan = Plan.empty(),
+  program: Program = Program.new(),  // The plan's bytecode, which a drag replays.
+}
 
 pub fn Drawing.new() -> Drawing { Drawing {} }
 
@@ -109,14 +118,59 @@ pub fn Drawing.unpin(edit self, measurement: Measurement) -> List<Change> fails 
   @adopt(next)
 }
 
-// Every edit ends here, and nothing is changed until nothing more can fail.
-fn Drawing.adopt(edit self, take next: Setup) -> List<Change> fails Refusal {
-  plan = next.plan() catch obstacle { fail refusal_for(obstacle, next) }
-  program = next.link(plan, @values)
+// Moves a measurement, and returns all the others that changed. The first call plans, and further
+// calls with the same measurement and strength only replay that plan.
+//
+// Pins and relationships that are no stronger than the drag give way if they have to. If a stronger
+// one would have to, the drag is refused. The measurement's own pin, if it has one, moves with it.
+pub fn Drawing.drag(
+  edit self,
+  measurement: Measurement,
+  value: F64,
+  strength: Strength = :strong,
+) -> List<Change> fails Refusal {
+  if not value.is_finite() { fail :not_finite(@name(measurement)) }
+  grip = Grip { measurement: measurement.index, strength }
+  changes = if @plan.grip == grip { @replay(value) } else { @begin_drag(grip, value) }
+  @values[measurement.index] = value
+  if edit @setup.pins[measurement.index] is some(pin) { pin.value = value }
+  changes
+}
+
+// Ends a drag, so that whatever gave way to it comes back. Any other edit ends it too.
+pub fn Drawing.release(edit self) -> List<Change> fails Refusal {
+  if @plan.grip is none { [] } else { @adopt(@setup) }
+}
+
+fn Drawing.begin_drag(edit self, grip: Grip, value: F64) -> List<Change> fails Refusal {
+  if @setup.pins[grip.measurement] is some(pin) and pin.strength.is_stronger_than(grip.strength) {
+    fail :pinned(@names[grip.measurement])
+  }
+
+  var next = @setup
+  next.touch(grip.measurement)
+  @adopt(next, grip, value)
+}
+
+fn Drawing.replay(edit self, value: F64) -> List<Change> fails Refusal {
+  @program.run(value)
+  if @program.impossible() is some(measurement) { fail :impossible(@name(measurement)) }
+  @program.commit(edit @values)
+}
+
+// Every edit that needs a new plan ends here, and nothing is changed until nothing more can fail.
+// Without a grip, the program doesn't read its input.
+fn Drawing.adopt(edit self, take next: Setup, grip: Grip? = none, input: F64 = 0.0) -> List<Change>
+    fails Refusal {
+  plan = next.plan(grip) catch obstacle { fail refusal_for(obstacle, next) }
+  var program = next.link(plan, @values)
+  program.run(input)
   if program.impossible() is some(measurement) { fail :impossible(@name(measurement)) }
   @setup = next
   @setup.mark_met(plan)
-  program.commit(edit @values)
+  @plan = plan
+  @program = program
+  @program.commit(edit @values)
 }
 
 fn refusal_for(obstacle: Obstacle, refused: Setup) -> Refusal {

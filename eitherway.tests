@@ -119,3 +119,68 @@ test "bad numbers and names are refused" {
   expect drawing.relate_all([square, square]) fails :duplicate_relationship("square")
   expect drawing == sketch()
 }
+
+test "a drag returns the others that changed, and leaves them there" {
+  var drawing = sketch()
+  expect drawing.drag(reach, 390.0) == [change(top_tube, 560.0)]
+  expect drawing.drag(reach, 395.0) == [change(top_tube, 565.0)]
+  expect drawing.drag(reach, 395.0) == []
+  expect drawing.drag(top_tube, 575.0) == [change(setback, 180.0)]
+  expect drawing.release() == []
+  expect drawing.values == [395.0, 180.0, 575.0]
+}
+
+test "what was touched last is the last to move" {
+  var drawing = sketch()
+  _ = drawing.drag(setback, 160.0)
+  expect drawing.drag(top_tube, 550.0) == [change(reach, 390.0)]
+}
+
+test "a pin gives way to a drag that's as strong, and comes back at the release" {
+  var drawing = sketch()
+  _ = drawing.pin(setback, 170.0, :required)
+  _ = drawing.pin(reach, 380.0, :strong)
+  expect drawing.drag(top_tube, 560.0, :medium) fails :conflict(["top tube"])
+  expect drawing.drag(top_tube, 560.0) == [change(reach, 390.0)]
+  expect drawing.drag(top_tube, 561.0, :medium) fails :conflict(["top tube"])
+  expect drawing.release() == [change(reach, 380.0), change(top_tube, 550.0)]
+}
+
+test "a drag takes its own pin along, unless the pin is stronger" {
+  var drawing = sketch()
+  _ = drawing.pin(reach, 380.0, :required)
+  expect drawing.drag(reach, 390.0) fails :pinned("reach")
+  for value in [390.0, 400.0] { _ = drawing.drag(reach, value, :required) }
+  expect drawing.release() == []
+  expect drawing.drag(top_tube, 580.0) == [change(setback, 180.0)]
+  expect drawing.value(reach) == 400.0
+}
+
+test "a drag that would need a cycle is refused" {
+  var drawing = sketch()
+  gap = drawing.measure("gap", 210.0)
+  _ = drawing.relate(Relationship("gap", sum(reach, setback, gap)))
+  _ = drawing.pin(top_tube, 550.0, :required)
+  before = drawing
+  expect drawing.drag(gap, 200.0, each(Strength.all)) fails :cycle(["top tube", "gap"])
+  expect drawing == before
+}
+
+test "a drag can go out of range and come back" {
+  var drawing = sketch()
+  root = drawing.measure("root", 0.0)
+  _ = drawing.relate(Relationship("root", [root.from(reach.sqrt())]))
+  _ = drawing.drag(reach, 400.0)
+  expect drawing.drag(reach, -1.0) fails :impossible("root")
+  expect drawing.drag(reach, F64.nan()) fails :not_finite("reach")
+  expect drawing.values == [400.0, 170.0, 570.0, 20.0]
+  _ = drawing.drag(reach, 441.0)
+  expect drawing.values == [441.0, 170.0, 611.0, 21.0]
+}
+
+test "an edit in the middle of a drag isn't lost to the old plan" {
+  var drawing = sketch()
+  _ = drawing.drag(reach, 390.0)
+  _ = drawing.pin(setback, 100.0, :weak)
+  expect drawing.drag(reach, 400.0) == [change(top_tube, 500.0)]
+}

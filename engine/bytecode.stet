@@ -20,7 +20,7 @@ pub type Program {
   stores: List<Store> = [],
 }
 
-internal fn Program.new() -> Program { Program {} }
+pub fn Program.new() -> Program { Program {} }
 
 // Returns a new register that holds the value.
 internal fn Program.add_constant(edit self, value: F64) -> u32 {

@@ -4,6 +4,8 @@ import ./formula { Formula, Measurement, Routine, Term }
 // How hard a pin, a drag or a relationship insists. What's required never gives way.
 pub type Strength = required | strong | medium | weak
 
+pub fn Strength.is_stronger_than(self, other: Strength) -> Bool { Int(self) < Int(other) }
+
 // Why some routines don't make a relationship.
 pub type Flaw = no_routines | solved_twice(Measurement) | reads_its_target(Measurement)
 

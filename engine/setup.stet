@@ -21,7 +21,12 @@ pub data Setup {
   precedence: List<u32> = [],
 }
 
-pub type Plan { held_pins: List<u32>, steps: List<Step> }
+// A drag stands in for its measurement's pin, and is the newest of its strength.
+pub data Grip { measurement: u32, strength: Strength }
+
+pub type Plan { pub readonly grip: Grip?, held_pins: List<u32>, steps: List<Step> }
+
+pub fn Plan.empty() -> Plan { Plan { grip: none, held_pins: [], steps: [] } }
 
 pub fn Setup.add_measurement(edit self) -> u32 {
   measurement = u32(@pins.size)
@@ -35,11 +40,14 @@ pub fn Setup.touch(edit self, measurement: u32) {
   @precedence.insert(0, measurement)
 }
 
-pub fn Setup.plan(self) -> Plan fails Obstacle {
-  var held_pins = @pins_of(:required)
-  var planner = Planner.new(@graph(), @relationships_of(:required), held_pins)
+// Fails if the grip or anything that's required can't hold.
+pub fn Setup.plan(self, grip: Grip?) -> Plan fails Obstacle {
+  var held_pins = @pins_of(:required, grip), required_pins = copy held_pins
+  if grip is some(held) and held.strength == :required { required_pins.push(held.measurement) }
+  var planner = Planner.new(@graph(), @relationships_of(:required), required_pins)
   for strength in [Strength.strong, :medium, :weak] {
-    for pin in @pins_of(strength) {
+    if grip is some(held) and held.strength == strength { planner.insist_on_pin(held.measurement) }
+    for pin in @pins_of(strength, grip) {
       if planner.offer_pin(pin) { held_pins.push(pin) }
     }
 
@@ -50,7 +58,7 @@ pub fn Setup.plan(self) -> Plan fails Obstacle {
 
   // Whatever is still free stays where it is, as if it had the weakest of pins.
   for measurement in @precedence { _ = planner.offer_pin(measurement) }
-  Plan { held_pins, steps: planner.finish() }
+  Plan { grip, held_pins, steps: planner.finish() }
 }
 
 fn Setup.graph(self) -> Graph {
@@ -62,8 +70,8 @@ fn Setup.graph(self) -> Graph {
   graph
 }
 
-fn Setup.pins_of(self, strength: Strength) -> List<u32> {
-  @precedence.filter(measurement => @pins[measurement]?.strength == strength)
+fn Setup.pins_of(self, strength: Strength, grip: Grip?) -> List<u32> {
+  @precedence.filter(at => @pins[at]?.strength == strength and grip?.measurement != at)
 }
 
 fn Setup.relationships_of(self, strength: Strength) -> List<u32> {
@@ -79,6 +87,7 @@ fn Setup.relationships_of(self, strength: Strength) -> List<u32> {
 // turning one around could round differently, or pick the other root, and move what nobody touched.
 pub fn Setup.link(self, plan: Plan, values: [F64]) -> Program {
   var linker = Linker.new(values)
+  if plan.grip is some(grip) { linker.take_from_input(grip.measurement) }
   for measurement in plan.held_pins {
     pin = @pins[measurement] else panic("only a pin can be held")
     if pin.value != values[measurement] { linker.set(measurement, pin.value) }
