@@ -51,6 +51,9 @@ Refusal is Shown {
   }
 }
 
+// What decides a measurement's value in the current plan. A free one just stays where it is.
+pub type Source = drag | pin | relationship(Text) | free
+
 pub type Drawing {
   names: List<Text> = [],
   values: List<F64> = [],
@@ -140,6 +143,38 @@ pub fn Drawing.drag(
 // Ends a drag, so that whatever gave way to it comes back. Any other edit ends it too.
 pub fn Drawing.release(edit self) -> List<Change> fails Refusal {
   if @plan.grip is none { [] } else { @adopt(@setup) }
+}
+
+pub fn Drawing.source(self, measurement: Measurement) -> Source {
+  require measurement.index < @values.size
+
+  if @plan.grip?.measurement == measurement.index { return :drag }
+  if @plan.held_pins.has(measurement.index) { return :pin }
+  writer = @plan.writer_of(measurement.index) else return :free
+  :relationship(@setup.entries[writer].relationship.name)
+}
+
+// The measurements whose pins have given way, oldest measurement first.
+pub fn Drawing.yielded_pins(self) -> List<Measurement> {
+  held = Set.of(@plan.held_pins)
+  var yielded = List<Measurement>()
+  for at, pin in @setup.pins {
+    if pin is not none and not held.has(u32(at)) and @plan.grip?.measurement != u32(at) {
+      yielded.push(formula.measurement_at(u32(at)))
+    }
+  }
+
+  yielded
+}
+
+// The names of the relationships that have given way, oldest first.
+pub fn Drawing.yielded_relationships(self) -> List<Text> {
+  @setup.entries.filter(entry => not entry.is_met).map(entry => entry.relationship.name)
+}
+
+// The bytecode that the current drag replays, for people to read. It's empty if there's no drag.
+pub fn Drawing.listing(self) -> List<Text> {
+  if @plan.grip is none { [] } else { @program.listing(@names) }
 }
 
 fn Drawing.begin_drag(edit self, grip: Grip, value: F64) -> List<Change> fails Refusal {

@@ -184,3 +184,24 @@ test "an edit in the middle of a drag isn't lost to the old plan" {
   _ = drawing.pin(setback, 100.0, :weak)
   expect drawing.drag(reach, 400.0) == [change(top_tube, 500.0)]
 }
+
+test "a drawing says what decides each measurement, and what has given way" {
+  var drawing = sketch()
+  _ = drawing.relate(Relationship("square", equal(reach, setback), :weak))
+  _ = drawing.pin(reach, 380.0, :medium)
+  _ = drawing.pin(setback, 170.0, :strong)
+  _ = drawing.drag(top_tube, 560.0)
+  expect drawing.source(top_tube) == :drag and drawing.source(setback) == :pin
+  expect drawing.source(reach) == :relationship("top tube")
+  expect drawing.source(drawing.measure("stack", 560.0)) == :free
+  expect drawing.yielded_pins() == [reach] and drawing.yielded_relationships() == ["square"]
+}
+
+test "a drag's bytecode has only what the drag disturbs" {
+  var drawing = sketch()
+  doubled = drawing.measure("doubled", 0.0)
+  _ = drawing.relate(Relationship("doubled", [doubled.from(setback.times(2.0))]))
+  expect drawing.listing() == []
+  _ = drawing.drag(reach, 390.0)
+  expect drawing.listing() == ["r1 = add input, 170", "top tube = r1"]
+}

@@ -24,9 +24,14 @@ pub data Setup {
 // A drag stands in for its measurement's pin, and is the newest of its strength.
 pub data Grip { measurement: u32, strength: Strength }
 
-pub type Plan { pub readonly grip: Grip?, held_pins: List<u32>, steps: List<Step> }
+pub type Plan { pub readonly grip: Grip?, pub readonly held_pins: List<u32>, steps: List<Step> }
 
 pub fn Plan.empty() -> Plan { Plan { grip: none, held_pins: [], steps: [] } }
+
+// Returns the position of the relationship that solves for a measurement.
+pub fn Plan.writer_of(self, measurement: u32) -> u32? {
+  @steps.first_where(step => step.output == measurement)?.relationship
+}
 
 pub fn Setup.add_measurement(edit self) -> u32 {
   measurement = u32(@pins.size)
