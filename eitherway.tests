@@ -1,4 +1,4 @@
-import ./engine/relationship { equal, product, right_triangle, sum }
+import ./common { equal, product, right_triangle, sum }
 
 const reach = formula.measurement_at(0)
 const setback = formula.measurement_at(1)

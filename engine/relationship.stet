@@ -1,5 +1,5 @@
 // A relationship between measurements, with one routine for each that it can solve for.
-import ./formula { Formula, Measurement, Routine, Term }
+import ./formula { Formula, Measurement, Routine }
 
 // How hard a pin, a drag or a relationship insists. What's required never gives way.
 pub type Strength = required | strong | medium | weak
@@ -54,27 +54,4 @@ pub fn Relationship.new(
 
 internal fn Relationship.formula_for(self, output: u32) -> read Formula {
   @formulas[@members.find(output) else panic("the planner chooses among the members")]
-}
-
-// The routines for a = b.
-pub fn equal(a: Measurement, b: Measurement) -> List<Routine> { [a.from(b), b.from(a)] }
-
-// The routines for total = a + b.
-pub fn sum(total: Measurement, a: Measurement, b: Measurement) -> List<Routine> {
-  [total.from(a.plus(b)), a.from(total.minus(b)), b.from(total.minus(a))]
-}
-
-// The routines for total = a × b.
-pub fn product(total: Measurement, a: Measurement, b: Measurement) -> List<Routine> {
-  [total.from(a.times(b)), a.from(total.over(b)), b.from(total.over(a))]
-}
-
-// The routines for the sides of a right triangle. A side that's solved for is never negative.
-pub fn right_triangle(hypotenuse: Measurement, a: Measurement, b: Measurement) -> List<Routine> {
-  [hypotenuse.from(a.hypot(b)), a.from(other_leg(hypotenuse, b)), b.from(other_leg(hypotenuse, a))]
-}
-
-// √(h² − leg²), factored so that a negative hypotenuse has no answer either.
-fn other_leg(hypotenuse: Measurement, leg: Measurement) -> Formula {
-  hypotenuse.minus(leg.abs()).times(hypotenuse.abs().plus(leg.abs())).sqrt()
 }
