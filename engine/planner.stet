@@ -99,6 +99,7 @@ internal fn Planner.offer_relationship(edit self, relationship: u32) -> Bool {
 // Returns the steps in the order to run them. Every measurement has to have been offered as a pin
 // by now, however weakly, since only then does each step have all that it reads.
 internal fn Planner.finish(take self) -> List<Step> {
+  // allow(slow-guard): it runs once for a plan, which has already visited every measurement.
   require @measurements.all(measurement => measurement.is_known)
 
   take @steps

@@ -1,0 +1,53 @@
+import random
+
+fn Frame.all(self) -> List<Measurement> {
+  [@reach, @stack, @head_angle, @seat_angle, @fork, @rake, @drop, @chainstay, @wheel_radius].list()
+    + [@head_tube, @setback, @top_tube, @down_tube, @front, @rear, @wheelbase, @trail]
+}
+
+fn expect_near(drawing: Drawing, measurement: Measurement, expected: F64) {
+  expect drawing.value(measurement).is_near(expected, 1e-6)
+}
+
+// Lays the frame out as points, from the top of the head tube down, and measures between them.
+fn expect_frame_closes(drawing: Drawing, frame: Frame) {
+  (x, y) = (drawing.value(frame.reach), drawing.value(frame.stack))
+  head = drawing.value(frame.head_angle).to_radians()
+  (along_x, along_y) = (head.cos(), -head.sin())
+  tube = drawing.value(frame.head_tube)
+  expect_near(drawing, frame.down_tube, (x + tube * along_x).hypot(y + tube * along_y))
+
+  axis = tube + drawing.value(frame.fork)
+  rake = drawing.value(frame.rake)
+  (axle_x, axle_y) = (x + axis * along_x - rake * along_y, y + axis * along_y + rake * along_x)
+  expect_near(drawing, frame.front, axle_x)
+  expect_near(drawing, frame.drop, axle_y)
+  to_ground = (axle_y - drawing.value(frame.wheel_radius) - y) / along_y
+  expect_near(drawing, frame.trail, x + to_ground * along_x - axle_x)
+
+  seat_x = -y / drawing.value(frame.seat_angle).to_radians().tan()
+  rear_x = axle_x - drawing.value(frame.wheelbase)
+  expect_near(drawing, frame.setback, -seat_x)
+  expect_near(drawing, frame.top_tube, x - seat_x)
+  expect_near(drawing, frame.rear, -rear_x)
+  expect_near(drawing, frame.chainstay, rear_x.hypot(axle_y))
+}
+
+test "the frame closes whatever is pinned and whatever is dragged" (seed: u64) {
+  var rng = random.new(seed), drawing = Drawing.new()
+  frame = draw(edit drawing)
+  var parts = frame.all()
+  rng.shuffle(edit parts)
+  for part in parts { _ = drawing.pin(part, drawing.value(part), :weak) }
+  for part in parts {
+    start = drawing.value(part)
+    for nudge in [0.01, -0.01] {
+      _ = drawing.drag(part, start + nudge)
+      expect drawing.value(part) == start + nudge
+      expect_frame_closes(drawing, frame)
+    }
+
+    _ = drawing.release()
+    expect_frame_closes(drawing, frame)
+  }
+}

@@ -1,0 +1,13 @@
+import system { FakeLog, FakeStdout }
+
+test "the demo runs a formula both ways, and is refused twice" {
+  var stdout = FakeStdout.new()
+  code = with Console = edit stdout, Log = FakeLog.new() { main() }
+  expect code == 0
+  out = stdout.out.utf8_lossy()
+  expect out.contains("top tube      559.4  by top tube span")
+  expect out.contains("setback       158.0  by top tube span")
+  expect out.contains("The pin on seat angle has given way.")
+  expect out.contains("Refused: no rear center fits those values.")
+  expect out.contains("Refused down tube: these can't be ordered without a cycle: seat tube lean,")
+}
