@@ -6,16 +6,19 @@
 // That question is answered by peeling, as in Vander Zanden's QuickPlan. A relationship that can
 // solve for a measurement that no other one mentions may as well run last, so it's set aside, and
 // the rest are tried without it. An order with no cycle exists exactly when this sets them all
-// aside. Two things keep it quick:
+// aside. Three things keep it quick:
 // - Only the relationships upstream of a new offer are peeled again.
 // - A measurement is *known* once it's pinned, or follows from known ones alone. Nothing weaker can
 //   change how it's worked out, so searches stop there.
+// - A measurement is *spoken for* once some relationship has to solve for it in any plan. That's
+//   quicker to find out than peeling, and stays true.
 import ./graph { Graph, Step, Users }
 import ./obstacle { Obstacle, diagnose }
 
 type MeasurementState {
   writer: u32? = none,
   is_known: Bool = false,
+  is_spoken_for: Bool = false,
 
   // While peeling: how many of the remaining relationships mention it, and the xor of their
   // numbers, which is the relationship itself when there's just one.
@@ -41,6 +44,7 @@ internal type Planner {
   // These are only kept to reuse their memory.
   peeled: List<Step> = [],
   pending: List<u32> = [],
+  reached: List<u32> = [],
 }
 
 // Starts with what's required, and fails if that can't all hold.
@@ -66,9 +70,10 @@ internal fn Planner.new(take graph: Graph, required: [u32], required_pins: [u32]
 
 // Returns whether the pin was taken.
 internal fn Planner.offer_pin(edit self, measurement: u32) -> Bool {
-  if @measurements[measurement].is_known { return false }
+  state = @measurements[measurement]
+  if state.is_known or @is_spoken_for(measurement) { return false }
   @measurements[measurement].is_known = true
-  if @measurements[measurement].writer is some(writer) and not @redirect(writer) {
+  if state.writer is some(writer) and not @redirect(writer) {
     @measurements[measurement].is_known = false
     return false
   }
@@ -80,12 +85,15 @@ internal fn Planner.offer_pin(edit self, measurement: u32) -> Bool {
 
 // Takes a pin, or fails with what's in its way.
 internal fn Planner.insist_on_pin(edit self, measurement: u32) fails Obstacle {
-  state = @measurements[measurement]
-  if state.is_known {
-    fail Obstacle.conflict(if state.writer is some(writer) { [writer] } else { [] })
+  if @offer_pin(measurement) { return }
+
+  // Only another pin can make a measurement known without a writer.
+  writer = @measurements[measurement].writer else fail Obstacle.conflict([])
+  if @measurements[measurement].is_known or @measurements[measurement].is_spoken_for {
+    fail Obstacle.conflict([writer])
   }
 
-  if not @offer_pin(measurement) { fail @obstacle(pin: measurement) }
+  fail @obstacle(pin: measurement)
 }
 
 // Returns whether the relationship was taken.
@@ -99,10 +107,37 @@ internal fn Planner.offer_relationship(edit self, relationship: u32) -> Bool {
 // Returns the steps in the order to run them. Every measurement has to have been offered as a pin
 // by now, however weakly, since only then does each step have all that it reads.
 internal fn Planner.finish(take self) -> List<Step> {
-  // allow(slow-guard): it runs once for a plan, which has already visited every measurement.
   require @measurements.all(measurement => measurement.is_known)
 
   take @steps
+}
+
+// Whether its writer has no other measurement to solve for, even if others make room. Then the same
+// is true of every measurement that the search reached, so those stay marked.
+fn Planner.is_spoken_for(edit self, measurement: u32) -> Bool {
+  if @measurements[measurement].is_spoken_for { return true }
+  @measurements[measurement].is_spoken_for = true
+  @reached.clear()
+  @reached.push(measurement)
+  var next = 0
+  while next < @reached.size {
+    writer = @measurements[@reached[next]].writer else {
+      for other in @reached { @measurements[other].is_spoken_for = false }
+      return false
+    }
+
+    for other in @graph.solvable(writer) {
+      edit state = @measurements[other]
+      if not state.is_known and not state.is_spoken_for {
+        state.is_spoken_for = true
+        @reached.push(other)
+      }
+    }
+
+    next += 1
+  }
+
+  true
 }
 
 // Looks for new directions for a relationship and all that feed it. Those downstream can keep

@@ -63,6 +63,8 @@ pub fn Setup.plan(self, grip: Grip?) -> Plan fails Obstacle {
 
   // Whatever is still free stays where it is, as if it had the weakest of pins.
   for measurement in @precedence { _ = planner.offer_pin(measurement) }
+
+  // allow(slow-guard): `finish` makes one pass over the measurements, as the line above does.
   Plan { grip, held_pins, steps: planner.finish() }
 }
 

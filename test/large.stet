@@ -1,0 +1,46 @@
+// Plans and drags chains of 100,000 relationships, and checks every value. A planner that recursed
+// would run out of stack here, and one that searched the chain for each link would take minutes.
+import eitherway { Drawing, Measurement, Relationship, Term }
+
+const size = 100_000
+
+// Each link is 1 more than the next.
+fn chain(edit drawing: Drawing, is_two_way: Bool) -> List<Measurement> {
+  links = List.filled_by(size + 1, at => drawing.measure("m{at}", 0.0))
+  _ = drawing.relate_all(List.filled_by(size, at => {
+    routines = [links[at].from(links[at + 1].plus(1.0)), links[at + 1].from(links[at].minus(1.0))]
+    Relationship("r{at}", if is_two_way { routines } else { routines[..1] })
+  }))
+
+  links
+}
+
+fn check_drags(edit drawing: Drawing, links: [Measurement], dragged: Size) {
+  for value in [0.5, 1.5] {
+    if drawing.drag(links[dragged], value).size != size { panic("every other link should move") }
+    for at, link in links {
+      if drawing.value(link) != value + F64(dragged - at) { panic("link {at} is wrong") }
+    }
+  }
+}
+
+fn main() {
+  var two_way = Drawing.new(), one_way = Drawing.new()
+  links = chain(edit two_way, true)
+  for dragged in [0, size / 2, size] { check_drags(edit two_way, links, dragged) }
+  check_drags(edit one_way, chain(edit one_way, false), size)
+
+  // Joining the ends makes one long cycle.
+  gap = two_way.measure("gap", 0.0)
+  _ = two_way.relate(Relationship("ends", [
+    gap.from(links[0].minus(links[size])),
+    links[0].from(links[size].plus(gap)),
+  ]))
+
+  _ = two_way.drag(gap, 1.0) catch :cycle(names) {
+    if names.size != size + 1 { panic("the cycle should have every relationship") }
+    return
+  }
+
+  panic("the drag should be refused")
+}
