@@ -47,6 +47,59 @@ pub fn Setup.touch(edit self, measurement: u32) {
 
 // Fails if the grip or anything that's required can't hold.
 pub fn Setup.plan(self, grip: Grip?) -> Plan fails Obstacle {
+  claim if succeeds { result.grip == grip and @is_in_order(result) }
+
+  plan = @propose(grip)
+  if not @check_order(plan) { panic("the planner's steps are out of order") }
+  plan
+}
+
+// No step writes what's dragged or pinned, nor what an earlier step wrote or read.
+spec fn Setup.is_in_order(self, plan: Plan) -> Bool {
+  every at, step in plan.steps {
+    @mentions(step, step.output)
+      and plan.grip?.measurement != step.output
+      and not plan.held_pins.has(step.output)
+      and every earlier in 0..at { not @mentions(plan.steps[earlier], step.output) }
+  }
+}
+
+spec fn Setup.mentions(self, step: Step, measurement: u32) -> Bool {
+  step.relationship < @entries.size
+    and @entries[step.relationship].relationship.members.has(measurement)
+}
+
+fn Setup.check_order(self, plan: Plan) -> Bool {
+  claim if result { @is_in_order(plan) }
+
+  var is_used = List.filled(@pins.size, false)
+  if plan.grip is some(grip) { is_used[grip.measurement] = true }
+  mark_all(edit is_used, plan.held_pins)
+  for at, step in plan.steps {
+    invariant every earlier in 0..at {
+      every member: u32 {
+        if @mentions(plan.steps[earlier], member) { member < is_used.size and is_used[member] }
+      }
+    }
+
+    members = @entries[step.relationship].relationship.members
+    if is_used[step.output] or not members.has(step.output) { return false }
+    mark_all(edit is_used, members)
+  }
+
+  true
+}
+
+fn mark_all(edit marks: [Bool], positions: [u32]) {
+  claim every at in positions { at < marks.size and marks[at] }
+  claim every at, was_marked in old marks {
+    if was_marked { marks[at] }
+  }
+
+  for at in positions { marks[at] = true }
+}
+
+fn Setup.propose(self, grip: Grip?) -> Plan fails Obstacle {
   var held_pins = @pins_of(:required, grip), required_pins = copy held_pins
   if grip is some(held) and held.strength == :required { required_pins.push(held.measurement) }
   var planner = Planner.new(@graph(), @relationships_of(:required), required_pins)
