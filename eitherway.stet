@@ -6,7 +6,7 @@
 
 pub module
 
-import ./engine/bytecode { Program }
+import ./engine/bytecode { Program, are_finite, lists_the_changes }
 import ./engine/formula
 import ./engine/obstacle { Obstacle }
 import ./engine/relationship as relationships
@@ -59,13 +59,25 @@ pub type Drawing {
   values: List<F64> = [],
   setup: Setup = Setup {},
   plan: Plan = Plan.empty(),
-  program: Program = Program.new(),  // The plan's bytecode, which a drag replays.
+  program: Program = Program.new(0),  // The plan's bytecode, which a drag replays.
+}
+  claim are_finite(@values)
+  claim @program.input == @plan.grip?.measurement
+
+// The same in all but the program's scratch registers.
+spec fn Drawing.is_as_it_was(self, before: Drawing) -> Bool {
+  identical(@names, before.names)
+    and identical(@values, before.values)
+    and identical(@setup, before.setup)
+    and identical(@plan, before.plan)
 }
 
 pub fn Drawing.new() -> Drawing { Drawing {} }
 
 // Adds a measurement. When there's a choice of what to move, later ones move before earlier ones.
 pub fn Drawing.measure(edit self, take name: Text, value: F64) -> Measurement fails Refusal {
+  claim if fails { identical(self, old self) }
+
   if not value.is_finite() { fail :not_finite(name) }
   @names.push(name)
   @values.push(value)
@@ -76,11 +88,17 @@ pub fn Drawing.value(self, measurement: Measurement) -> F64 { @values[measuremen
 pub fn Drawing.name(self, measurement: Measurement) -> Str { @names[measurement.index] }
 
 pub fn Drawing.relate(edit self, take relationship: Relationship) -> List<Change> fails Refusal {
+  claim if fails { identical(self, old self) }
+  claim if succeeds { lists_the_changes(result, old @values, @values, none) }
+
   @relate_all([relationship])
 }
 
 // Adds several relationships as one edit, which plans just once.
 pub fn Drawing.relate_all(edit self, take added: List<Relationship>) -> List<Change> fails Refusal {
+  claim if fails { identical(self, old self) }
+  claim if succeeds { lists_the_changes(result, old @values, @values, none) }
+
   var next = @setup, taken = Set.of(@setup.entries.map(entry => entry.relationship.name))
   for relationship in take added {
     if taken.has(relationship.name) { fail :duplicate_relationship(relationship.name) }
@@ -92,6 +110,9 @@ pub fn Drawing.relate_all(edit self, take added: List<Relationship>) -> List<Cha
 }
 
 pub fn Drawing.unrelate(edit self, name: Str) -> List<Change> fails Refusal {
+  claim if fails { identical(self, old self) }
+  claim if succeeds { lists_the_changes(result, old @values, @values, none) }
+
   at = @setup.entries.find_where(entry => entry.relationship.name == name)
     else fail :unknown_relationship(name)
   var next = @setup
@@ -107,6 +128,9 @@ pub fn Drawing.pin(
   value: F64,
   strength: Strength,
 ) -> List<Change> fails Refusal {
+  claim if fails { identical(self, old self) }
+  claim if succeeds { lists_the_changes(result, old @values, @values, none) }
+
   if not value.is_finite() { fail :not_finite(@name(measurement)) }
   var next = @setup
   next.pins[measurement.index] = Pin { value, strength }
@@ -116,6 +140,9 @@ pub fn Drawing.pin(
 
 // Frees a measurement, which stays where it is until something moves it.
 pub fn Drawing.unpin(edit self, measurement: Measurement) -> List<Change> fails Refusal {
+  claim if fails { identical(self, old self) }
+  claim if succeeds { lists_the_changes(result, old @values, @values, none) }
+
   var next = @setup
   next.pins[measurement.index] = none
   @adopt(next)
@@ -132,6 +159,13 @@ pub fn Drawing.drag(
   value: F64,
   strength: Strength = :strong,
 ) -> List<Change> fails Refusal {
+  claim if fails { @is_as_it_was(old self) }
+  claim if succeeds {
+    lists_the_changes(result, old @values, @values, measurement.index)
+  }
+
+  claim if succeeds { identical(@value(measurement), value) }
+
   if not value.is_finite() { fail :not_finite(@name(measurement)) }
   grip = Grip { measurement: measurement.index, strength }
   changes = if @plan.grip == grip { @replay(value) } else { @begin_drag(grip, value) }
@@ -142,6 +176,9 @@ pub fn Drawing.drag(
 
 // Ends a drag, so that whatever gave way to it comes back. Any other edit ends it too.
 pub fn Drawing.release(edit self) -> List<Change> fails Refusal {
+  claim if fails { identical(self, old self) }
+  claim if succeeds { lists_the_changes(result, old @values, @values, none) }
+
   if @plan.grip is none { [] } else { @adopt(@setup) }
 }
 
@@ -197,6 +234,11 @@ fn Drawing.replay(edit self, value: F64) -> List<Change> fails Refusal {
 // Without a grip, the program doesn't read its input.
 fn Drawing.adopt(edit self, take next: Setup, grip: Grip? = none, input: F64 = 0.0) -> List<Change>
     fails Refusal {
+  claim if fails { identical(self, old self) }
+  claim if succeeds {
+    lists_the_changes(result, old @values, @values, grip?.measurement)
+  }
+
   plan = next.plan(grip) catch obstacle { fail refusal_for(obstacle, next) }
   var program = next.link(plan, @values)
   program.run(input)

@@ -15,12 +15,38 @@ type Store { measurement: u32, register: u32 }
 
 // A register that's neither the input nor written by an instruction holds a constant.
 pub type Program {
+  pub readonly input: u32?,  // The measurement that the input stands for, which is never stored.
   registers: List<F64> = [0.0],
   code: List<Instruction> = [],
   stores: List<Store> = [],
+  is_stored: List<Bool>,  // By measurement.
+}
+  // Instructions write ever higher registers and read only lower ones. So no register is written
+  // twice, or read before it's written.
+  claim every at, step in @code {
+    step.left < step.to
+      and step.right < step.to
+      and step.to < @registers.size
+      and every earlier in 0..at { @code[earlier].to < step.to }
+  }
+
+  // No measurement is stored twice.
+  claim every at, store in @stores {
+    store.measurement < @is_stored.size
+      and @is_stored[store.measurement]
+      and store.register < @registers.size
+      and @input != store.measurement
+      and every earlier in 0..at { @stores[earlier].measurement != store.measurement }
+  }
+
+pub fn Program.new(measurement_count: Size, input: u32? = none) -> Program {
+  Program { input, is_stored: List.filled(measurement_count, false) }
 }
 
-pub fn Program.new() -> Program { Program {} }
+// Whether the code so far gives the measurement a new value.
+internal fn Program.updates(self, measurement: u32) -> Bool {
+  @is_stored[measurement] or @input == measurement
+}
 
 // Returns a new register that holds the value.
 internal fn Program.add_constant(edit self, value: F64) -> u32 {
@@ -40,8 +66,9 @@ internal fn Program.add_instruction(edit self, op: Op, left: u32, right: u32) ->
 
 // Says that a register has a measurement's new value.
 internal fn Program.add_store(edit self, measurement: u32, register: u32) {
-  require register < @registers.size
+  require register < @registers.size, not @updates(measurement)
 
+  @is_stored[measurement] = true
   @stores.push(Store { measurement, register })
 }
 
@@ -56,17 +83,65 @@ fn execute(code: [Instruction], edit registers: [F64]) {
   }
 }
 
+pub spec fn Program.is_all_finite(self) -> Bool {
+  every store in @stores { @registers[store.register].is_finite() }
+}
+
 // Returns the first measurement that the last run gave no finite value.
 pub fn Program.impossible(self) -> Measurement? {
+  claim (result is none) == @is_all_finite()
+
   store = try @stores.first_where(store => not @registers[store.register].is_finite())
   measurement_at(store.measurement)
 }
 
+pub spec fn are_finite(values: [F64]) -> Bool {
+  every value in values { value.is_finite() }
+}
+
+// Apart from the one that's left out, a measurement is listed exactly if it differs, and then with
+// its new value.
+pub spec fn lists_the_changes(
+  changes: [Change],
+  before: [F64],
+  after: [F64],
+  left_out: u32?,
+) -> Bool {
+  before.size == after.size
+    and every change in changes {
+      at = change.measurement.index
+      at < after.size
+        and left_out != at
+        and identical(change.value, after[at])
+        and after[at] != before[at]
+    }
+    and every at in 0..after.size {
+      after[at] == before[at]
+        or identical(after[at], before[at])
+        or (left_out is some(skipped) and skipped == at)
+        or any change in changes { change.measurement.index == at }
+    }
+}
+
 // Writes the last run's results, and returns those that differ from what was there.
 pub fn Program.commit(self, edit values: [F64]) -> List<Change> {
+  claim values.size == (old values).size
+  claim lists_the_changes(result, old values, values, @input)
+  claim if @is_all_finite() and are_finite(old values) { are_finite(values) }
+
   var changes = List<Change>()
   changes.reserve(@stores.size)
-  for store in @stores {
+  for at, store in @stores {
+    invariant lists_the_changes(changes, old values, values, @input)
+    invariant every later in at..@stores.size {
+      waiting = @stores[later].measurement
+      waiting >= values.size or identical(values[waiting], (old values)[waiting])
+    }
+
+    invariant every change in changes {
+      every later in at..@stores.size { @stores[later].measurement != change.measurement.index }
+    }
+
     value = @registers[store.register]
     if value != values[store.measurement] {
       changes.push(Change { measurement: measurement_at(store.measurement), value })

@@ -9,28 +9,21 @@ type Operand = constant(F64) | register(u32)
 
 internal type Linker {
   program: Program,
-  operands: List<Operand>,  // Where each measurement's latest value is.
-  is_updated: List<Bool>,
+  operands: List<Operand>,           // Where each measurement's latest value is.
   constants: Map<u64, u32> = Map(),  // The key is the number's bits.
   results: Map<(Op, u32, u32), u32> = Map(),
   stack: List<Operand> = [],
 }
 
 // A measurement that the program doesn't write is taken to keep the value that it has here.
-internal fn Linker.new(values: [F64]) -> Linker {
-  Linker {
-    program: Program.new(),
-    operands: values.map(value => Operand.constant(value)),
-    is_updated: List.filled(values.size, false),
-  }
+// Routines read the measurement `input` from the program's input.
+internal fn Linker.new(values: [F64], input: u32?) -> Linker {
+  var operands = values.map(value => Operand.constant(value))
+  if input is some(measurement) { operands[measurement] = :register(input_register) }
+  Linker { program: Program.new(values.size, input), operands }
 }
 
-internal fn Linker.has_updated(self, measurement: u32) -> Bool { @is_updated[measurement] }
-
-// Has later routines read this measurement from the program's input. The program doesn't store it.
-internal fn Linker.take_from_input(edit self, measurement: u32) {
-  @update(measurement, :register(input_register))
-}
+internal fn Linker.has_updated(self, measurement: u32) -> Bool { @program.updates(measurement) }
 
 internal fn Linker.set(edit self, measurement: u32, value: F64) {
   @store(measurement, :constant(value))
@@ -84,10 +77,5 @@ fn Linker.store(edit self, measurement: u32, operand: Operand) {
   }
 
   @program.add_store(measurement, register)
-  @update(measurement, operand)
-}
-
-fn Linker.update(edit self, measurement: u32, operand: Operand) {
   @operands[measurement] = operand
-  @is_updated[measurement] = true
 }

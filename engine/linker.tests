@@ -9,8 +9,7 @@ const c = measurement_at(2)
 const d = measurement_at(3)
 
 test "work that doesn't depend on the input is done once, and common work is shared" {
-  var linker = Linker.new([1.0, 9.0, 0.0, 0.0])
-  linker.take_from_input(0)
+  var linker = Linker.new([1.0, 9.0, 0.0, 0.0], input: 0)
   linker.solve(2, a.times(2.0).sin().plus(b.sqrt()))
   linker.solve(3, c.over(a.times(2.0).sin()))
   expect linker.finish().listing(names) == [
@@ -24,8 +23,7 @@ test "work that doesn't depend on the input is done once, and common work is sha
 }
 
 test "a commit returns only the values that differ" {
-  var values = [1.0, 2.0, 3.0, 4.0], linker = Linker.new(values)
-  linker.take_from_input(0)
+  var values = [1.0, 2.0, 3.0, 4.0], linker = Linker.new(values, input: 0)
   linker.set(1, 2.0)
   linker.solve(2, a.at_most(3.0))
   linker.solve(3, a.plus(b))
@@ -36,8 +34,7 @@ test "a commit returns only the values that differ" {
 }
 
 test "the first impossible value is found, and doesn't spoil the next run" {
-  var linker = Linker.new([1.0, 1.0, 1.0, 1.0])
-  linker.take_from_input(0)
+  var linker = Linker.new([1.0, 1.0, 1.0, 1.0], input: 0)
   linker.solve(1, a.sqrt())
   linker.solve(2, 1.0.over(b))
   var program = linker.finish()
@@ -76,8 +73,7 @@ test "bytecode gives exactly the formulas' answers, run after run" (
 ) {
   for_c = formula_of(first, 2)
   for_d = formula_of(second + first, 3)
-  var values = [0.0, fixed, 0.0, 0.0], linker = Linker.new(values)
-  linker.take_from_input(0)
+  var values = [0.0, fixed, 0.0, 0.0], linker = Linker.new(values, input: 0)
   linker.solve(2, for_c)
   linker.solve(3, for_d)
   var program = linker.finish()

@@ -146,8 +146,9 @@ fn Setup.relationships_of(self, strength: Strength) -> List<u32> {
 // Joins the routines that the edit disturbs. The others are left out, and not only for speed:
 // turning one around could round differently, or pick the other root, and move what nobody touched.
 pub fn Setup.link(self, plan: Plan, values: [F64]) -> Program {
-  var linker = Linker.new(values)
-  if plan.grip is some(grip) { linker.take_from_input(grip.measurement) }
+  claim result.input == plan.grip?.measurement
+
+  var linker = Linker.new(values, plan.grip?.measurement)
   for measurement in plan.held_pins {
     pin = @pins[measurement] else panic("only a pin can be held")
     if pin.value != values[measurement] { linker.set(measurement, pin.value) }
