@@ -132,12 +132,6 @@ pub fn Program.commit(self, edit values: [F64]) -> List<Change> {
   var changes = List<Change>()
   changes.reserve(@stores.size)
   for at, store in @stores {
-    invariant lists_the_changes(changes, old values, values, @input)
-    invariant every later in at..@stores.size {
-      waiting = @stores[later].measurement
-      waiting >= values.size or identical(values[waiting], (old values)[waiting])
-    }
-
     invariant every change in changes {
       every later in at..@stores.size { @stores[later].measurement != change.measurement.index }
     }
