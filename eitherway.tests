@@ -205,3 +205,9 @@ test "a drag's bytecode has only what the drag disturbs" {
   _ = drawing.drag(reach, 390.0)
   expect drawing.listing() == ["r1 = add input, 170", "top tube = r1"]
 }
+
+test "a refusal reads as a sentence" {
+  expect "{Refusal.conflict(["top tube", "gap"])}" == "too much is fixed to satisfy: top tube, gap"
+  expect "{Refusal.pinned("reach")}" == "reach is pinned more strongly than it's being dragged"
+  expect "{Flaw.reads_its_target(reach)}" == "a routine reads the measurement that it solves for"
+}

@@ -83,12 +83,10 @@ internal fn Planner.offer_pin(edit self, measurement: u32) -> Bool {
   true
 }
 
-// Takes a pin, or fails with what's in its way.
+// Takes a pin on a measurement that has none yet, or fails with what's in its way.
 internal fn Planner.insist_on_pin(edit self, measurement: u32) fails Obstacle {
   if @offer_pin(measurement) { return }
-
-  // Only another pin can make a measurement known without a writer.
-  writer = @measurements[measurement].writer else fail Obstacle.conflict([])
+  writer = @measurements[measurement].writer else panic("a measurement is only pinned once")
   if @measurements[measurement].is_known or @measurements[measurement].is_spoken_for {
     fail Obstacle.conflict([writer])
   }
