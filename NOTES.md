@@ -14,8 +14,8 @@
 ## What must always hold
 1. No plan writes a measurement twice, or reads it before it's been updated.
 2. A weaker pin always gives way before a stronger one, and no pin gives way needlessly.
-3. An edit is refused when the required relationships can't be ordered without a cycle, and an edit
-   that can be planned and computed is never refused.
+3. An edit is refused when the required relationships can't be ordered without a cycle, and never
+   for a cycle or a conflict that some choice of directions avoids.
 4. A refused edit leaves every value, pin and relationship as it was.
 5. A drag returns all the other measurements that changed, and no more.
 6. After every edit the drawing adds up: each relationship that holds is true of the values, each
@@ -26,3 +26,8 @@
   formula leaves out.
 - Relationships that say the same thing twice are refused if both are required, even when their
   numbers agree.
+- An edit runs only the relationships that it disturbs. One that's just turned around isn't run, so
+  it can't move a value by rounding or by taking the other root.
+- Even `unpin`, `unrelate` and `release` are refused if what comes back has no finite answer. The
+  drag then stays in force, until an edit such as removing that pin is accepted.
+- A drawing's relationships have different names. Its measurements needn't.
