@@ -1,10 +1,5 @@
 import random
 
-fn Frame.all(self) -> List<Measurement> {
-  [@reach, @stack, @head_angle, @seat_angle, @fork, @rake, @drop, @chainstay, @wheel_radius].list()
-    + [@head_tube, @setback, @top_tube, @down_tube, @front, @rear, @wheelbase, @trail]
-}
-
 fn expect_near(drawing: Drawing, measurement: Measurement, expected: F64) {
   expect drawing.value(measurement).is_near(expected, 1e-6)
 }
