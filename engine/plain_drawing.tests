@@ -1,0 +1,198 @@
+// The plain way to keep a drawing, which the real one is tested against. Each edit changes a copy,
+// plans all of it afresh, and works out the formulas one at a time.
+import ../eitherway { Change, Refusal, Source }
+import ./formula { Measurement, measurement_at }
+import ./graph { Graph, Step }
+import ./obstacle { Obstacle }
+import ./plain { evaluate }
+import ./planner { Planner }
+import ./relationship { Relationship, Strength }
+
+pub type Edit =
+  | relate(List<Relationship>)
+  | unrelate(Text)
+  | pin(Measurement, F64, Strength)
+  | unpin(Measurement)
+  | drag(Measurement, F64, Strength)
+  | release
+
+data Pin { value: F64, strength: Strength }
+data Grip { measurement: u32, strength: Strength }
+data Entry { relationship: Frozen<Relationship>, is_met: Bool = false }
+
+pub type PlainDrawing {
+  names: List<Frozen<Text>> = [],
+  pub readonly values: List<F64> = [],
+  entries: List<Entry> = [],
+  pins: List<Pin?> = [],
+  precedence: List<u32> = [],  // The measurement that's least willing to move is first.
+  grip: Grip? = none,
+  held_pins: List<u32> = [],
+  steps: List<Step> = [],
+  disturbed: List<Step> = [],
+}
+
+pub fn PlainDrawing.new() -> PlainDrawing { PlainDrawing {} }
+
+pub fn PlainDrawing.measure(edit self, take name: Text, value: F64) {
+  @precedence.push(u32(@names.size))
+  @names.push(Frozen.of(name))
+  @values.push(value)
+  @pins.push(none)
+}
+
+pub fn PlainDrawing.perform(edit self, action: Edit) -> List<Change> fails Refusal {
+  var next = self
+  changes = next.attempt(action)
+  self = next
+  changes
+}
+
+fn PlainDrawing.attempt(edit self, action: Edit) -> List<Change> fails Refusal {
+  last_grip = @grip.take()
+  match action {
+    :relate(added) => for relationship in added {
+      if @position_of(relationship.name) is not none {
+        fail :duplicate_relationship(relationship.name)
+      }
+
+      @entries.push(Entry { relationship: Frozen.of(relationship) })
+    }
+    :unrelate(name) => {
+      at = @position_of(name) else fail :unknown_relationship(name)
+      @entries.remove(at)
+    }
+    :pin(measurement, value, strength) => {
+      @pins[measurement.index] = Pin { value, strength }
+      @touch(measurement.index)
+    }
+    :unpin(measurement) => @pins[measurement.index] = none
+    :drag(measurement, value, strength) => {
+      at = measurement.index
+      if edit @pins[at] is some(pin) {
+        if pin.strength.is_stronger_than(strength) { fail :pinned(@names[at].value) }
+        pin.value = value
+      }
+
+      @values[at] = value
+      @grip = Grip { measurement: at, strength }
+      if @grip == last_grip { return @run() }
+      @touch(at)
+    }
+    :release => {}
+  }
+
+  @plan() catch obstacle {
+    match obstacle {
+      :cycle(found) => fail :cycle(found.map(at => @entries[at].relationship.name))
+      :conflict(found) => fail :conflict(found.map(at => @entries[at].relationship.name))
+    }
+  }
+
+  changes = @disturb()
+  changes + @run()
+}
+
+fn PlainDrawing.position_of(self, name: Str) -> Int? {
+  @entries.find_where(entry => entry.relationship.name == name)
+}
+
+fn PlainDrawing.touch(edit self, measurement: u32) {
+  @precedence.retain(other => other != measurement)
+  @precedence.insert(0, measurement)
+}
+
+fn PlainDrawing.plan(edit self) fails Obstacle {
+  var graph = Graph.new(@pins.size)
+  for entry in @entries {
+    graph.add(entry.relationship.members, entry.relationship.formulas.size)
+  }
+
+  @held_pins = @pins_of(:required)
+  var required_pins = copy @held_pins
+  if @grip is some(grip) and grip.strength == :required { required_pins.push(grip.measurement) }
+  var planner = Planner.new(graph, @relationships_of(:required), required_pins)
+  for strength in [Strength.strong, :medium, :weak] {
+    if @grip is some(grip) and grip.strength == strength { planner.insist_on_pin(grip.measurement) }
+    for pin in @pins_of(strength) {
+      if planner.offer_pin(pin) { @held_pins.push(pin) }
+    }
+
+    for relationship in reverse @relationships_of(strength) {
+      _ = planner.offer_relationship(relationship)
+    }
+  }
+
+  for measurement in @precedence { _ = planner.offer_pin(measurement) }
+  @steps = planner.finish()
+}
+
+fn PlainDrawing.pins_of(self, strength: Strength) -> List<u32> {
+  @precedence.filter(at => @pins[at]?.strength == strength and @grip?.measurement != at)
+}
+
+fn PlainDrawing.relationships_of(self, strength: Strength) -> List<u32> {
+  all = List.filled_by(@entries.size, at => u32(at))
+  all.filter(at => @entries[at].relationship.strength == strength)
+}
+
+// Gives the pins that hold their values, and picks out the steps that have to run.
+fn PlainDrawing.disturb(edit self) -> List<Change> {
+  var changes = List<Change>(), is_updated = List.filled(@values.size, false)
+  if @grip is some(grip) { is_updated[grip.measurement] = true }
+  for at in @held_pins {
+    if @pins[at] is some(pin) and pin.value != @values[at] {
+      changes.push(Change { measurement: measurement_at(at), value: pin.value })
+      @values[at] = pin.value
+      is_updated[at] = true
+    }
+  }
+
+  @disturbed.clear()
+  for step in @steps {
+    entry = @entries[step.relationship]
+    if not entry.is_met or entry.relationship.members.any(member => is_updated[member]) {
+      @disturbed.push(step)
+      is_updated[step.output] = true
+    }
+  }
+
+  for edit entry in @entries { entry.is_met = false }
+  for step in @steps { @entries[step.relationship].is_met = true }
+  changes
+}
+
+fn PlainDrawing.run(edit self) -> List<Change> fails Refusal {
+  var changes = List<Change>()
+  for step in @disturbed {
+    value = evaluate(@entries[step.relationship].relationship.formula_for(step.output), @values)
+    if not value.is_finite() { fail :impossible(@names[step.output].value) }
+    if value != @values[step.output] {
+      changes.push(Change { measurement: measurement_at(step.output), value })
+    }
+
+    @values[step.output] = value
+  }
+
+  changes
+}
+
+pub fn PlainDrawing.sources(self) -> List<Source> {
+  var sources = List.filled(@values.size, Source.free)
+  for at in @held_pins { sources[at] = :pin }
+  for step in @steps {
+    sources[step.output] = :relationship(@entries[step.relationship].relationship.name)
+  }
+
+  if @grip is some(grip) { sources[grip.measurement] = :drag }
+  sources
+}
+
+pub fn PlainDrawing.yielded_pins(self) -> List<Measurement> {
+  pinned = @precedence.filter(at => @pins[at] is not none and @grip?.measurement != at)
+  pinned.filter(at => not @held_pins.has(at)).sorted().map(measurement_at)
+}
+
+pub fn PlainDrawing.yielded_relationships(self) -> List<Text> {
+  @entries.filter(entry => not entry.is_met).map(entry => entry.relationship.name)
+}

@@ -1,0 +1,160 @@
+// Makes the same edits to a drawing and to the plain one. Every answer has to be the same, down to
+// the bits of each value, the order of the changes and the names in a refusal.
+import eitherway { Change, Drawing, Formula, Measurement, Refusal, Relationship, Strength, Term }
+import random
+import eitherway/common { equal }
+import ../demo/frame
+import ../engine/plain_drawing { Edit, PlainDrawing }
+
+type Answer = changes(List<Change>) | refused(Refusal)
+
+type Pair {
+  rng: random.Rng,
+  drawing: Drawing = Drawing.new(),
+  plain: PlainDrawing = PlainDrawing.new(),
+  handles: List<Measurement> = [],
+}
+
+fn perform(edit drawing: Drawing, action: Edit) -> List<Change> {
+  match action {
+    :relate([only]) => drawing.relate(only)
+    :relate(added) => drawing.relate_all(added)
+    :unrelate(name) => drawing.unrelate(name)
+    :pin(measurement, value, strength) => drawing.pin(measurement, value, strength)
+    :unpin(measurement) => drawing.unpin(measurement)
+    :drag(measurement, value, strength) => drawing.drag(measurement, value, strength)
+    :release => drawing.release()
+  }
+}
+
+// Gives the plain drawing a measurement that the real one has just made.
+fn Pair.share(edit self, handle: Measurement) {
+  @plain.measure(@drawing.name(handle), @drawing.value(handle))
+  @handles.push(handle)
+}
+
+fn Pair.expect_same(edit self, action: Edit) {
+  answer = Answer.changes(perform(edit @drawing, action)) catch refusal { Answer.refused(refusal) }
+  expected = Answer.changes(@plain.perform(action)) catch refusal { Answer.refused(refusal) }
+  expect answer == expected
+  expect @handles.map(handle => @drawing.value(handle).bits())
+    == @plain.values.map(value => value.bits())
+  expect @handles.map(handle => @drawing.source(handle)) == @plain.sources()
+  expect @drawing.yielded_pins() == @plain.yielded_pins()
+  expect @drawing.yielded_relationships() == @plain.yielded_relationships()
+}
+
+fn Pair.any_handle(edit self) -> Measurement { @handles[@rng.below(@handles.size)] }
+fn Pair.any_strength(edit self) -> Strength { Strength.all[@rng.below(4)] }
+fn Pair.any_value(edit self) -> F64 { [0.0, -0.0, 1.0, -1.0, 2.0, 0.1, 7.0, 1e308][@rng.below(8)] }
+
+fn Pair.measure(edit self) {
+  value = @any_value()
+  handle = @drawing.measure("m{@handles.size}", value)
+  @share(handle)
+}
+
+// The routines don't agree with each other, so it shows if the wrong one is run, or one too many.
+// Members are near each other, which makes for cycles.
+fn Pair.any_relationship(edit self, name: Str) -> Relationship {
+  start = @rng.below(@handles.size - 3)
+  var members = copy @handles[start..].first_items(6)
+  @rng.shuffle(edit members)
+  members.truncate([1, 2, 2, 2, 3, 3, 3, 3, 3, 4][@rng.below(10)])
+  solvable = if @rng.below(3) == 0 { 1 + @rng.below(members.size) } else { members.size }
+  routines = members[..solvable].map(target => {
+    var rest: Formula = F64(@rng.below(5)).formula()
+    for member in members.filter(member => member != target) {
+      rest = match @rng.below(12) {
+        0 => rest.over(member)
+        1 => rest.hypot(member)
+        2 => rest.at_most(member)
+        3 => rest.times(member.atan())
+        else => rest.minus(member)
+      }
+    }
+
+    target.from(rest)
+  })
+
+  Relationship(name, routines, @any_strength())
+}
+
+test "generated drawings give the plain answers" (seed: u64) {
+  var pair = Pair { rng: random.new(seed) }
+  size = 4 + pair.rng.below(20)
+  for _ in 0..size { pair.measure() }
+  for _ in 0..150 {
+    handle = pair.any_handle()
+    strength = pair.any_strength()
+    value = pair.any_value()
+    match pair.rng.below(20) {
+      0..=5 => {
+        count = [0, 1, 1, 1, 1, 1, 2, 4][pair.rng.below(8)]
+        names = List.filled_by(count, _ => "r{pair.rng.below(size)}")
+        added = names.map(name => pair.any_relationship(name))
+        pair.expect_same(:relate(added))
+      }
+      6 => {
+        name = "r{pair.rng.below(size)}"
+        pair.expect_same(:unrelate(name))
+      }
+      7..=9 => pair.expect_same(:pin(handle, value, strength))
+      10..=12 => pair.expect_same(:unpin(handle))
+      13..=14 => pair.expect_same(:release)
+      else => for _ in 0..=pair.rng.below(4) {
+        // Now and then, something else happens in the middle of the drag.
+        if pair.rng.below(30) == 0 { pair.measure() }
+        dragged = if pair.rng.below(8) == 0 { pair.handles[0] } else { handle }
+        next = pair.any_value()
+        pair.expect_same(:drag(dragged, next, strength))
+      }
+    }
+  }
+}
+
+// Draws frames that are tied together, one relationship at a time.
+fn Pair.draw_range(edit self, count: Int) -> List<frame.Frame> {
+  var bikes = List<frame.Frame>()
+  for at in 0..count {
+    bike = frame.measure(edit @drawing, "{at} ")
+    for part in bike.all() { @share(part) }
+    for relationship in frame.relationships(bike, "{at} ") { @expect_same(:relate([relationship])) }
+    if bikes.last() is some(last) {
+      taller = [bike.stack.from(last.stack.plus(2.0)), last.stack.from(bike.stack.minus(2.0))]
+      for tie in [
+        Relationship("{at} reach", equal(last.reach, bike.reach), :medium),
+        Relationship("{at} stack", taller, :medium),
+        Relationship("{at} fork", equal(last.fork, bike.fork), :medium),
+        Relationship("{at} rake", equal(last.rake, bike.rake), :medium),
+      ] {
+        @expect_same(:relate([tie]))
+      }
+    }
+
+    bikes.push(bike)
+  }
+
+  bikes
+}
+
+test "a range of frames gives the plain answers" (seed: u64) {
+  var pair = Pair { rng: random.new(seed) }
+  count = 1 + pair.rng.below(5)
+  _ = pair.draw_range(count)
+  drawn = pair.plain.values
+  for _ in 0..60 {
+    pinned = pair.any_handle()
+    value = drawn[pinned.index] * (0.99 + 0.02 * pair.rng.float())
+    strength = pair.any_strength()
+    is_pinned = pair.rng.below(2) == 0
+    pair.expect_same(if is_pinned { :pin(pinned, value, strength) } else { :unpin(pinned) })
+    dragged = pair.any_handle()
+    for _ in 0..3 {
+      scale = [0.99, 1.0, 1.01, 0.1][pair.rng.below(4)]
+      pair.expect_same(:drag(dragged, drawn[dragged.index] * scale, :strong))
+    }
+
+    pair.expect_same(:release)
+  }
+}
