@@ -3,23 +3,37 @@
 
 type Row { start: u32, solvable_end: u32, end: u32 }
 
+// Says whose an entry is, and links it to the one before it that has the same measurement. Links
+// count entries from 1, so that 0 ends the list.
+type Use { relationship: u32, earlier: u32 }
+
 internal type Graph {
-  internal readonly measurement_count: Size,
   rows: List<Row> = [],
   entries: List<u32> = [],
+  entry_uses: List<Use> = [],
+  latest_uses: List<u32>,  // By measurement.
 }
 
 // A relationship, and the measurement that it has been chosen to solve for.
 internal data Step { relationship: u32, output: u32 }
 
-internal fn Graph.new(measurement_count: Size) -> Graph { Graph { measurement_count } }
+internal fn Graph.new(measurement_count: Size) -> Graph {
+  Graph { latest_uses: List.filled(measurement_count, u32(0)) }
+}
+
+internal fn Graph.add_measurement(edit self) { @latest_uses.push(0) }
 
 // The members are all different, and there's a routine for the first `solvable` of them.
 internal fn Graph.add(edit self, members: [u32], solvable: Size) {
   require 1 <= solvable <= members.size
 
   start = @entries.size
-  @entries.extend(members)
+  for member in members {
+    @entries.push(member)
+    @entry_uses.push(Use { relationship: u32(@rows.size), earlier: @latest_uses[member] })
+    @latest_uses[member] = u32(@entries.size)
+  }
+
   @rows.push(Row {
     start: u32(start),
     solvable_end: u32(start + solvable),
@@ -27,7 +41,42 @@ internal fn Graph.add(edit self, members: [u32], solvable: Size) {
   })
 }
 
+// Keeps the first `count` relationships.
+internal fn Graph.truncate(edit self, count: Size) {
+  first = @rows.get(count) else return
+  for at in reverse Int(first.start)..@entries.size {
+    @latest_uses[@entries[at]] = @entry_uses[at].earlier
+  }
+
+  @entries.truncate(first.start)
+  @entry_uses.truncate(first.start)
+  @rows.truncate(count)
+}
+
+// The later relationships each move down by one.
+internal fn Graph.remove(edit self, relationship: u32) {
+  offset = @rows[relationship].end
+  rows = copy @rows[Int(relationship) + 1..]
+  entries = copy @entries[offset..]
+  @truncate(relationship)
+  for row in rows {
+    @add(entries[row.start - offset..row.end - offset], row.solvable_end - row.start)
+  }
+}
+
+internal fn Graph.measurement_count(self) -> Size { @latest_uses.size }
 internal fn Graph.relationship_count(self) -> Size { @rows.size }
+internal fn Graph.entry_count(self) -> Size { @entries.size }
+
+// Visits the relationships that a measurement is in, the newest first.
+internal inline fn Graph.each_user(self, measurement: u32, visit: fn(u32)) {
+  var link = @latest_uses[measurement]
+  while link != 0 {
+    entry = @entry_uses[link - 1]
+    visit(entry.relationship)
+    link = entry.earlier
+  }
+}
 
 internal fn Graph.members(self, relationship: u32) -> [u32] {
   row = @rows[relationship]
@@ -39,11 +88,11 @@ internal fn Graph.solvable(self, relationship: u32) -> [u32] {
   @entries[row.start..row.solvable_end]
 }
 
-// The graph from the other side: the relationships that each measurement is in.
+// The graph from the other side: the relationships that each measurement is in, oldest first.
 internal type Users { starts: List<u32>, entries: List<u32> }
 
 internal fn Graph.users(self) -> Users {
-  var starts = List.filled(@measurement_count + 1, u32(0))
+  var starts = List.filled(@measurement_count() + 1, u32(0))
   for member in @entries { starts[member] += 1 }
   for at in 1..starts.size { starts[at] += starts[at - 1] }
 

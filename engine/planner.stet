@@ -1,4 +1,5 @@
-// Chooses a direction for each relationship, and an order to run them in.
+// Chooses a direction for each relationship, and an order to run them in, starting from nothing.
+// plan.stet reaches the same answer by repairing the last one, and falls back on this.
 //
 // The caller offers pins and relationships from the strongest to the weakest. Each is taken if it
 // can hold along with all that were taken before it, so a weaker one never displaces a stronger.
@@ -30,10 +31,11 @@ type RelationshipState {
   output: u32? = none,  // None unless the relationship has been taken.
   unknowns: u32,
   is_in_region: Bool = false,
+  was_stuck: Bool = false,
 }
 
 internal type Planner {
-  graph: Graph,
+  graph: read Graph,
   users: Users,
   measurements: List<MeasurementState>,
   relationships: List<RelationshipState>,
@@ -48,11 +50,11 @@ internal type Planner {
 }
 
 // Starts with what's required, and fails if that can't all hold.
-internal fn Planner.new(take graph: Graph, required: [u32], required_pins: [u32]) -> Planner
+internal fn Planner.new(graph: Graph, required: [u32], required_pins: [u32]) -> Planner
     fails Obstacle {
   var planner = Planner {
     users: graph.users(),
-    measurements: List.filled(graph.measurement_count, MeasurementState {}),
+    measurements: List.filled(graph.measurement_count(), MeasurementState {}),
     relationships: List.filled_by(graph.relationship_count(), relationship => {
       RelationshipState { unknowns: u32(graph.members(u32(relationship)).size) }
     }),
@@ -108,6 +110,11 @@ internal fn Planner.finish(take self) -> List<Step> {
   require @measurements.all(measurement => measurement.is_known)
 
   take @steps
+}
+
+// Whether the relationship was among those that couldn't be peeled, for any offer so far.
+internal fn Planner.was_stuck(self, relationship: u32) -> Bool {
+  @relationships[relationship].was_stuck
 }
 
 // Whether its writer has no other measurement to solve for, even if others make room. Then the same
@@ -213,6 +220,7 @@ fn Planner.clear_stuck(edit self) {
   @region.retain(relationship => @relationships[relationship].is_in_region)
   for relationship in @region {
     @relationships[relationship].is_in_region = false
+    @relationships[relationship].was_stuck = true
     for member in @graph.members(relationship) {
       @measurements[member].mentions = 0
       @measurements[member].mentioned_by = 0

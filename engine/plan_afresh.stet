@@ -1,0 +1,74 @@
+// Plans from nothing, when a repair would take too long, or to say why an edit is refused.
+part of plan
+
+// Fails, and changes nothing, if the dragged measurement or anything that's required can't hold.
+internal fn Plan.start_afresh(edit self, graph: Graph, dragged: u32?) fails Obstacle {
+  var required = List<u32>(), required_pins = List<u32>(), offers = List<Offer>()
+  for at, state in reverse @measurements {
+    if state.rank >= required_rank {
+      required_pins.push(u32(at))
+    } else {
+      offers.push(:hold(u32(at)))
+    }
+  }
+
+  for at, state in @relationships {
+    if state.rank >= required_rank {
+      required.push(u32(at))
+    } else if state.rank != withdrawn_rank {
+      offers.push(:relationship(u32(at)))
+    }
+  }
+
+  var planner = Planner.new(graph, required, required_pins)
+
+  // Those that come after the drag don't have to be sorted if it's refused.
+  if dragged is some(measurement) and @rank(measurement) < required_rank {
+    @offer_all(edit planner, offers.filter(offer => @rank_of(offer) > @rank(measurement)))
+    planner.insist_on_pin(measurement)
+    offers.retain(offer => @rank_of(offer) < @rank(measurement))
+  }
+
+  @offer_all(edit planner, offers)
+  @adopt(graph, planner)
+}
+
+fn Plan.rank_of(self, offer: Offer) -> Rank {
+  match offer {
+    :hold(measurement) => @measurements[measurement].rank
+    :relationship(relationship) => @relationships[relationship].rank
+  }
+}
+
+fn Plan.offer_all(self, edit planner: Planner, take offers: List<Offer>) {
+  offers.sort_by_int(offer => @rank_of(offer))
+  for offer in reverse offers {
+    _ = match offer {
+      :hold(measurement) => planner.offer_pin(measurement)
+      :relationship(relationship) => planner.offer_relationship(relationship)
+    }
+  }
+}
+
+fn Plan.adopt(edit self, graph: Graph, take planner: Planner) {
+  @queue = Heap()
+  @stale = Deque()
+  for edit state in @measurements {
+    state = MeasurementState {
+      rank: state.rank,
+      price: force(state.rank),
+      floor: force(state.rank),
+    }
+  }
+
+  for at, edit state in @relationships {
+    state = RelationshipState { rank: state.rank, is_witness: planner.was_stuck(u32(at)) }
+  }
+
+  for step in planner.finish() {
+    @relationships[step.relationship].output = step.output
+    (price, floor) = @labels_for(graph, step)
+    edit state = @measurements[step.output]
+    state = MeasurementState { ..state, price, floor, writer: step.relationship }
+  }
+}
