@@ -8,6 +8,7 @@ pub module
 
 import ./engine/bytecode { Program, are_finite, lists_the_changes }
 import ./engine/formula
+import ./engine/linker { Linker }
 import ./engine/obstacle { Obstacle }
 import ./engine/relationship as relationships
 import ./engine/setup { Entry, Grip, Pin, Plan, Setup }
@@ -59,12 +60,13 @@ pub type Drawing {
   values: List<F64> = [],
   setup: Setup = Setup {},
   plan: Plan = Plan.empty(),
-  program: Program = Program.new(0),  // The plan's bytecode, which a drag replays.
+  program: Program = Program.new(),  // The plan's bytecode, which a drag replays.
+  linker: Linker = Linker.new(),
 }
-  claim are_finite(@values)
-  claim @program.input == @plan.grip?.measurement
+  tested claim are_finite(@values)
+  tested claim @program.input == @plan.grip?.measurement
 
-// The same in all but the program's scratch registers.
+// The same in all but its scratch space.
 spec fn Drawing.is_as_it_was(self, before: Drawing) -> Bool {
   identical(@names, before.names)
     and identical(@values, before.values)
@@ -76,7 +78,7 @@ pub fn Drawing.new() -> Drawing { Drawing {} }
 
 // Adds a measurement. When there's a choice of what to move, later ones move before earlier ones.
 pub fn Drawing.measure(edit self, take name: Text, value: F64) -> Measurement fails Refusal {
-  claim if fails { identical(self, old self) }
+  tested claim if fails { identical(self, old self) }
 
   if not value.is_finite() { fail :not_finite(name) }
   @names.push(name)
@@ -88,16 +90,16 @@ pub fn Drawing.value(self, measurement: Measurement) -> F64 { @values[measuremen
 pub fn Drawing.name(self, measurement: Measurement) -> Str { @names[measurement.index] }
 
 pub fn Drawing.relate(edit self, take relationship: Relationship) -> List<Change> fails Refusal {
-  claim if fails { identical(self, old self) }
-  claim if succeeds { lists_the_changes(result, old @values, @values, none) }
+  tested claim if fails { @is_as_it_was(old self) }
+  tested claim if succeeds { lists_the_changes(result, old @values, @values, none) }
 
   @relate_all([relationship])
 }
 
 // Adds several relationships as one edit, which plans just once.
 pub fn Drawing.relate_all(edit self, take added: List<Relationship>) -> List<Change> fails Refusal {
-  claim if fails { identical(self, old self) }
-  claim if succeeds { lists_the_changes(result, old @values, @values, none) }
+  tested claim if fails { @is_as_it_was(old self) }
+  tested claim if succeeds { lists_the_changes(result, old @values, @values, none) }
 
   var next = @setup, taken = Set.of(@setup.entries.map(entry => entry.relationship.name))
   for relationship in take added {
@@ -110,8 +112,8 @@ pub fn Drawing.relate_all(edit self, take added: List<Relationship>) -> List<Cha
 }
 
 pub fn Drawing.unrelate(edit self, name: Str) -> List<Change> fails Refusal {
-  claim if fails { identical(self, old self) }
-  claim if succeeds { lists_the_changes(result, old @values, @values, none) }
+  tested claim if fails { @is_as_it_was(old self) }
+  tested claim if succeeds { lists_the_changes(result, old @values, @values, none) }
 
   at = @setup.entries.find_where(entry => entry.relationship.name == name)
     else fail :unknown_relationship(name)
@@ -128,8 +130,8 @@ pub fn Drawing.pin(
   value: F64,
   strength: Strength,
 ) -> List<Change> fails Refusal {
-  claim if fails { identical(self, old self) }
-  claim if succeeds { lists_the_changes(result, old @values, @values, none) }
+  tested claim if fails { @is_as_it_was(old self) }
+  tested claim if succeeds { lists_the_changes(result, old @values, @values, none) }
 
   if not value.is_finite() { fail :not_finite(@name(measurement)) }
   var next = @setup
@@ -140,8 +142,8 @@ pub fn Drawing.pin(
 
 // Frees a measurement, which stays where it is until something moves it.
 pub fn Drawing.unpin(edit self, measurement: Measurement) -> List<Change> fails Refusal {
-  claim if fails { identical(self, old self) }
-  claim if succeeds { lists_the_changes(result, old @values, @values, none) }
+  tested claim if fails { @is_as_it_was(old self) }
+  tested claim if succeeds { lists_the_changes(result, old @values, @values, none) }
 
   var next = @setup
   next.pins[measurement.index] = none
@@ -159,12 +161,12 @@ pub fn Drawing.drag(
   value: F64,
   strength: Strength = :strong,
 ) -> List<Change> fails Refusal {
-  claim if fails { @is_as_it_was(old self) }
-  claim if succeeds {
+  tested claim if fails { @is_as_it_was(old self) }
+  tested claim if succeeds {
     lists_the_changes(result, old @values, @values, measurement.index)
   }
 
-  claim if succeeds { identical(@value(measurement), value) }
+  tested claim if succeeds { identical(@value(measurement), value) }
 
   if not value.is_finite() { fail :not_finite(@name(measurement)) }
   grip = Grip { measurement: measurement.index, strength }
@@ -176,8 +178,8 @@ pub fn Drawing.drag(
 
 // Ends a drag, so that whatever gave way to it comes back. Any other edit ends it too.
 pub fn Drawing.release(edit self) -> List<Change> fails Refusal {
-  claim if fails { identical(self, old self) }
-  claim if succeeds { lists_the_changes(result, old @values, @values, none) }
+  tested claim if fails { @is_as_it_was(old self) }
+  tested claim if succeeds { lists_the_changes(result, old @values, @values, none) }
 
   if @plan.grip is none { [] } else { @adopt(@setup) }
 }
@@ -234,19 +236,19 @@ fn Drawing.replay(edit self, value: F64) -> List<Change> fails Refusal {
 // Without a grip, the program doesn't read its input.
 fn Drawing.adopt(edit self, take next: Setup, grip: Grip? = none, input: F64 = 0.0) -> List<Change>
     fails Refusal {
-  claim if fails { identical(self, old self) }
-  claim if succeeds {
+  tested claim if fails { @is_as_it_was(old self) }
+  tested claim if succeeds {
     lists_the_changes(result, old @values, @values, grip?.measurement)
   }
 
   plan = next.plan(grip) catch obstacle { fail refusal_for(obstacle, next) }
-  var program = next.link(plan, @values)
-  program.run(input)
-  if program.impossible() is some(measurement) { fail :impossible(@name(measurement)) }
+  next.link(plan, @values, edit @linker)
+  @linker.program.run(input)
+  if @linker.program.impossible() is some(measurement) { fail :impossible(@name(measurement)) }
   @setup = next
   @setup.mark_met(plan)
   @plan = plan
-  @program = program
+  swap(edit @program, edit @linker.program)
   @program.commit(edit @values)
 }
 

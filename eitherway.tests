@@ -14,6 +14,9 @@ fn sketch() -> Drawing {
   drawing
 }
 
+// All but the scratch space.
+fn Drawing.state(self) -> Drawing { Drawing { ..self, linker: Linker.new() } }
+
 fn change(measurement: Measurement, value: F64) -> Change { Change { measurement, value } }
 
 test "a formula runs from the rider's reach, or from a tube that's already cut" {
@@ -67,12 +70,12 @@ test "a cycle is refused, whether a pin or a relationship closes it" {
   _ = drawing.pin(gap, 200.0, :required)
   var before = drawing
   expect drawing.relate(difference) fails :cycle(["top tube", "gap"])
-  expect drawing == before
+  expect drawing.state() == before.state()
   _ = drawing.unpin(gap)
   _ = drawing.relate(difference)
   before = drawing
   expect drawing.pin(gap, 200.0, :required) fails :cycle(["top tube", "gap"])
-  expect drawing == before
+  expect drawing.state() == before.state()
 }
 
 test "required pins that conflict are refused" {
@@ -80,7 +83,7 @@ test "required pins that conflict are refused" {
   for measurement in [reach, setback] { _ = drawing.pin(measurement, 100.0, :required) }
   before = drawing
   expect drawing.pin(top_tube, 500.0, :required) fails :conflict(["top tube"])
-  expect drawing == before
+  expect drawing.state() == before.state()
 }
 
 test "a triangle that can't close is refused" {
@@ -91,7 +94,7 @@ test "a triangle that can't close is refused" {
   _ = drawing.relate(Relationship("chainstay", right_triangle(stay, drop, rear)))
   before = drawing
   expect drawing.pin(stay, 60.0, :strong) fails :impossible("rear center")
-  expect drawing == before
+  expect drawing.state() == before.state()
 }
 
 test "a relationship that's only turned around isn't run" {
@@ -117,7 +120,7 @@ test "bad numbers and names are refused" {
   ) fails :duplicate_relationship("top tube")
   square = Relationship("square", equal(reach, setback), :weak)
   expect drawing.relate_all([square, square]) fails :duplicate_relationship("square")
-  expect drawing == sketch()
+  expect drawing.state() == sketch().state()
 }
 
 test "a drag returns the others that changed, and leaves them there" {
@@ -163,7 +166,7 @@ test "a drag that would need a cycle is refused" {
   _ = drawing.pin(top_tube, 550.0, :required)
   before = drawing
   expect drawing.drag(gap, 200.0, each(Strength.all)) fails :cycle(["top tube", "gap"])
-  expect drawing == before
+  expect drawing.state() == before.state()
 }
 
 test "a drag can go out of range and come back" {

@@ -15,11 +15,12 @@ type Store { measurement: u32, register: u32 }
 
 // A register that's neither the input nor written by an instruction holds a constant.
 pub type Program {
-  pub readonly input: u32?,  // The measurement that the input stands for, which is never stored.
+  // The measurement that the input stands for, which is never stored.
+  pub readonly input: u32? = none,
   registers: List<F64> = [0.0],
   code: List<Instruction> = [],
   stores: List<Store> = [],
-  is_stored: List<Bool>,  // By measurement.
+  is_stored: List<Bool> = [],  // By measurement.
 }
   // Instructions write ever higher registers and read only lower ones. So no register is written
   // twice, or read before it's written.
@@ -39,8 +40,18 @@ pub type Program {
       and every earlier in 0..at { @stores[earlier].measurement != store.measurement }
   }
 
-pub fn Program.new(measurement_count: Size, input: u32? = none) -> Program {
-  Program { input, is_stored: List.filled(measurement_count, false) }
+pub fn Program.new() -> Program { Program {} }
+
+// Empties the program, and keeps its memory.
+internal fn Program.reset(edit self, measurement_count: Size, input: u32?) {
+  claim @input == input
+
+  for store in @stores { @is_stored[store.measurement] = false }
+  @is_stored.grow_to(measurement_count, false)
+  @stores.clear()
+  @code.clear()
+  @registers.truncate(1)
+  @input = input
 }
 
 // Whether the code so far gives the measurement a new value.

@@ -3,24 +3,31 @@
 // Whatever doesn't depend on the input is worked out here, once, and routines share any work that
 // they have in common. Operations are never reordered, so the answers are exactly the formulas'.
 import ./bytecode { Program, input_register }
-import ./formula { Formula, Op, compute }
+import ./formula { Op, compute }
+import ./packed { each_token }
 
 type Operand = constant(F64) | register(u32)
 
-internal type Linker {
-  program: Program,
-  operands: List<Operand>,           // Where each measurement's latest value is.
+// It's used again for each program, so that linking takes no time for what an edit leaves alone.
+pub type Linker {
+  pub program: Program = Program.new(),
+  operands: List<Operand> = [],      // By measurement, and only valid for those that are updated.
   constants: Map<u64, u32> = Map(),  // The key is the number's bits.
   results: Map<(Op, u32, u32), u32> = Map(),
   stack: List<Operand> = [],
 }
 
-// A measurement that the program doesn't write is taken to keep the value that it has here.
-// Routines read the measurement `input` from the program's input.
-internal fn Linker.new(values: [F64], input: u32?) -> Linker {
-  var operands = values.map(value => Operand.constant(value))
-  if input is some(measurement) { operands[measurement] = :register(input_register) }
-  Linker { program: Program.new(values.size, input), operands }
+pub fn Linker.new() -> Linker { Linker {} }
+
+// Routines will read the measurement `input` from the program's input.
+internal fn Linker.start(edit self, measurement_count: Size, input: u32?) {
+  @program.reset(measurement_count, input)
+  @operands.grow_to(measurement_count, :register(input_register))
+  if input is some(measurement) {
+    @operands[measurement] = :register(input_register)
+    @constants.clear()
+    @results.clear()
+  }
 }
 
 internal fn Linker.has_updated(self, measurement: u32) -> Bool { @program.updates(measurement) }
@@ -29,10 +36,11 @@ internal fn Linker.set(edit self, measurement: u32, value: F64) {
   @store(measurement, :constant(value))
 }
 
-internal fn Linker.solve(edit self, measurement: u32, formula: Formula) {
-  for token in formula.tokens {
+// A member that the program doesn't update is taken to keep what it has in `values`.
+internal fn Linker.solve(edit self, output: u32, formulas: [u8], members: [u32], values: [F64]) {
+  each_token(formulas, members, output, token => {
     operand: Operand = match token {
-      :measurement(index) => @operands[index]
+      :measurement(at) => if @program.updates(at) { @operands[at] } else { :constant(values[at]) }
       :number(number) => :constant(number)
       :apply(op) => {
         right = @pop()
@@ -42,13 +50,11 @@ internal fn Linker.solve(edit self, measurement: u32, formula: Formula) {
     }
 
     @stack.push(operand)
-  }
+  })
 
   answer = @pop()
-  @store(measurement, answer)
+  @store(output, answer)
 }
-
-internal fn Linker.finish(take self) -> Program { take @program }
 
 fn Linker.pop(edit self) -> Operand {
   @stack.pop() else panic("a formula has an operand for each operation")

@@ -1,6 +1,7 @@
 import ./bytecode { Change }
-import ./formula { Term, Token, measurement_at }
+import ./formula { Formula, Term, Token, measurement_at }
 import ./plain { evaluate }
+import ./relationship { Relationship }
 
 const names: List<Text> = ["a", "b", "c", "d"]
 const a = measurement_at(0)
@@ -8,11 +9,24 @@ const b = measurement_at(1)
 const c = measurement_at(2)
 const d = measurement_at(3)
 
+// The input stands for measurement 0.
+fn started() -> Linker {
+  var linker = Linker.new()
+  linker.start(4, input: 0)
+  linker
+}
+
+fn Linker.add(edit self, output: u32, take formula: Formula, values: [F64]) {
+  routine = Relationship("routine", [measurement_at(output).from(formula)])
+  @solve(output, routine.formulas, routine.members, values)
+}
+
 test "work that doesn't depend on the input is done once, and common work is shared" {
-  var linker = Linker.new([1.0, 9.0, 0.0, 0.0], input: 0)
-  linker.solve(2, a.times(2.0).sin().plus(b.sqrt()))
-  linker.solve(3, c.over(a.times(2.0).sin()))
-  expect linker.finish().listing(names) == [
+  values = [1.0, 9.0, 0.0, 0.0]
+  var linker = started()
+  linker.add(2, a.times(2.0).sin().plus(b.sqrt()), values)
+  linker.add(3, c.over(a.times(2.0).sin()), values)
+  expect linker.program.listing(names) == [
     "r1 = multiply input, 2",
     "r2 = sin r1",
     "r3 = add r2, 3",
@@ -23,21 +37,22 @@ test "work that doesn't depend on the input is done once, and common work is sha
 }
 
 test "a commit returns only the values that differ" {
-  var values = [1.0, 2.0, 3.0, 4.0], linker = Linker.new(values, input: 0)
+  var values = [1.0, 2.0, 3.0, 4.0], linker = started()
   linker.set(1, 2.0)
-  linker.solve(2, a.at_most(3.0))
-  linker.solve(3, a.plus(b))
-  var program = linker.finish()
+  linker.add(2, a.at_most(3.0), values)
+  linker.add(3, a.plus(b), values)
+  var program = take linker.program
   program.run(8.0)
   expect program.commit(edit values) == [Change { measurement: d, value: 10.0 }]
   expect values == [1.0, 2.0, 3.0, 10.0]
 }
 
 test "the first impossible value is found, and doesn't spoil the next run" {
-  var linker = Linker.new([1.0, 1.0, 1.0, 1.0], input: 0)
-  linker.solve(1, a.sqrt())
-  linker.solve(2, 1.0.over(b))
-  var program = linker.finish()
+  values = [1.0, 1.0, 1.0, 1.0]
+  var linker = started()
+  linker.add(1, a.sqrt(), values)
+  linker.add(2, 1.0.over(b), values)
+  var program = take linker.program
   program.run(-1.0)
   expect program.impossible() == b
   program.run(0.0)
@@ -73,10 +88,10 @@ test "bytecode gives exactly the formulas' answers, run after run" (
 ) {
   for_c = formula_of(first, 2)
   for_d = formula_of(second + first, 3)
-  var values = [0.0, fixed, 0.0, 0.0], linker = Linker.new(values, input: 0)
-  linker.solve(2, for_c)
-  linker.solve(3, for_d)
-  var program = linker.finish()
+  var values = [0.0, fixed, 0.0, 0.0], linker = started()
+  linker.add(2, for_c, values)
+  linker.add(3, for_d, values)
+  var program = take linker.program
   for input in inputs {
     var expected = [input, fixed, 0.0, 0.0]
     expected[2] = evaluate(for_c, expected)

@@ -1,5 +1,13 @@
 // The plain way to work out a formula, which the bytecode is tested against.
-import ./formula { Formula, compute }
+import ./formula { Formula, Token, compute }
+import ./packed { each_token }
+import ./relationship { Relationship }
+
+pub fn formula_for(relationship: Relationship, output: u32) -> Formula {
+  var tokens = List<Token>()
+  each_token(relationship.formulas, relationship.members, output, token => tokens.push(token))
+  Formula { tokens }
+}
 
 pub fn evaluate(formula: Formula, values: [F64]) -> F64 {
   var stack = List<F64>()

@@ -4,7 +4,7 @@ import ../eitherway { Change, Refusal, Source }
 import ./formula { Measurement, measurement_at }
 import ./graph { Graph, Step }
 import ./obstacle { Obstacle }
-import ./plain { evaluate }
+import ./plain { evaluate, formula_for }
 import ./planner { Planner }
 import ./relationship { Relationship, Strength }
 
@@ -105,7 +105,7 @@ fn PlainDrawing.touch(edit self, measurement: u32) {
 fn PlainDrawing.plan(edit self) fails Obstacle {
   var graph = Graph.new(@pins.size)
   for entry in @entries {
-    graph.add(entry.relationship.members, entry.relationship.formulas.size)
+    graph.add(entry.relationship.members, entry.relationship.target_count)
   }
 
   @held_pins = @pins_of(:required)
@@ -165,7 +165,7 @@ fn PlainDrawing.disturb(edit self) -> List<Change> {
 fn PlainDrawing.run(edit self) -> List<Change> fails Refusal {
   var changes = List<Change>()
   for step in @disturbed {
-    value = evaluate(@entries[step.relationship].relationship.formula_for(step.output), @values)
+    value = evaluate(formula_for(@entries[step.relationship].relationship, step.output), @values)
     if not value.is_finite() { fail :impossible(@names[step.output].value) }
     if value != @values[step.output] {
       changes.push(Change { measurement: measurement_at(step.output), value })

@@ -1,5 +1,6 @@
 // A relationship between measurements, with one routine for each that it can solve for.
-import ./formula { Formula, Measurement, Routine }
+import ./formula { Measurement, Routine }
+import ./packed { pack }
 
 // How hard a pin, a drag or a relationship insists. What's required never gives way.
 pub type Strength = required | strong | medium | weak
@@ -22,8 +23,9 @@ Flaw is Shown {
 pub type Relationship {
   pub readonly name: Text,
   pub readonly strength: Strength,
-  internal readonly members: List<u32>,  // The targets come first, in the order of `formulas`.
-  internal readonly formulas: List<Formula>,
+  internal readonly members: List<u32>,  // The targets come first, in the order of the routines.
+  internal readonly target_count: Size,
+  internal readonly formulas: List<u8>,  // As packed.stet lays them out.
 }
 
 // The routines should all be rearrangements of one equation. A measurement that's read but has no
@@ -48,10 +50,12 @@ pub fn Relationship.new(
     }
   }
 
-  formulas = routines.map(routine => routine.formula)
-  Relationship { name, strength, members: members.keys(), formulas }
-}
-
-internal fn Relationship.formula_for(self, output: u32) -> read Formula {
-  @formulas[@members.find(output) else panic("the planner chooses among the members")]
+  formulas = pack(routines, members)
+  Relationship {
+    name,
+    strength,
+    members: members.into_list(),
+    target_count: routines.size,
+    formulas,
+  }
 }

@@ -1,7 +1,6 @@
 // What the user has asked for, and how that becomes a plan and then a program.
 import ./graph { Graph, Step }
 import ./linker { Linker }
-import ./bytecode { Program }
 import ./obstacle { Obstacle }
 import ./planner { Planner }
 import ./relationship { Relationship, Strength }
@@ -124,7 +123,7 @@ fn Setup.propose(self, grip: Grip?) -> Plan fails Obstacle {
 fn Setup.graph(self) -> Graph {
   var graph = Graph.new(@pins.size)
   for entry in @entries {
-    graph.add(entry.relationship.members, entry.relationship.formulas.size)
+    graph.add(entry.relationship.members, entry.relationship.target_count)
   }
 
   graph
@@ -145,10 +144,10 @@ fn Setup.relationships_of(self, strength: Strength) -> List<u32> {
 
 // Joins the routines that the edit disturbs. The others are left out, and not only for speed:
 // turning one around could round differently, or pick the other root, and move what nobody touched.
-pub fn Setup.link(self, plan: Plan, values: [F64]) -> Program {
-  claim result.input == plan.grip?.measurement
+pub fn Setup.link(self, plan: Plan, values: [F64], edit linker: Linker) {
+  tested claim linker.program.input == plan.grip?.measurement
 
-  var linker = Linker.new(values, plan.grip?.measurement)
+  linker.start(values.size, plan.grip?.measurement)
   for measurement in plan.held_pins {
     pin = @pins[measurement] else panic("only a pin can be held")
     if pin.value != values[measurement] { linker.set(measurement, pin.value) }
@@ -157,11 +156,9 @@ pub fn Setup.link(self, plan: Plan, values: [F64]) -> Program {
   for step in plan.steps {
     entry = @entries[step.relationship]
     if not entry.is_met or entry.relationship.members.any(member => linker.has_updated(member)) {
-      linker.solve(step.output, entry.relationship.formula_for(step.output))
+      linker.solve(step.output, entry.relationship.formulas, entry.relationship.members, values)
     }
   }
-
-  linker.finish()
 }
 
 // Records that the plan has been carried out.
