@@ -9,9 +9,10 @@ pub module
 import ./engine/bytecode { Program, are_finite, lists_the_changes }
 import ./engine/formula
 import ./engine/linker { Linker }
+import ./engine/network { Network }
 import ./engine/obstacle { Obstacle }
 import ./engine/relationship as relationships
-import ./engine/setup { Entry, Grip, Pin, Plan, Setup }
+import ./engine/setup { Amendment, Grip, Pin, Setup }
 
 pub type Measurement = formula.Measurement
 pub type Formula = formula.Formula
@@ -58,20 +59,19 @@ pub type Source = drag | pin | relationship(Text) | free
 pub type Drawing {
   names: List<Text> = [],
   values: List<F64> = [],
-  setup: Setup = Setup {},
-  plan: Plan = Plan.empty(),
+  setup: Setup = Setup.new(),
+  network: Network = Network.new(),
   program: Program = Program.new(),  // The plan's bytecode, which a drag replays.
   linker: Linker = Linker.new(),
 }
   tested claim are_finite(@values)
-  tested claim @program.input == @plan.grip?.measurement
+  tested claim @program.input == @setup.grip?.measurement
 
 // The same in all but its scratch space.
 spec fn Drawing.is_as_it_was(self, before: Drawing) -> Bool {
   identical(@names, before.names)
     and identical(@values, before.values)
     and identical(@setup, before.setup)
-    and identical(@plan, before.plan)
 }
 
 pub fn Drawing.new() -> Drawing { Drawing {} }
@@ -83,7 +83,9 @@ pub fn Drawing.measure(edit self, take name: Text, value: F64) -> Measurement fa
   if not value.is_finite() { fail :not_finite(name) }
   @names.push(name)
   @values.push(value)
-  formula.measurement_at(@setup.add_measurement())
+  @setup.add_measurement()
+  @network.add_measurement()
+  formula.measurement_at(u32(@values.size - 1))
 }
 
 pub fn Drawing.value(self, measurement: Measurement) -> F64 { @values[measurement.index] }
@@ -101,25 +103,16 @@ pub fn Drawing.relate_all(edit self, take added: List<Relationship>) -> List<Cha
   tested claim if fails { @is_as_it_was(old self) }
   tested claim if succeeds { lists_the_changes(result, old @values, @values, none) }
 
-  var next = @setup, taken = Set.of(@setup.entries.map(entry => entry.relationship.name))
-  for relationship in take added {
-    if taken.has(relationship.name) { fail :duplicate_relationship(relationship.name) }
-    taken.add(relationship.name)
-    next.entries.push(Entry { relationship: Frozen.of(relationship) })
-  }
-
-  @adopt(next)
+  if @repeated_name(added) is some(name) { fail :duplicate_relationship(name) }
+  @adopt(:relate(added))
 }
 
 pub fn Drawing.unrelate(edit self, name: Str) -> List<Change> fails Refusal {
   tested claim if fails { @is_as_it_was(old self) }
   tested claim if succeeds { lists_the_changes(result, old @values, @values, none) }
 
-  at = @setup.entries.find_where(entry => entry.relationship.name == name)
-    else fail :unknown_relationship(name)
-  var next = @setup
-  next.entries.remove(at)
-  @adopt(next)
+  at = @setup.names.position(name) else fail :unknown_relationship(name)
+  @adopt(:unrelate(u32(at)))
 }
 
 // Holds a measurement at a value, in place of any pin that it had. A pin that has to give way is
@@ -134,10 +127,7 @@ pub fn Drawing.pin(
   tested claim if succeeds { lists_the_changes(result, old @values, @values, none) }
 
   if not value.is_finite() { fail :not_finite(@name(measurement)) }
-  var next = @setup
-  next.pins[measurement.index] = Pin { value, strength }
-  next.touch(measurement.index)
-  @adopt(next)
+  @adopt(:pin(measurement.index, Pin { value, strength }))
 }
 
 // Frees a measurement, which stays where it is until something moves it.
@@ -145,9 +135,7 @@ pub fn Drawing.unpin(edit self, measurement: Measurement) -> List<Change> fails 
   tested claim if fails { @is_as_it_was(old self) }
   tested claim if succeeds { lists_the_changes(result, old @values, @values, none) }
 
-  var next = @setup
-  next.pins[measurement.index] = none
-  @adopt(next)
+  @adopt(:unpin(measurement.index))
 }
 
 // Moves a measurement, and returns all the others that changed. The first call plans, and further
@@ -170,9 +158,9 @@ pub fn Drawing.drag(
 
   if not value.is_finite() { fail :not_finite(@name(measurement)) }
   grip = Grip { measurement: measurement.index, strength }
-  changes = if @plan.grip == grip { @replay(value) } else { @begin_drag(grip, value) }
+  changes = if @setup.grip == grip { @replay(value) } else { @begin_drag(grip, value) }
   @values[measurement.index] = value
-  if edit @setup.pins[measurement.index] is some(pin) { pin.value = value }
+  @setup.move_pin(measurement.index, value)
   changes
 }
 
@@ -181,24 +169,25 @@ pub fn Drawing.release(edit self) -> List<Change> fails Refusal {
   tested claim if fails { @is_as_it_was(old self) }
   tested claim if succeeds { lists_the_changes(result, old @values, @values, none) }
 
-  if @plan.grip is none { [] } else { @adopt(@setup) }
+  if @setup.grip is none { [] } else { @adopt(:release) }
 }
 
 pub fn Drawing.source(self, measurement: Measurement) -> Source {
   require measurement.index < @values.size
 
-  if @plan.grip?.measurement == measurement.index { return :drag }
-  if @plan.held_pins.has(measurement.index) { return :pin }
-  writer = @plan.writer_of(measurement.index) else return :free
-  :relationship(@setup.entries[writer].relationship.name)
+  if @setup.grip?.measurement == measurement.index { return :drag }
+  if @network.writer(measurement.index) is some(writer) {
+    return :relationship(@setup.names.key_at(writer))
+  }
+
+  if @setup.pins[measurement.index] is none { :free } else { :pin }
 }
 
 // The measurements whose pins have given way, oldest measurement first.
 pub fn Drawing.yielded_pins(self) -> List<Measurement> {
-  held = Set.of(@plan.held_pins)
   var yielded = List<Measurement>()
   for at, pin in @setup.pins {
-    if pin is not none and not held.has(u32(at)) and @plan.grip?.measurement != u32(at) {
+    if (pin is not none) & (@network.writer(u32(at)) is not none) {
       yielded.push(formula.measurement_at(u32(at)))
     }
   }
@@ -208,12 +197,30 @@ pub fn Drawing.yielded_pins(self) -> List<Measurement> {
 
 // The names of the relationships that have given way, oldest first.
 pub fn Drawing.yielded_relationships(self) -> List<Text> {
-  @setup.entries.filter(entry => not entry.is_met).map(entry => entry.relationship.name)
+  var yielded = List<Text>()
+  for at in 0..@setup.names.size {
+    if not @network.holds(u32(at)) { yielded.push(@setup.names.key_at(at)) }
+  }
+
+  yielded
 }
 
 // The bytecode that the current drag replays, for people to read. It's empty if there's no drag.
 pub fn Drawing.listing(self) -> List<Text> {
-  if @plan.grip is none { [] } else { @program.listing(@names) }
+  if @setup.grip is none { [] } else { @program.listing(@names) }
+}
+
+// Returns the first name that's taken, by the drawing's relationships or by an earlier one of
+// these.
+fn Drawing.repeated_name(self, added: [Relationship]) -> Text? {
+  var seen = Set<Text>()
+  for relationship in added {
+    if @setup.names.has(relationship.name) or (added.size > 1 and not seen.add(relationship.name)) {
+      return relationship.name
+    }
+  }
+
+  none
 }
 
 fn Drawing.begin_drag(edit self, grip: Grip, value: F64) -> List<Change> fails Refusal {
@@ -221,9 +228,7 @@ fn Drawing.begin_drag(edit self, grip: Grip, value: F64) -> List<Change> fails R
     fail :pinned(@names[grip.measurement])
   }
 
-  var next = @setup
-  next.touch(grip.measurement)
-  @adopt(next, grip, value)
+  @adopt(:drag(grip), value)
 }
 
 fn Drawing.replay(edit self, value: F64) -> List<Change> fails Refusal {
@@ -232,29 +237,38 @@ fn Drawing.replay(edit self, value: F64) -> List<Change> fails Refusal {
   @program.commit(edit @values)
 }
 
-// Every edit that needs a new plan ends here, and nothing is changed until nothing more can fail.
-// Without a grip, the program doesn't read its input.
-fn Drawing.adopt(edit self, take next: Setup, grip: Grip? = none, input: F64 = 0.0) -> List<Change>
-    fails Refusal {
+// Every edit that needs a new plan ends here. Only the network is changed while the edit can still
+// fail. Unless it's a drag, the program doesn't read its input.
+fn Drawing.adopt(edit self, amendment: Amendment, input: F64 = 0.0) -> List<Change> fails Refusal {
   tested claim if fails { @is_as_it_was(old self) }
   tested claim if succeeds {
-    lists_the_changes(result, old @values, @values, grip?.measurement)
+    lists_the_changes(result, old @values, @values, amendment.grip()?.measurement)
   }
 
-  plan = next.plan(grip) catch obstacle { fail refusal_for(obstacle, next) }
-  next.link(plan, @values, edit @linker)
-  @linker.program.run(input)
-  if @linker.program.impossible() is some(measurement) { fail :impossible(@name(measurement)) }
-  @setup = next
-  @setup.mark_met(plan)
-  @plan = plan
+  @try_out(amendment, input) catch refusal {
+    @network.take_back(@setup, amendment)
+    fail refusal
+  }
+
+  @network.accept(amendment)
+  @setup.amend(amendment)
   swap(edit @program, edit @linker.program)
   @program.commit(edit @values)
 }
 
-fn refusal_for(obstacle: Obstacle, refused: Setup) -> Refusal {
+fn Drawing.try_out(edit self, amendment: Amendment, input: F64) fails Refusal {
+  @network.propose(@setup, amendment) catch obstacle {
+    fail refusal_for(obstacle, @setup, amendment)
+  }
+
+  @network.link(@setup, amendment, @values, edit @linker)
+  @linker.program.run(input)
+  if @linker.program.impossible() is some(measurement) { fail :impossible(@name(measurement)) }
+}
+
+fn refusal_for(obstacle: Obstacle, before: Setup, refused: Amendment) -> Refusal {
   match obstacle {
-    :cycle(found) => :cycle(found.map(at => refused.entries[at].relationship.name))
-    :conflict(found) => :conflict(found.map(at => refused.entries[at].relationship.name))
+    :cycle(found) => :cycle(found.map(at => before.name(refused, at)))
+    :conflict(found) => :conflict(found.map(at => before.name(refused, at)))
   }
 }

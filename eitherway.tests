@@ -14,8 +14,25 @@ fn sketch() -> Drawing {
   drawing
 }
 
-// All but the scratch space.
-fn Drawing.state(self) -> Drawing { Drawing { ..self, linker: Linker.new() } }
+// All but the scratch space. The network has some of its own, so it's judged by what it shows.
+data State {
+  values: List<F64>,
+  asked: Setup,
+  program: Program,
+  sources: List<Source>,
+  yielded: List<Text>,
+}
+
+fn Drawing.state(self) -> State {
+  sources = List.filled_by(@values.size, at => @source(formula.measurement_at(u32(at))))
+  State {
+    values: @values,
+    asked: @setup,
+    program: @program,
+    sources,
+    yielded: @yielded_relationships(),
+  }
+}
 
 fn change(measurement: Measurement, value: F64) -> Change { Change { measurement, value } }
 

@@ -83,6 +83,11 @@ internal fn Graph.members(self, relationship: u32) -> [u32] {
   @entries[row.start..row.end]
 }
 
+internal spec fn Graph.mentions(self, relationship: u32, measurement: u32) -> Bool {
+  row = @rows.get(relationship) else return false
+  row.start <= row.end <= @entries.size and @entries[row.start..row.end].has(measurement)
+}
+
 internal fn Graph.solvable(self, relationship: u32) -> [u32] {
   row = @rows[relationship]
   @entries[row.start..row.solvable_end]

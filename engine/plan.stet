@@ -12,9 +12,9 @@
 import ./graph { Graph, Step }
 import ./obstacle { Obstacle }
 import ./planner { Planner }
-import ./rank { Rank, required_rank, top_rank, withdrawn_rank }
+import ./rank { Rank, required_rank, stamp_of, top_rank, withdrawn_rank }
 
-part plan_afresh, plan_search
+part plan_afresh, plan_order, plan_search
 
 type Offer = hold(u32) | relationship(u32)
 type Queued { rank: Rank, offer: Offer }
@@ -35,7 +35,8 @@ type MeasurementState {
 
 type RelationshipState {
   rank: Rank,
-  output: u32? = none,  // With none, it has given way.
+  output: u32? = none,   // With none, it has given way.
+  is_met: Bool = false,  // Whether the values agreed with it at the last `settle`.
   is_witness: Bool = false,
   is_queued: Bool = false,
   is_stale: Bool = false,
@@ -49,6 +50,11 @@ internal type Plan {
   stale: Deque<u32> = Deque(),  // Relationships whose outputs may need a new price and floor.
   budget: Int = 0,              // How many more relationships this repair may visit.
 
+  // The measurements that may have come to hold since `settle`, and the relationships that may have
+  // given way or come back. Either may have repeats.
+  internal readonly newly_held: List<u32> = [],
+  turned: List<u32> = [],
+
   // These are only kept to reuse their memory.
   turns: List<Turn> = [],
   region: List<u32> = [],
@@ -60,6 +66,10 @@ internal fn Plan.new() -> Plan { Plan {} }
 internal fn Plan.rank(self, measurement: u32) -> Rank { @measurements[measurement].rank }
 internal fn Plan.writer(self, measurement: u32) -> u32? { @measurements[measurement].writer }
 internal fn Plan.output(self, relationship: u32) -> u32? { @relationships[relationship].output }
+
+internal spec fn Plan.is_held(self, measurement: u32) -> Bool {
+  measurement < @measurements.size and @measurements[measurement].writer is none
+}
 
 internal fn Plan.add_measurement(edit self, rank: Rank) {
   @measurements.push(MeasurementState { rank, price: force(rank), floor: force(rank) })
@@ -74,6 +84,7 @@ internal fn Plan.add_relationship(edit self, rank: Rank) {
 internal fn Plan.set_rank(edit self, graph: Graph, measurement: u32, rank: Rank) {
   before = replace(edit @measurements[measurement].rank, rank)
   if @measurements[measurement].writer is none {
+    @newly_held.push(measurement)
     @label(graph, measurement, force(rank), force(rank))
   } else if rank > before {
     @queue_hold(measurement)

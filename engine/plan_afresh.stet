@@ -53,7 +53,8 @@ fn Plan.offer_all(self, edit planner: Planner, take offers: List<Offer>) {
 fn Plan.adopt(edit self, graph: Graph, take planner: Planner) {
   @queue = Heap()
   @stale = Deque()
-  for edit state in @measurements {
+  for at, edit state in @measurements {
+    if state.writer is not none { @newly_held.push(u32(at)) }
     state = MeasurementState {
       rank: state.rank,
       price: force(state.rank),
@@ -62,13 +63,22 @@ fn Plan.adopt(edit self, graph: Graph, take planner: Planner) {
   }
 
   for at, edit state in @relationships {
-    state = RelationshipState { rank: state.rank, is_witness: planner.was_stuck(u32(at)) }
+    state = RelationshipState {
+      rank: state.rank,
+      is_met: state.is_met,
+      is_witness: planner.was_stuck(u32(at)),
+    }
   }
 
+  // allow(slow-guard): `finish` makes one pass over the measurements, as this function does.
   for step in planner.finish() {
     @relationships[step.relationship].output = step.output
     (price, floor) = @labels_for(graph, step)
     edit state = @measurements[step.output]
     state = MeasurementState { ..state, price, floor, writer: step.relationship }
+  }
+
+  for at, state in @relationships {
+    if state.is_met != (state.output is not none) { @turned.push(u32(at)) }
   }
 }

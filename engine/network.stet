@@ -1,0 +1,212 @@
+// Keeps the graph and its plan in step with the setup, and turns an amendment into a program.
+//
+// An amendment is tried in place by `propose`, which has to be followed by `accept` or `take_back`.
+import ./graph { Graph, Step }
+import ./linker { Linker }
+import ./obstacle { Obstacle }
+import ./plan { Plan }
+import ./rank {
+  Rank, first_stamp, measurement_rank, relationship_rank, stamp_of, untouched_stamp, withdrawn_rank,
+}
+import ./relationship { Strength }
+import ./setup { Amendment, Setup }
+
+pub type Network {
+  graph: Graph = Graph.new(0),
+  plan: Plan = Plan.new(),
+  last_stamp: Int = first_stamp,
+
+  // What the latest amendment replaced: measurements' ranks, and that of a removed relationship.
+  old_ranks: List<(u32, Rank)> = [],
+  removed_rank: Rank = withdrawn_rank,
+
+  // These are only kept to reuse their memory.
+  moved: List<u32> = [],
+  steps: List<Step> = [],
+  is_used: List<Bool> = [],  // By measurement, and all false between checks.
+}
+
+pub fn Network.new() -> Network { Network {} }
+
+pub fn Network.add_measurement(edit self) {
+  @plan.add_measurement(untouched_stamp(u32(@graph.measurement_count())))
+  @graph.add_measurement()
+  @is_used.push(false)
+}
+
+// Returns the relationship that solves for a measurement.
+pub fn Network.writer(self, measurement: u32) -> u32? { @plan.writer(measurement) }
+pub fn Network.holds(self, relationship: u32) -> Bool { @plan.output(relationship) is not none }
+
+// Fails if the drag or anything that's required can't hold.
+pub fn Network.propose(edit self, setup: Setup, amendment: Amendment) fails Obstacle {
+  @old_ranks.clear()
+  if setup.grip is some(ended) {
+    @rerank(ended.measurement, setup.pins[ended.measurement]?.strength)
+  }
+
+  match amendment {
+    :relate(added) => for relationship in added {
+      @last_stamp += 1
+      @graph.add(relationship.members, relationship.target_count)
+      @plan.add_relationship(relationship_rank(relationship.strength, @last_stamp))
+    }
+    :unrelate(at) => @removed_rank = @plan.set_relationship_rank(@graph, at, withdrawn_rank)
+    :pin(measurement, pin) => @rerank(measurement, pin.strength, is_touched: true)
+    :unpin(measurement) => @rerank(measurement, none)
+    :drag(grip) => @rerank(grip.measurement, grip.strength, is_touched: true)
+    :release => {}
+  }
+
+  if not (@repair() and @grants(setup, amendment)) {
+    @plan.start_afresh(@graph, amendment.grip()?.measurement)
+  }
+}
+
+pub fn Network.accept(edit self, amendment: Amendment) {
+  @plan.settle()
+  if amendment is :unrelate(relationship) {
+    @plan.remove(relationship)
+    @graph.remove(relationship)
+  }
+}
+
+// There's only one right plan for a set of ranks, so restoring those restores it.
+pub fn Network.take_back(edit self, setup: Setup, amendment: Amendment) {
+  for (measurement, rank) in reverse @old_ranks { @plan.set_rank(@graph, measurement, rank) }
+  if amendment is :unrelate(at) { _ = @plan.set_relationship_rank(@graph, at, @removed_rank) }
+  for added in setup.names.size..@graph.relationship_count() {
+    _ = @plan.set_relationship_rank(@graph, u32(added), withdrawn_rank)
+  }
+
+  if not @repair() {
+    @plan.start_afresh(@graph, none) catch _ { panic("these offers had a plan before") }
+  }
+
+  @plan.settle()
+  @plan.truncate(setup.names.size)
+  @graph.truncate(setup.names.size)
+}
+
+fn Network.rerank(edit self, measurement: u32, strength: Strength?, is_touched: Bool = false) {
+  rank = @plan.rank(measurement)
+  @old_ranks.push((measurement, rank))
+  @last_stamp += 1
+  stamp = if is_touched { @last_stamp } else { stamp_of(rank) }
+  @plan.set_rank(@graph, measurement, measurement_rank(strength, stamp))
+}
+
+// Gives up after about as long as it would take to plan afresh.
+fn Network.repair(edit self) -> Bool { @plan.repair(@graph, 2 * @graph.entry_count() + 32) }
+
+// Whether all that the amendment insists on holds. What was required before it never gives way.
+fn Network.grants(self, setup: Setup, amendment: Amendment) -> Bool {
+  match amendment {
+    :relate(added) => {
+      for at, relationship in added {
+        if relationship.strength == :required and not @holds(u32(setup.names.size + at)) {
+          return false
+        }
+      }
+
+      true
+    }
+    :pin(measurement, pin) => pin.strength != :required or @writer(measurement) is none
+    :drag(grip) => @writer(grip.measurement) is none
+    :unrelate(_) | :unpin(_) | :release => true
+  }
+}
+
+// Joins the routines that the edit disturbs. The others are left out, and not only for speed:
+// turning one around could round differently, or pick the other root, and move what nobody touched.
+pub fn Network.link(
+  edit self,
+  setup: Setup,
+  amendment: Amendment,
+  values: [F64],
+  edit linker: Linker,
+) {
+  tested claim linker.program.input == amendment.grip()?.measurement
+
+  dragged = amendment.grip()?.measurement
+  linker.start(values.size, dragged)
+  @moved.clear()
+  for at in @plan.newly_held {
+    pin = setup.pin(amendment, at) else continue
+    if pin.value != values[at] and @plan.writer(at) is none and dragged != at { @moved.push(at) }
+  }
+
+  if @moved.size > 1 {
+    @moved.sort_by_int(at => -@plan.rank(at))
+    @moved.dedup()
+  }
+
+  for at in @moved {
+    linker.set(at, setup.pin(amendment, at)?.value else panic("it has a pin"))
+  }
+
+  @order(dragged)
+  for step in @steps {
+    formulas = setup.formulas(amendment, step.relationship)
+    linker.solve(step.output, formulas, @graph.members(step.relationship), values)
+  }
+}
+
+fn Network.order(edit self, dragged: u32?) {
+  tested claim is_in_order(@graph, @plan, @steps, dragged)
+
+  @plan.list_disturbed(@graph, @moved, dragged, edit @steps)
+  if not check_order(@graph, @plan, @steps, dragged, edit @is_used) {
+    panic("the plan's steps are out of order")
+  }
+
+  for step in @steps {
+    for member in @graph.members(step.relationship) { @is_used[member] = false }
+  }
+}
+
+// No step writes what's dragged or held, nor what an earlier step wrote or read.
+spec fn is_in_order(graph: Graph, plan: Plan, steps: [Step], dragged: u32?) -> Bool {
+  every at, step in steps {
+    graph.mentions(step.relationship, step.output)
+      and dragged != step.output
+      and not plan.is_held(step.output)
+      and every earlier in 0..at { not graph.mentions(steps[earlier].relationship, step.output) }
+  }
+}
+
+fn check_order(
+  graph: Graph,
+  plan: Plan,
+  steps: [Step],
+  dragged: u32?,
+  edit is_used: [Bool],
+) -> Bool {
+  claim if result { is_in_order(graph, plan, steps, dragged) }
+
+  for at, step in steps {
+    invariant every earlier in 0..at {
+      every member: u32 {
+        if graph.mentions(steps[earlier].relationship, member) {
+          member < is_used.size and is_used[member]
+        }
+      }
+    }
+
+    members = graph.members(step.relationship)
+    if dragged == step.output or plan.writer(step.output) is none { return false }
+    if is_used[step.output] or not members.has(step.output) { return false }
+    mark_all(edit is_used, members)
+  }
+
+  true
+}
+
+fn mark_all(edit marks: [Bool], positions: [u32]) {
+  claim every at in positions { at < marks.size and marks[at] }
+  claim every at, was_marked in old marks {
+    if was_marked { marks[at] }
+  }
+
+  for at in positions { marks[at] = true }
+}
