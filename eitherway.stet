@@ -56,6 +56,10 @@ Refusal is Shown {
 // What decides a measurement's value in the current plan. A free one just stays where it is.
 pub type Source = drag | pin | relationship(Text) | free
 
+// A hand keeps moving after its drag is refused, so that's remembered until anything else is tried.
+// If a value was impossible, the linker still has the drag's program.
+type RefusedDrag { grip: Grip, refusal: Refusal }
+
 pub type Drawing {
   names: List<Text> = [],
   values: List<F64> = [],
@@ -63,6 +67,7 @@ pub type Drawing {
   network: Network = Network.new(),
   program: Program = Program.new(),  // The plan's bytecode, which a drag replays.
   linker: Linker = Linker.new(),
+  refused: RefusedDrag? = none,
 }
   tested claim are_finite(@values)
   tested claim @program.input == @setup.grip?.measurement
@@ -228,10 +233,20 @@ fn Drawing.begin_drag(edit self, grip: Grip, value: F64) -> List<Change> fails R
     fail :pinned(@names[grip.measurement])
   }
 
-  @adopt(:drag(grip), value)
+  if @refused is some(last) and last.grip == grip {
+    if last.refusal is not :impossible(_) { fail last.refusal }
+    @linker.program.run(value)
+    if @linker.program.impossible() is some(measurement) { fail :impossible(@name(measurement)) }
+  }
+
+  @adopt(:drag(grip), value) catch refusal {
+    @refused = RefusedDrag { grip, refusal }
+    fail refusal
+  }
 }
 
 fn Drawing.replay(edit self, value: F64) -> List<Change> fails Refusal {
+  @refused = none
   @program.run(value)
   if @program.impossible() is some(measurement) { fail :impossible(@name(measurement)) }
   @program.commit(edit @values)
@@ -245,6 +260,7 @@ fn Drawing.adopt(edit self, amendment: Amendment, input: F64 = 0.0) -> List<Chan
     lists_the_changes(result, old @values, @values, amendment.grip()?.measurement)
   }
 
+  @refused = none
   @try_out(amendment, input) catch refusal {
     @network.take_back(@setup, amendment)
     fail refusal

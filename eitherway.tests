@@ -198,6 +198,22 @@ test "a drag can go out of range and come back" {
   expect drawing.values == [441.0, 170.0, 611.0, 21.0]
 }
 
+test "a drag that was refused is judged again when its value or the drawing changes" {
+  var drawing = sketch()
+  root = drawing.measure("root", 0.0)
+  _ = drawing.relate(Relationship("root", [root.from(reach.minus(setback).sqrt())]))
+  _ = drawing.drag(setback, 180.0)
+  for value in [100.0, 104.0] { expect drawing.drag(reach, value) fails :impossible("root") }
+  _ = drawing.drag(setback, 100.0)
+  expect drawing.drag(reach, 104.0) succeeds
+  expect drawing.drag(setback, 105.0) fails :impossible("root")
+  expect drawing.drag(setback, 95.0) succeeds
+  expect drawing.value(root) == 3.0
+  for _ in 0..2 { expect drawing.drag(root, 1.0) fails :conflict(["root"]) }
+  _ = drawing.unrelate("root")
+  expect drawing.drag(root, 1.0) == []
+}
+
 test "an edit in the middle of a drag isn't lost to the old plan" {
   var drawing = sketch()
   _ = drawing.drag(reach, 390.0)
