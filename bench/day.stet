@@ -1,7 +1,7 @@
 // A builder's long day of edits, to a single frame and to a range of 200 that are tied together.
 //
-// Usage: day [DAYS] [tangled]. It prints a digest of the answers, and logs the mean times. In a
-// tangled range any pin may be strong, so many ties give way to conflicts and cycles.
+// Usage: day [DAYS] [calm|usual|tangled]. It prints a digest of the answers, and logs the mean
+// times.
 import eitherway { Drawing, Measurement, Relationship, Routine, Strength, Term }
 import random
 import eitherway/common { equal }
@@ -9,6 +9,14 @@ import ../demo/frame { Frame }
 
 const moves = 200
 const pins_per_frame = 5
+
+// The percentage of the pins that bear on tied measurements that may be more than weak. A few such
+// pins make long cycles, and spells of refused edits. Many of them break most of the ties.
+table Mood | firm_percent: Int {
+  calm     | 0
+  usual    | 2
+  tangled  | 100
+}
 
 // `drawn` has each part's first value, which pins and drags stay close to.
 data Bike { frame: Frame, parts: List<Measurement>, drawn: List<F64>, pinned: List<Int> = [] }
@@ -28,7 +36,7 @@ fn Tally.note(edit self, number: Int) { @digest = @digest *% 1_000_003 +% u64(nu
 
 type Desk {
   rng: random.Rng,
-  is_tangled: Bool,
+  mood: Mood,
   drawing: Drawing = Drawing.new(),
   bikes: List<Bike> = [],
   has_moved: List<Bool> = [],  // By measurement.
@@ -59,10 +67,10 @@ fn Desk.add_bike(edit self) {
   @bikes.push(Bike { frame: added, drawn: parts.map(part => @drawing.value(part)), parts })
 }
 
-// A pin that bears on the tied measurements is nearly always weak, so that the ties mostly hold.
 fn Desk.choose_strength(edit self, bike: Frame, part: Measurement) -> Strength {
   own = [bike.head_angle, bike.seat_angle, bike.drop, bike.chainstay, bike.wheel_radius]
-  if not (@is_tangled or own.has(part) or @rng.below(50) == 0) { return :weak }
+  may_be_firm = @mood == :tangled or own.has(part) or @rng.below(100) < @mood.firm_percent
+  if not may_be_firm { return :weak }
   match @rng.below(10) {
     0 => :required
     1..=3 => :strong
@@ -167,11 +175,12 @@ fn Tally.text(self) -> Text {
 fn main() {
   args = Env.args()
   days = args.first()?.to_int() else 10
+  mood = Mood.all.first_where(named => args.any(arg => arg == named.name)) else Mood.usual
   var single = Tally {}, range = Tally {}
   for day in 0..days {
     rng = random.new(u64(day))
-    work(Desk { rng, is_tangled: true }, 1, 20_000, edit single)
-    work(Desk { rng, is_tangled: args.size > 1 }, 200, 500, edit range)
+    work(Desk { rng, mood: :tangled }, 1, 20_000, edit single)
+    work(Desk { rng, mood }, 200, 500, edit range)
   }
 
   Console.print("single: {single.text()}\nrange: {range.text()}")

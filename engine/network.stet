@@ -97,7 +97,9 @@ fn Network.rerank(edit self, measurement: u32, strength: Strength?, is_touched: 
 }
 
 // Gives up after about as long as it would take to plan afresh.
-fn Network.repair(edit self) -> Bool { @plan.repair(@graph, 2 * @graph.entry_count() + 32) }
+fn Network.repair(edit self) -> Bool {
+  @plan.repair(@graph, 256 + 3 * @graph.entry_count() + @plan.fresh_visits)
+}
 
 // Whether all that the amendment insists on holds. What was required before it never gives way.
 fn Network.grants(self, setup: Setup, amendment: Amendment) -> Bool {

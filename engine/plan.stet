@@ -50,6 +50,9 @@ internal type Plan {
   stale: Deque<u32> = Deque(),  // Relationships whose outputs may need a new price and floor.
   budget: Int = 0,              // How many more relationships this repair may visit.
 
+  // How many relationships the last fresh start visited.
+  internal readonly fresh_visits: Int = 0,
+
   // The measurements that may have come to hold since `settle`, and the relationships that may have
   // given way or come back. Either may have repeats.
   internal readonly newly_held: List<u32> = [],

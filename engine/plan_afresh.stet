@@ -51,6 +51,7 @@ fn Plan.offer_all(self, edit planner: Planner, take offers: List<Offer>) {
 }
 
 fn Plan.adopt(edit self, graph: Graph, take planner: Planner) {
+  @fresh_visits = planner.visits
   @queue = Heap()
   @stale = Deque()
   for at, edit state in @measurements {

@@ -43,6 +43,8 @@ internal type Planner {
 
   region: List<u32> = [],  // What's being peeled. If that fails, the part that's stuck.
 
+  internal readonly visits: Int = 0,  // How many relationships the searches have looked at.
+
   // These are only kept to reuse their memory.
   peeled: List<Step> = [],
   pending: List<u32> = [],
@@ -131,6 +133,7 @@ fn Planner.is_spoken_for(edit self, measurement: u32) -> Bool {
       return false
     }
 
+    @visits += 1
     for other in @graph.solvable(writer) {
       edit state = @measurements[other]
       if not state.is_known and not state.is_spoken_for {
@@ -184,6 +187,7 @@ fn Planner.peel(edit self) -> Bool {
     }
   }
 
+  @visits += @region.size
   @peeled.clear()
   while @pending.pop() is some(output) {
     if @measurements[output].mentions != 1 or @measurements[output].is_known { continue }
