@@ -247,6 +247,7 @@ fn Drawing.begin_drag(edit self, grip: Grip, value: F64) -> List<Change> fails R
 
 fn Drawing.replay(edit self, value: F64) -> List<Change> fails Refusal {
   @refused = none
+  if @program.is_worth_batching() { @program.batch(edit @linker.program) }
   @program.run(value)
   if @program.impossible() is some(measurement) { fail :impossible(@name(measurement)) }
   @program.commit(edit @values)

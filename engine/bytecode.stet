@@ -4,6 +4,8 @@
 // that goes wrong has nothing to undo.
 import ./formula { Measurement, Op, compute, measurement_at }
 
+part batches
+
 // A measurement whose value is no longer what it was, and its new value.
 pub data Change { measurement: Measurement, value: F64 }
 
@@ -21,6 +23,11 @@ pub type Program {
   code: List<Instruction> = [],
   stores: List<Store> = [],
   is_stored: List<Bool> = [],  // By measurement.
+
+  // These are empty until the code is batched. Then it's listed by where each instruction first
+  // was.
+  batches: List<Batch> = [],
+  first_places: List<u32> = [],
 }
   // Instructions write ever higher registers and read only lower ones. So no register is written
   // twice, or read before it's written.
@@ -50,6 +57,8 @@ internal fn Program.reset(edit self, measurement_count: Size, input: u32?) {
   @is_stored.grow_to(measurement_count, false)
   @stores.clear()
   @code.clear()
+  @batches.clear()
+  @first_places.clear()
   @registers.truncate(1)
   @input = input
 }
@@ -85,7 +94,11 @@ internal fn Program.add_store(edit self, measurement: u32, register: u32) {
 
 pub fn Program.run(edit self, input: F64) {
   @registers[input_register] = input
-  execute(@code, edit @registers)
+  if @batches.is_empty() {
+    execute(@code, edit @registers)
+  } else {
+    execute_batches(@code, @batches, edit @registers)
+  }
 }
 
 fn execute(code: [Instruction], edit registers: [F64]) {
@@ -162,7 +175,9 @@ pub fn Program.commit(self, edit values: [F64]) -> List<Change> {
 pub fn Program.listing(self, names: [Text]) -> List<Text> {
   var operands = @registers.map(value => "{value}"), lines = List<Text>()
   operands[input_register] = "input"
-  for number, step in @code {
+  var code = copy @code
+  for at, place in @first_places { code[place] = @code[at] }
+  for number, step in code {
     operands[step.to] = "r{number + 1}"
     right = if step.op.operands == 2 { ", {operands[step.right]}" } else { "" }
     lines.push("{operands[step.to]} = {step.op.name} {operands[step.left]}{right}")

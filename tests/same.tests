@@ -158,3 +158,23 @@ test "a range of frames gives the plain answers" (seed: u64) {
     pair.expect_same(:release)
   }
 }
+
+test "drags that are long enough to be batched give the plain answers" {
+  var pair = Pair { rng: random.new(0) }
+  bikes = pair.draw_range(20)
+  for at, bike in bikes {
+    pinned = bike.all()[at % 17]
+    pair.expect_same(:pin(pinned, pair.drawing.value(pinned) + 0.5, :weak))
+  }
+
+  for dragged in [bikes[7].stack, bikes[0].reach, bikes[19].fork, bikes[3].rake] {
+    start = pair.drawing.value(dragged)
+    for scale in [1.001, 1.002, 1.002, 1e300, 0.999] {
+      pair.expect_same(:drag(dragged, start * scale, :strong))
+    }
+
+    expect dragged != bikes[7].stack or pair.drawing.listing().size > 200
+  }
+
+  pair.expect_same(:release)
+}
