@@ -181,7 +181,7 @@ pub fn Drawing.source(self, measurement: Measurement) -> Source {
   require measurement.index < @values.size
 
   if @setup.grip?.measurement == measurement.index { return :drag }
-  if @network.writer(measurement.index) is some(writer) {
+  if @network.writers()[measurement.index] is some(writer) {
     return :relationship(@setup.names.key_at(writer))
   }
 
@@ -191,8 +191,8 @@ pub fn Drawing.source(self, measurement: Measurement) -> Source {
 // The measurements whose pins have given way, oldest measurement first.
 pub fn Drawing.yielded_pins(self) -> List<Measurement> {
   var yielded = List<Measurement>()
-  for at, pin in @setup.pins {
-    if (pin is not none) & (@network.writer(u32(at)) is not none) {
+  for at, writer in @network.writers() {
+    if (@setup.pins[at] is not none) & (writer is not none) {
       yielded.push(formula.measurement_at(u32(at)))
     }
   }
@@ -204,7 +204,7 @@ pub fn Drawing.yielded_pins(self) -> List<Measurement> {
 pub fn Drawing.yielded_relationships(self) -> List<Text> {
   var yielded = List<Text>()
   for at in 0..@setup.names.size {
-    if not @network.holds(u32(at)) { yielded.push(@setup.names.key_at(at)) }
+    if not @network.is_met(u32(at)) { yielded.push(@setup.names.key_at(at)) }
   }
 
   yielded
@@ -246,7 +246,7 @@ fn Drawing.begin_drag(edit self, grip: Grip, value: F64) -> List<Change> fails R
 }
 
 fn Drawing.replay(edit self, value: F64) -> List<Change> fails Refusal {
-  @refused = none
+  if @refused is not none { @refused = none }
   if @program.is_worth_batching() { @program.batch(edit @linker.program) }
   @program.run(value)
   if @program.impossible() is some(measurement) { fail :impossible(@name(measurement)) }

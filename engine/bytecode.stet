@@ -115,12 +115,19 @@ pub spec fn Program.is_all_finite(self) -> Bool {
 pub fn Program.impossible(self) -> Measurement? {
   claim (result is none) == @is_all_finite()
 
+  if not @batches.is_empty() and all_finite(@registers) { return none }
   store = try @stores.first_where(store => not @registers[store.register].is_finite())
   measurement_at(store.measurement)
 }
 
 pub spec fn are_finite(values: [F64]) -> Bool {
   every value in values { value.is_finite() }
+}
+
+simd fn all_finite(values: [F64]) -> Bool {
+  claim result == are_finite(values)
+
+  values.count(value => not value.is_finite()) == 0
 }
 
 // Apart from the one that's left out, a measurement is listed exactly if it differs, and then with

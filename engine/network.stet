@@ -9,16 +9,14 @@ import ./rank {
   Rank, first_stamp, measurement_rank, relationship_rank, stamp_of, untouched_stamp, withdrawn_rank,
 }
 import ./relationship { Strength }
-import ./setup { Amendment, Setup }
+import ./setup { Amendment, Grip, Setup }
 
 pub type Network {
   graph: Graph = Graph.new(0),
   plan: Plan = Plan.new(),
   last_stamp: Int = first_stamp,
 
-  // What the latest amendment replaced: measurements' ranks, and that of a removed relationship.
-  old_ranks: List<(u32, Rank)> = [],
-  removed_rank: Rank = withdrawn_rank,
+  replaced_rank: Rank = withdrawn_rank,  // That of whatever the latest amendment is about.
 
   // These are only kept to reuse their memory.
   moved: List<u32> = [],
@@ -34,13 +32,12 @@ pub fn Network.add_measurement(edit self) {
   @is_used.push(false)
 }
 
-// Returns the relationship that solves for a measurement.
-pub fn Network.writer(self, measurement: u32) -> u32? { @plan.writer(measurement) }
-pub fn Network.holds(self, relationship: u32) -> Bool { @plan.output(relationship) is not none }
+// These two go by the last amendment that was accepted.
+pub fn Network.writers(self) -> [u32?] { @plan.settled_writers }
+pub fn Network.is_met(self, relationship: u32) -> Bool { @plan.is_met(relationship) }
 
 // Fails if the drag or anything that's required can't hold.
 pub fn Network.propose(edit self, setup: Setup, amendment: Amendment) fails Obstacle {
-  @old_ranks.clear()
   if setup.grip is some(ended) {
     @rerank(ended.measurement, setup.pins[ended.measurement]?.strength)
   }
@@ -51,7 +48,7 @@ pub fn Network.propose(edit self, setup: Setup, amendment: Amendment) fails Obst
       @graph.add(relationship.members, relationship.target_count)
       @plan.add_relationship(relationship_rank(relationship.strength, @last_stamp))
     }
-    :unrelate(at) => @removed_rank = @plan.set_relationship_rank(@graph, at, withdrawn_rank)
+    :unrelate(at) => @replaced_rank = @plan.set_relationship_rank(@graph, at, withdrawn_rank)
     :pin(measurement, pin) => @rerank(measurement, pin.strength, is_touched: true)
     :unpin(measurement) => @rerank(measurement, none)
     :drag(grip) => @rerank(grip.measurement, grip.strength, is_touched: true)
@@ -71,10 +68,16 @@ pub fn Network.accept(edit self, amendment: Amendment) {
   }
 }
 
-// There's only one right plan for a set of ranks, so restoring those restores it.
+// There's only one right plan for a set of ranks, so it's enough to restore those. A drag that's in
+// force isn't restored, since its moves don't need the plan, and any other edit would end it again.
 pub fn Network.take_back(edit self, setup: Setup, amendment: Amendment) {
-  for (measurement, rank) in reverse @old_ranks { @plan.set_rank(@graph, measurement, rank) }
-  if amendment is :unrelate(at) { _ = @plan.set_relationship_rank(@graph, at, @removed_rank) }
+  match amendment {
+    :unrelate(at) => _ = @plan.set_relationship_rank(@graph, at, @replaced_rank)
+    :pin(measurement, _) | :unpin(measurement) | :drag(Grip { measurement, .. }) =>
+      @plan.set_rank(@graph, measurement, @replaced_rank)
+    :relate(_) | :release => {}
+  }
+
   for added in setup.names.size..@graph.relationship_count() {
     _ = @plan.set_relationship_rank(@graph, u32(added), withdrawn_rank)
   }
@@ -83,16 +86,14 @@ pub fn Network.take_back(edit self, setup: Setup, amendment: Amendment) {
     @plan.start_afresh(@graph, none) catch _ { panic("these offers had a plan before") }
   }
 
-  @plan.settle()
   @plan.truncate(setup.names.size)
   @graph.truncate(setup.names.size)
 }
 
 fn Network.rerank(edit self, measurement: u32, strength: Strength?, is_touched: Bool = false) {
-  rank = @plan.rank(measurement)
-  @old_ranks.push((measurement, rank))
+  @replaced_rank = @plan.rank(measurement)
   @last_stamp += 1
-  stamp = if is_touched { @last_stamp } else { stamp_of(rank) }
+  stamp = if is_touched { @last_stamp } else { stamp_of(@replaced_rank) }
   @plan.set_rank(@graph, measurement, measurement_rank(strength, stamp))
 }
 
@@ -106,15 +107,15 @@ fn Network.grants(self, setup: Setup, amendment: Amendment) -> Bool {
   match amendment {
     :relate(added) => {
       for at, relationship in added {
-        if relationship.strength == :required and not @holds(u32(setup.names.size + at)) {
+        if relationship.strength == :required and @plan.output(u32(setup.names.size + at)) is none {
           return false
         }
       }
 
       true
     }
-    :pin(measurement, pin) => pin.strength != :required or @writer(measurement) is none
-    :drag(grip) => @writer(grip.measurement) is none
+    :pin(measurement, pin) => pin.strength != :required or @plan.writer(measurement) is none
+    :drag(grip) => @plan.writer(grip.measurement) is none
     :unrelate(_) | :unpin(_) | :release => true
   }
 }
@@ -133,16 +134,12 @@ pub fn Network.link(
   dragged = amendment.grip()?.measurement
   linker.start(values.size, dragged)
   @moved.clear()
-  for at in @plan.newly_held {
+  for at in @plan.unsettled {
     pin = setup.pin(amendment, at) else continue
     if pin.value != values[at] and @plan.writer(at) is none and dragged != at { @moved.push(at) }
   }
 
-  if @moved.size > 1 {
-    @moved.sort_by_int(at => -@plan.rank(at))
-    @moved.dedup()
-  }
-
+  @moved.sort_by_int(at => -@plan.rank(at))
   for at in @moved {
     linker.set(at, setup.pin(amendment, at)?.value else panic("it has a pin"))
   }

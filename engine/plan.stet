@@ -29,6 +29,7 @@ type MeasurementState {
   mentions: u32 = 0,
   mentioned_by: u32 = 0,
 
+  is_unsettled: Bool = false,
   is_queued: Bool = false,
   is_marked: Bool = false,  // Each search clears its own marks.
 }
@@ -37,6 +38,7 @@ type RelationshipState {
   rank: Rank,
   output: u32? = none,   // With none, it has given way.
   is_met: Bool = false,  // Whether the values agreed with it at the last `settle`.
+  is_turned: Bool = false,
   is_witness: Bool = false,
   is_queued: Bool = false,
   is_stale: Bool = false,
@@ -53,9 +55,12 @@ internal type Plan {
   // How many relationships the last fresh start visited.
   internal readonly fresh_visits: Int = 0,
 
-  // The measurements that may have come to hold since `settle`, and the relationships that may have
-  // given way or come back. Either may have repeats.
-  internal readonly newly_held: List<u32> = [],
+  // Each measurement's writer at the last `settle`, which is the plan that the values agree with.
+  internal readonly settled_writers: List<u32?> = [],
+
+  // The measurements that may have come to hold since then, and the relationships that may have
+  // turned.
+  internal readonly unsettled: List<u32> = [],
   turned: List<u32> = [],
 
   // These are only kept to reuse their memory.
@@ -69,6 +74,7 @@ internal fn Plan.new() -> Plan { Plan {} }
 internal fn Plan.rank(self, measurement: u32) -> Rank { @measurements[measurement].rank }
 internal fn Plan.writer(self, measurement: u32) -> u32? { @measurements[measurement].writer }
 internal fn Plan.output(self, relationship: u32) -> u32? { @relationships[relationship].output }
+internal fn Plan.is_met(self, relationship: u32) -> Bool { @relationships[relationship].is_met }
 
 internal spec fn Plan.is_held(self, measurement: u32) -> Bool {
   measurement < @measurements.size and @measurements[measurement].writer is none
@@ -76,6 +82,7 @@ internal spec fn Plan.is_held(self, measurement: u32) -> Bool {
 
 internal fn Plan.add_measurement(edit self, rank: Rank) {
   @measurements.push(MeasurementState { rank, price: force(rank), floor: force(rank) })
+  @settled_writers.push(none)
 }
 
 // This and the next two leave the plan in need of `repair`.
@@ -87,7 +94,7 @@ internal fn Plan.add_relationship(edit self, rank: Rank) {
 internal fn Plan.set_rank(edit self, graph: Graph, measurement: u32, rank: Rank) {
   before = replace(edit @measurements[measurement].rank, rank)
   if @measurements[measurement].writer is none {
-    @newly_held.push(measurement)
+    @unsettle(measurement)
     @label(graph, measurement, force(rank), force(rank))
   } else if rank > before {
     @queue_hold(measurement)
@@ -109,15 +116,21 @@ internal fn Plan.set_relationship_rank(
 }
 
 // Forgets the relationships from `count` on, which have been withdrawn, and the plan repaired.
-internal fn Plan.truncate(edit self, count: Size) { @relationships.truncate(count) }
+internal fn Plan.truncate(edit self, count: Size) {
+  @turned.retain(relationship => relationship < count)
+  @relationships.truncate(count)
+}
 
-// The same for any one relationship. The later ones each move down by one.
+// The same for any one relationship, in a plan that's settled. The later ones each move down by
+// one.
 internal fn Plan.remove(edit self, relationship: u32) {
   require @relationships[relationship].rank == withdrawn_rank
 
   @relationships.remove(relationship)
   for later in Int(relationship)..@relationships.size {
-    if @relationships[later].output is some(output) { @measurements[output].writer = u32(later) }
+    output = @relationships[later].output else continue
+    @measurements[output].writer = u32(later)
+    @settled_writers[output] = u32(later)
   }
 }
 
@@ -152,6 +165,16 @@ fn Plan.queue_relationship(edit self, relationship: u32) {
   if replace(edit @relationships[relationship].is_queued, true) { return }
   rank = @relationships[relationship].rank
   @queue.push(Queued { rank, offer: :relationship(relationship) }, is_stronger)
+}
+
+fn Plan.unsettle(edit self, measurement: u32) {
+  if not replace(edit @measurements[measurement].is_unsettled, true) {
+    @unsettled.push(measurement)
+  }
+}
+
+fn Plan.mark_turned(edit self, relationship: u32) {
+  if not replace(edit @relationships[relationship].is_turned, true) { @turned.push(relationship) }
 }
 
 fn Plan.mark_stale(edit self, relationship: u32) {

@@ -54,20 +54,21 @@ fn Plan.adopt(edit self, graph: Graph, take planner: Planner) {
   @fresh_visits = planner.visits
   @queue = Heap()
   @stale = Deque()
-  for at, edit state in @measurements {
-    if state.writer is not none { @newly_held.push(u32(at)) }
-    state = MeasurementState {
-      rank: state.rank,
-      price: force(state.rank),
-      floor: force(state.rank),
-    }
+  for at in 0..@measurements.size {
+    if @writer(u32(at)) is not none { @unsettle(u32(at)) }
+    edit state = @measurements[at]
+    own = force(state.rank)
+    state = MeasurementState { ..state, price: own, floor: own, writer: none, is_queued: false }
   }
 
+  @turned = List.filled_by(@relationships.size, at => u32(at))
   for at, edit state in @relationships {
+    is_witness = planner.was_stuck(u32(at))
     state = RelationshipState {
       rank: state.rank,
       is_met: state.is_met,
-      is_witness: planner.was_stuck(u32(at)),
+      is_turned: true,
+      is_witness,
     }
   }
 
@@ -77,9 +78,5 @@ fn Plan.adopt(edit self, graph: Graph, take planner: Planner) {
     (price, floor) = @labels_for(graph, step)
     edit state = @measurements[step.output]
     state = MeasurementState { ..state, price, floor, writer: step.relationship }
-  }
-
-  for at, state in @relationships {
-    if state.is_met != (state.output is not none) { @turned.push(u32(at)) }
   }
 }

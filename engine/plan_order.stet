@@ -7,9 +7,20 @@ part of plan
 
 // Records that the values now agree with the plan.
 internal fn Plan.settle(edit self) {
-  for turned in @turned { @relationships[turned].is_met = @output(turned) is not none }
+  for measurement in @unsettled {
+    @measurements[measurement].is_unsettled = false
+    @settled_writers[measurement] = @writer(measurement)
+  }
+
+  for relationship in @turned {
+    edit state = @relationships[relationship]
+    state.is_turned = false
+    state.is_met = state.output is not none
+    if state.output is some(output) { @settled_writers[output] = relationship }
+  }
+
+  @unsettled.clear()
   @turned.clear()
-  @newly_held.clear()
 }
 
 // Lists the relationships that aren't met yet, and all that follow from them or from what's moved.

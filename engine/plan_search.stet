@@ -214,7 +214,7 @@ fn Plan.make_turns(edit self, graph: Graph) {
 
   for at in 0..@turns.size {
     Turn { relationship, output } = @turns[at]
-    if output is none or @output(relationship) is none { @turned.push(relationship) }
+    @mark_turned(relationship)
     if @relationships[relationship].is_witness { @dismiss_witnesses(graph, relationship) }
     if @output(relationship) is none {
       @queue_relationship(relationship)
