@@ -14,7 +14,7 @@ import ./obstacle { Obstacle }
 import ./planner { Planner }
 import ./rank { Rank, required_rank, stamp_of, top_rank, withdrawn_rank }
 
-part plan_afresh, plan_order, plan_search
+part plan_afresh, plan_order, plan_peel, plan_search
 
 type Offer = hold(u32) | relationship(u32)
 type Queued { rank: Rank, offer: Offer }
@@ -28,6 +28,7 @@ type MeasurementState {
   // While peeling, as in planner.stet.
   mentions: u32 = 0,
   mentioned_by: u32 = 0,
+  anchor: u32,  // The measurement that it's counted as, which is itself unless it's in `merged`.
 
   is_unsettled: Bool = false,
   is_queued: Bool = false,
@@ -63,6 +64,10 @@ internal type Plan {
   internal readonly unsettled: List<u32> = [],
   turned: List<u32> = [],
 
+  // The measurements that have another as their anchor, by ties of at least this rank.
+  merged: List<u32> = [],
+  merged_rank: Rank = top_rank,
+
   // These are only kept to reuse their memory.
   turns: List<Turn> = [],
   region: List<u32> = [],
@@ -81,7 +86,8 @@ internal spec fn Plan.is_held(self, measurement: u32) -> Bool {
 }
 
 internal fn Plan.add_measurement(edit self, rank: Rank) {
-  @measurements.push(MeasurementState { rank, price: force(rank), floor: force(rank) })
+  anchor = u32(@measurements.size)
+  @measurements.push(MeasurementState { rank, price: force(rank), floor: force(rank), anchor })
   @settled_writers.push(none)
 }
 
@@ -143,12 +149,13 @@ internal fn Plan.repair(edit self, graph: Graph, budget: Int) -> Bool {
     if @stale.pop_front() is some(relationship) {
       @relabel(graph, relationship)
     } else {
-      next = @queue.pop(is_stronger) else return true
+      next = @queue.pop(is_stronger) else break
       @consider(graph, next.offer)
     }
   }
 
-  false
+  @unmerge()
+  @budget >= 0
 }
 
 // What a rank counts for against another.

@@ -26,6 +26,25 @@ test "an edit at the end of a long chain doesn't visit the rest" {
   expect plan.writer(0) == 0 and plan.writer(1000) is none
 }
 
+test "offers that are blocked by one long cycle don't each go around it" {
+  // Measurement 0 feeds both rails of a ladder, so no rung's own measurement can hold.
+  var graph = Graph.new(3003), plan = plan_for(3003)
+  for at in 3..3003 by 3 {
+    graph.add([u32(at - 3), u32(at)], 2)
+    graph.add([u32(if at == 3 { 0 } else { at - 2 }), u32(at + 1)], 2)
+    graph.add([u32(at), u32(at + 1), u32(at + 2)], 3)
+    for _ in 0..3 {
+      plan.add_relationship(relationship_rank(:medium, 10_000 - plan.relationships.size))
+    }
+
+    expect plan.repair(graph, 50)
+  }
+
+  for at in 5..3003 by 3 { plan.set_rank(graph, u32(at), measurement_rank(:weak, at)) }
+  expect plan.repair(graph, 20_000)
+  expect plan.writer(0) is none and plan.writer(3002) == 2999
+}
+
 // Members are near each other, which makes for cycles.
 fn add_any(edit rng: random.Rng, edit graph: Graph) {
   start = rng.below(graph.measurement_count() - 5)
