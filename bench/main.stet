@@ -8,7 +8,7 @@ const size = 100_000
 
 // Prints the mean time of a call. `work` is given the round's number, and returns a count of
 // changes.
-fn time(title: Str, rounds: Int, work: fn(Int) -> Int fails eitherway.Refusal) {
+fn time(title: Str, rounds: Int, work: fn(Int) -> Int fails eitherway.Refusal | eitherway.Flaw) {
   start = Clock.monotonic()
   var changes = 0
   for round in 0..rounds { changes += work(round) }
@@ -50,6 +50,10 @@ fn time_large(
     time("{title}: start dragging end {at}", 1, _ => drawing.drag(end, 2.0).size)
     time("{title}: drag end {at}", 200, round => drawing.drag(end, 3.0 + F64(round)).size)
   }
+
+  spares = measure_all(edit drawing, 2)
+  _ = drawing.release()
+  time("{title}: start a small drag", 20, round => drawing.drag(spares[round % 2], 2.0).size)
 }
 
 // Each equals the next, so a drag at either end turns the whole chain around.
@@ -84,8 +88,33 @@ fn time_one_way() {
   time_large("one way", drawing, relationships, [links[size]])
 }
 
+// Each spoke equals the hub, and they're added and removed one at a time.
+fn time_hub() {
+  var drawing = Drawing.new()
+  all = measure_all(edit drawing, 3001)
+  time(
+    "hub: relate",
+    3000,
+    at => drawing.relate(Relationship("r{at}", equal(all[0], all[at + 1]))).size,
+  )
+  time("hub: pin", 3000, at => drawing.pin(all[at], F64(at), :weak).size)
+  time("hub: unrelate", 3000, at => drawing.unrelate("r{at}").size)
+}
+
+fn time_tiny() {
+  time("tiny: draw a sum and drag it once", 100_000, _ => {
+    var drawing = Drawing.new()
+    all = measure_all(edit drawing, 3)
+    total = Relationship("total", sum(all[2], all[0], all[1]))
+    _ = drawing.relate(total)
+    drawing.drag(all[0], 2.0).size
+  })
+}
+
 fn main() {
+  time_tiny()
   time_frame()
+  time_hub()
   time_chain()
   time_stackup("stack-up", false)
   time_stackup("shuffled stack-up", true)
