@@ -9,6 +9,7 @@ pub module
 import ./engine/bytecode { Program, are_finite, lists_the_changes }
 import ./engine/formula
 import ./engine/linker { Linker }
+import ./engine/names { Names }
 import ./engine/network { Network }
 import ./engine/obstacle { Obstacle }
 import ./engine/relationship as relationships
@@ -61,7 +62,7 @@ pub type Source = drag | pin | relationship(Text) | free
 type RefusedDrag { grip: Grip, refusal: Refusal }
 
 pub type Drawing {
-  names: List<Text> = [],
+  names: Names = Names.new(),
   values: List<F64> = [],
   setup: Setup = Setup.new(),
   network: Network = Network.new(),
@@ -86,7 +87,7 @@ pub fn Drawing.measure(edit self, take name: Text, value: F64) -> Measurement fa
   tested claim if fails { identical(self, old self) }
 
   if not value.is_finite() { fail :not_finite(name) }
-  @names.push(name)
+  @names.add(name)
   @values.push(value)
   @setup.add_measurement()
   @network.add_measurement()
@@ -94,7 +95,7 @@ pub fn Drawing.measure(edit self, take name: Text, value: F64) -> Measurement fa
 }
 
 pub fn Drawing.value(self, measurement: Measurement) -> F64 { @values[measurement.index] }
-pub fn Drawing.name(self, measurement: Measurement) -> Str { @names[measurement.index] }
+pub fn Drawing.name(self, measurement: Measurement) -> Str { @names.at(measurement.index) }
 
 pub fn Drawing.relate(edit self, take relationship: Relationship) -> List<Change> fails Refusal {
   tested claim if fails { @is_as_it_was(old self) }
@@ -212,7 +213,7 @@ pub fn Drawing.yielded_relationships(self) -> List<Text> {
 
 // The bytecode that the current drag replays, for people to read. It's empty if there's no drag.
 pub fn Drawing.listing(self) -> List<Text> {
-  if @setup.grip is none { [] } else { @program.listing(@names) }
+  if @setup.grip is none { [] } else { @program.listing(at => @names.at(at)) }
 }
 
 // Returns the first name that's taken, by the drawing's relationships or by an earlier one of
@@ -230,7 +231,7 @@ fn Drawing.repeated_name(self, added: [Relationship]) -> Text? {
 
 fn Drawing.begin_drag(edit self, grip: Grip, value: F64) -> List<Change> fails Refusal {
   if @setup.pins[grip.measurement] is some(pin) and pin.strength.is_stronger_than(grip.strength) {
-    fail :pinned(@names[grip.measurement])
+    fail :pinned(@names.at(grip.measurement))
   }
 
   if @refused is some(last) and last.grip == grip {

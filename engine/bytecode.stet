@@ -12,15 +12,15 @@ pub data Change { measurement: Measurement, value: F64 }
 // Holds the one value that differs from run to run.
 internal const input_register: u32 = 0
 
-type Instruction { op: Op, to: u32, left: u32, right: u32 }
+internal data Instruction { op: Op, to: u32, left: u32, right: u32 }
 type Store { measurement: u32, register: u32 }
 
 // A register that's neither the input nor written by an instruction holds a constant.
 pub type Program {
   // The measurement that the input stands for, which is never stored.
   pub readonly input: u32? = none,
-  registers: List<F64> = [0.0],
-  code: List<Instruction> = [],
+  internal readonly registers: List<F64> = [0.0],
+  internal readonly code: List<Instruction> = [],
   stores: List<Store> = [],
   is_stored: List<Bool> = [],  // By measurement.
 
@@ -179,7 +179,7 @@ pub fn Program.commit(self, edit values: [F64]) -> List<Change> {
 }
 
 // One line for each instruction, and then one for each measurement that's written.
-pub fn Program.listing(self, names: [Text]) -> List<Text> {
+pub fn Program.listing(self, name_of: fn(u32) -> Text) -> List<Text> {
   var operands = @registers.map(value => "{value}"), lines = List<Text>()
   operands[input_register] = "input"
   var code = copy @code
@@ -191,7 +191,7 @@ pub fn Program.listing(self, names: [Text]) -> List<Text> {
   }
 
   for store in @stores {
-    lines.push("{names[store.measurement]} = {operands[store.register]}")
+    lines.push("{name_of(store.measurement)} = {operands[store.register]}")
   }
 
   lines

@@ -24,8 +24,7 @@ test "a batched program gives the same answers and the same listing" (seed: u64)
 
   var batched = copy plain
   batched.batch(edit spare)
-  names = List.filled_by(size, at => "m{at}")
-  expect batched.listing(names) == plain.listing(names)
+  expect batched.listing(at => "m{at}") == plain.listing(at => "m{at}")
   var expected = List.filled(size, 0.0), values = copy expected
   for _ in 0..4 {
     input = any_value(edit rng)

@@ -4,6 +4,7 @@
 // they have in common. Operations are never reordered, so the answers are exactly the formulas'.
 import ./bytecode { Program, input_register }
 import ./formula { Op, compute }
+import ./lookup { Lookup }
 import ./packed { each_token }
 
 type Operand = constant(F64) | register(u32)
@@ -11,9 +12,9 @@ type Operand = constant(F64) | register(u32)
 // It's used again for each program, so that linking takes no time for what an edit leaves alone.
 pub type Linker {
   pub program: Program = Program.new(),
-  operands: List<Operand> = [],      // By measurement, and only valid for those that are updated.
-  constants: Map<u64, u32> = Map(),  // The key is the number's bits.
-  results: Map<(Op, u32, u32), u32> = Map(),
+  operands: List<Operand> = [],  // By measurement, and only valid for those that are updated.
+  constants: Lookup = Lookup.new(),  // Of registers.
+  instructions: Lookup = Lookup.new(),  // Of positions in the code.
   stack: List<Operand> = [],
 }
 
@@ -23,14 +24,10 @@ pub fn Linker.new() -> Linker { Linker {} }
 internal fn Linker.start(edit self, measurement_count: Size, input: u32?) {
   @program.reset(measurement_count, input)
   @operands.grow_to(measurement_count, :register(input_register))
-  if input is some(measurement) {
-    @operands[measurement] = :register(input_register)
-    @constants.clear()
-    @results.clear()
-  }
+  if input is some(measurement) { @operands[measurement] = :register(input_register) }
+  @constants.clear()
+  @instructions.clear()
 }
-
-internal fn Linker.has_updated(self, measurement: u32) -> Bool { @program.updates(measurement) }
 
 internal fn Linker.set(edit self, measurement: u32, value: F64) {
   @store(measurement, :constant(value))
@@ -65,14 +62,28 @@ fn Linker.apply(edit self, op: Op, left: Operand, right: Operand) -> Operand {
 
   a = @register_of(left)
   b = @register_of(right)
-  :register(@results.get_or_insert_by((op, a, b), () => @program.add_instruction(op, a, b)))
+  :register(@result_of(op, a, b))
+}
+
+fn Linker.result_of(edit self, op: Op, left: u32, right: u32) -> u32 {
+  digest = (u64(left) << 32) ^ (u64(right) << 5) ^ u64(Int(op))
+  found = @instructions.find_or_add(digest, u32(@program.code.size), at => {
+    step = @program.code[at]
+    step.op == op and step.left == left and step.right == right
+  })
+
+  if found is some(at) { @program.code[at].to } else { @program.add_instruction(op, left, right) }
 }
 
 fn Linker.register_of(edit self, operand: Operand) -> u32 {
   match operand {
     :register(register) => register
-    :constant(value) =>
-      @constants.get_or_insert_by(value.bits(), () => @program.add_constant(value))
+    :constant(value) => {
+      bits = value.bits()
+      next = u32(@program.registers.size)
+      found = @constants.find_or_add(bits, next, at => @program.registers[at].bits() == bits)
+      found else @program.add_constant(value)
+    }
   }
 }
 

@@ -26,7 +26,7 @@ test "work that doesn't depend on the input is done once, and common work is sha
   var linker = started()
   linker.add(2, a.times(2.0).sin().plus(b.sqrt()), values)
   linker.add(3, c.over(a.times(2.0).sin()), values)
-  expect linker.program.listing(names) == [
+  expect linker.program.listing(at => names[at]) == [
     "r1 = multiply input, 2",
     "r2 = sin r1",
     "r3 = add r2, 3",
