@@ -70,8 +70,8 @@ pub type Drawing {
   linker: Linker = Linker.new(),
   refused: RefusedDrag? = none,
 }
-  tested claim are_finite(@values)
-  tested claim @program.input == @setup.grip?.measurement
+  claim are_finite(@values)
+  claim @program.input == @setup.grip?.measurement
 
 // The same in all but its scratch space.
 spec fn Drawing.is_as_it_was(self, before: Drawing) -> Bool {
@@ -84,7 +84,7 @@ pub fn Drawing.new() -> Drawing { Drawing {} }
 
 // Adds a measurement. When there's a choice of what to move, later ones move before earlier ones.
 pub fn Drawing.measure(edit self, take name: Text, value: F64) -> Measurement fails Refusal {
-  tested claim if fails { identical(self, old self) }
+  claim if fails { identical(self, old self) }
 
   if not value.is_finite() { fail :not_finite(name) }
   @names.add(name)
@@ -98,24 +98,24 @@ pub fn Drawing.value(self, measurement: Measurement) -> F64 { @values[measuremen
 pub fn Drawing.name(self, measurement: Measurement) -> Str { @names.at(measurement.index) }
 
 pub fn Drawing.relate(edit self, take relationship: Relationship) -> List<Change> fails Refusal {
-  tested claim if fails { @is_as_it_was(old self) }
-  tested claim if succeeds { lists_the_changes(result, old @values, @values, none) }
+  claim if fails { @is_as_it_was(old self) }
+  claim if succeeds { lists_the_changes(result, old @values, @values, none) }
 
   @relate_all([relationship])
 }
 
 // Adds several relationships as one edit, which plans just once.
 pub fn Drawing.relate_all(edit self, take added: List<Relationship>) -> List<Change> fails Refusal {
-  tested claim if fails { @is_as_it_was(old self) }
-  tested claim if succeeds { lists_the_changes(result, old @values, @values, none) }
+  claim if fails { @is_as_it_was(old self) }
+  claim if succeeds { lists_the_changes(result, old @values, @values, none) }
 
   if @repeated_name(added) is some(name) { fail :duplicate_relationship(name) }
   @adopt(:relate(added))
 }
 
 pub fn Drawing.unrelate(edit self, name: Str) -> List<Change> fails Refusal {
-  tested claim if fails { @is_as_it_was(old self) }
-  tested claim if succeeds { lists_the_changes(result, old @values, @values, none) }
+  claim if fails { @is_as_it_was(old self) }
+  claim if succeeds { lists_the_changes(result, old @values, @values, none) }
 
   at = @setup.names.position(name) else fail :unknown_relationship(name)
   @adopt(:unrelate(u32(at)))
@@ -129,8 +129,8 @@ pub fn Drawing.pin(
   value: F64,
   strength: Strength,
 ) -> List<Change> fails Refusal {
-  tested claim if fails { @is_as_it_was(old self) }
-  tested claim if succeeds { lists_the_changes(result, old @values, @values, none) }
+  claim if fails { @is_as_it_was(old self) }
+  claim if succeeds { lists_the_changes(result, old @values, @values, none) }
 
   if not value.is_finite() { fail :not_finite(@name(measurement)) }
   @adopt(:pin(measurement.index, Pin { value, strength }))
@@ -138,8 +138,8 @@ pub fn Drawing.pin(
 
 // Frees a measurement, which stays where it is until something moves it.
 pub fn Drawing.unpin(edit self, measurement: Measurement) -> List<Change> fails Refusal {
-  tested claim if fails { @is_as_it_was(old self) }
-  tested claim if succeeds { lists_the_changes(result, old @values, @values, none) }
+  claim if fails { @is_as_it_was(old self) }
+  claim if succeeds { lists_the_changes(result, old @values, @values, none) }
 
   @adopt(:unpin(measurement.index))
 }
@@ -155,12 +155,12 @@ pub fn Drawing.drag(
   value: F64,
   strength: Strength = :strong,
 ) -> List<Change> fails Refusal {
-  tested claim if fails { @is_as_it_was(old self) }
-  tested claim if succeeds {
+  claim if fails { @is_as_it_was(old self) }
+  claim if succeeds {
     lists_the_changes(result, old @values, @values, measurement.index)
   }
 
-  tested claim if succeeds { identical(@value(measurement), value) }
+  claim if succeeds { identical(@value(measurement), value) }
 
   if not value.is_finite() { fail :not_finite(@name(measurement)) }
   grip = Grip { measurement: measurement.index, strength }
@@ -172,8 +172,8 @@ pub fn Drawing.drag(
 
 // Ends a drag, so that whatever gave way to it comes back. Any other edit ends it too.
 pub fn Drawing.release(edit self) -> List<Change> fails Refusal {
-  tested claim if fails { @is_as_it_was(old self) }
-  tested claim if succeeds { lists_the_changes(result, old @values, @values, none) }
+  claim if fails { @is_as_it_was(old self) }
+  claim if succeeds { lists_the_changes(result, old @values, @values, none) }
 
   if @setup.grip is none { [] } else { @adopt(:release) }
 }
@@ -257,8 +257,8 @@ fn Drawing.replay(edit self, value: F64) -> List<Change> fails Refusal {
 // Every edit that needs a new plan ends here. Only the network is changed while the edit can still
 // fail. Unless it's a drag, the program doesn't read its input.
 fn Drawing.adopt(edit self, amendment: Amendment, input: F64 = 0.0) -> List<Change> fails Refusal {
-  tested claim if fails { @is_as_it_was(old self) }
-  tested claim if succeeds {
+  claim if fails { @is_as_it_was(old self) }
+  claim if succeeds {
     lists_the_changes(result, old @values, @values, amendment.grip()?.measurement)
   }
 

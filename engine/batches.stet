@@ -19,7 +19,7 @@ pub fn Program.is_worth_batching(self) -> Bool {
 
 // Replaces the program with one that gives the same answers, using the spare one's memory.
 pub fn Program.batch(edit self, edit spare: Program) {
-  tested claim @input == old @input
+  claim @input == old @input
 
   (order, batches) = @schedule()
   spare.reset(@is_stored.size, @input)

@@ -129,7 +129,7 @@ pub fn Network.link(
   values: [F64],
   edit linker: Linker,
 ) {
-  tested claim linker.program.input == amendment.grip()?.measurement
+  claim linker.program.input == amendment.grip()?.measurement
 
   dragged = amendment.grip()?.measurement
   linker.start(values.size, dragged)
@@ -152,7 +152,7 @@ pub fn Network.link(
 }
 
 fn Network.order(edit self, dragged: u32?) {
-  tested claim is_in_order(@graph, @plan, @steps, dragged)
+  claim is_in_order(@graph, @plan, @steps, dragged)
 
   @plan.list_disturbed(@graph, @moved, dragged, edit @steps)
   if not check_order(@graph, @plan, @steps, dragged, edit @is_used) {

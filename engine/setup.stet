@@ -60,7 +60,7 @@ pub fn Setup.formulas(self, amendment: Amendment, relationship: u32) -> [u8] {
 }
 
 pub fn Setup.amend(edit self, amendment: Amendment) {
-  tested claim @grip == amendment.grip()
+  claim @grip == amendment.grip()
 
   @grip = amendment.grip()
   match amendment {
