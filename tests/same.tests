@@ -80,36 +80,60 @@ fn Pair.any_relationship(edit self, name: Str) -> Relationship {
   Relationship(name, routines, @any_strength())
 }
 
+// `size` is how many names there are for relationships.
+fn Pair.edit_at_random(edit self, edits: Int, size: Int) {
+  for _ in 0..edits {
+    handle = @any_handle()
+    strength = @any_strength()
+    value = @any_value()
+    match @rng.below(20) {
+      0..=5 => {
+        count = [0, 1, 1, 1, 1, 1, 2, 4][@rng.below(8)]
+        names = List.filled_by(count, _ => "r{@rng.below(size)}")
+        added = names.map(name => @any_relationship(name))
+        @expect_same(:relate(added))
+      }
+      6 => {
+        name = "r{@rng.below(size)}"
+        @expect_same(:unrelate(name))
+      }
+      7..=9 => @expect_same(:pin(handle, value, strength))
+      10..=12 => @expect_same(:unpin(handle))
+      13..=14 => @expect_same(:release)
+      else => for _ in 0..=@rng.below(4) {
+        // Now and then, something else happens in the middle of the drag.
+        if @rng.below(30) == 0 { @measure() }
+        dragged = if @rng.below(8) == 0 { @handles[0] } else { handle }
+        next = @any_value()
+        @expect_same(:drag(dragged, next, strength))
+      }
+    }
+  }
+}
+
 test "generated drawings give the plain answers" (seed: u64) {
   var pair = Pair { rng: random.new(seed) }
   size = 4 + pair.rng.below(20)
   for _ in 0..size { pair.measure() }
-  for _ in 0..150 {
-    handle = pair.any_handle()
-    strength = pair.any_strength()
-    value = pair.any_value()
-    match pair.rng.below(20) {
-      0..=5 => {
-        count = [0, 1, 1, 1, 1, 1, 2, 4][pair.rng.below(8)]
-        names = List.filled_by(count, _ => "r{pair.rng.below(size)}")
-        added = names.map(name => pair.any_relationship(name))
-        pair.expect_same(:relate(added))
-      }
-      6 => {
-        name = "r{pair.rng.below(size)}"
-        pair.expect_same(:unrelate(name))
-      }
-      7..=9 => pair.expect_same(:pin(handle, value, strength))
-      10..=12 => pair.expect_same(:unpin(handle))
-      13..=14 => pair.expect_same(:release)
-      else => for _ in 0..=pair.rng.below(4) {
-        // Now and then, something else happens in the middle of the drag.
-        if pair.rng.below(30) == 0 { pair.measure() }
-        dragged = if pair.rng.below(8) == 0 { pair.handles[0] } else { handle }
-        next = pair.any_value()
-        pair.expect_same(:drag(dragged, next, strength))
-      }
-    }
+  pair.edit_at_random(150, size)
+}
+
+// Each link that's taken changes the price of all that were taken before it, so the repair gives
+// up.
+test "a chain that has to be planned afresh gives the plain answers" (seed: u64) {
+  var pair = Pair { rng: random.new(seed) }
+  for _ in 0..12 { pair.measure() }
+  pair.edit_at_random(20, 12)
+  for _ in 0..60 { pair.measure() }
+  links = copy pair.handles[8..]
+
+  // The larger step overflows, so the new plan has to be taken back.
+  for step in [1e308, 1.0] {
+    pair.expect_same(:relate(List.filled_by(links.size - 1, at => {
+      Relationship("link {at}", [links[at + 1].from(links[at].plus(step))], :medium)
+    })))
+
+    pair.edit_at_random(10, 12)
   }
 }
 
