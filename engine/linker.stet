@@ -5,7 +5,7 @@
 import ./bytecode { Program, input_register }
 import ./formula { Op, compute }
 import ./lookup { Lookup }
-import ./packed { each_token }
+import ./packed { Packed, each_token }
 
 type Operand = constant(F64) | register(u32)
 
@@ -34,7 +34,7 @@ internal fn Linker.set(edit self, measurement: u32, value: F64) {
 }
 
 // A member that the program doesn't update is taken to keep what it has in `values`.
-internal fn Linker.solve(edit self, output: u32, formulas: [u8], members: [u32], values: [F64]) {
+internal fn Linker.solve(edit self, output: u32, formulas: Packed, members: [u32], values: [F64]) {
   each_token(formulas, members, output, token => {
     operand: Operand = match token {
       :measurement(at) => if @program.updates(at) { @operands[at] } else { :constant(values[at]) }

@@ -9,7 +9,10 @@ import ./formula { Op, Routine, Token }
 const number_tag = Op.all.size           // The number's 8 bytes follow.
 const first_member_tag = number_tag + 1  // The member's position is added to this.
 
-internal fn pack(routines: [Routine], members: Set<u32>) -> List<u8> {
+// Only `pack` makes these bytes, so reading them can't fail.
+pub type Packed { bytes: List<u8> }
+
+internal fn pack(routines: [Routine], members: Set<u32>) -> Packed {
   var bytes = List<u8>()
   bytes.reserve(routines.sum(routine => 8 + 2 * routine.formula.tokens.size))
   bytes.grow_by(4 * (routines.size + 1), 0)
@@ -31,13 +34,14 @@ internal fn pack(routines: [Routine], members: Set<u32>) -> List<u8> {
   }
 
   bytes.store_le32(4 * routines.size, u32(bytes.size))
-  bytes
+  Packed { bytes }
 }
 
 // Visits the tokens of the formula that solves for `output`.
-internal inline fn each_token(packed: [u8], members: [u32], output: u32, visit: fn(Token)) {
+internal inline fn each_token(packed: Packed, members: [u32], output: u32, visit: fn(Token)) {
   position = members.find(output) else panic("the planner chooses among the members")
-  bytes = packed[packed.load_le32(4 * position)..packed.load_le32(4 * position + 4)]
+  start = packed.bytes.load_le32(4 * position)
+  bytes = packed.bytes[start..packed.bytes.load_le32(4 * position + 4)]
   var at = 0
   while at < bytes.size {
     var tag = Int(bytes[at])

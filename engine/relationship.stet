@@ -1,6 +1,6 @@
 // A relationship between measurements, with one routine for each that it can solve for.
 import ./formula { Measurement, Routine }
-import ./packed { pack }
+import ./packed { Packed, pack }
 
 // How hard a pin, a drag or a relationship insists. What's required never gives way.
 pub type Strength = required | strong | medium | weak
@@ -25,7 +25,7 @@ pub type Relationship {
   pub readonly strength: Strength,
   internal readonly members: List<u32>,  // The targets come first, in the order of the routines.
   internal readonly target_count: Size,
-  internal readonly formulas: List<u8>,  // As packed.stet lays them out.
+  internal readonly formulas: Packed,
 }
 
 // The routines should all be rearrangements of one equation. A measurement that's read but has no

@@ -1,4 +1,5 @@
 // What the user has asked for. An edit is an amendment, which is only made once it's been accepted.
+import ./packed { Packed }
 import ./relationship { Relationship, Strength }
 
 pub data Pin { value: F64, strength: Strength }
@@ -25,7 +26,7 @@ pub type Setup {
   pub readonly grip: Grip? = none,
   pub readonly names: Set<Text> = Set(),  // By relationship.
   form_numbers: List<u32> = [],           // By relationship.
-  forms: Set<List<u8>> = Set(),           // Packed formulas, each kept once however many share it.
+  forms: Set<Packed> = Set(),             // Each is kept once, however many share it.
 }
 
 pub fn Setup.new() -> Setup { Setup {} }
@@ -52,7 +53,7 @@ pub fn Setup.name(self, amendment: Amendment, relationship: u32) -> Text {
   }
 }
 
-pub fn Setup.formulas(self, amendment: Amendment, relationship: u32) -> [u8] {
+pub fn Setup.formulas(self, amendment: Amendment, relationship: u32) -> read Packed {
   match amendment {
     :relate(added) if relationship >= @names.size => added[relationship - @names.size].formulas
     else => @forms.key_at(@form_numbers[relationship])
