@@ -7,7 +7,8 @@
   drag itself can get an edit refused.
 - **Should a pin give way when the numbers are impossible,** as with a triangle that can't close?
   Here it doesn't. Directions are chosen without looking at values, and an edit whose plan gives a
-  measurement no finite value is refused.
+  measurement no finite value is refused. If that's a release, edits to any other part of the drawing
+  are refused too, since each would end the drag. On a range of tied frames, that can last a while.
 - **Does a pin that gave way keep its value?** Here it does, and it comes back as soon as it can,
   since a tube that was cut to 560 mm is still 560 mm long.
 

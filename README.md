@@ -49,7 +49,7 @@ demo/ has a whole road frame, and prints a drag's bytecode. Build it with
 | Call | What it does |
 |-|-|
 | `measure(name, value)` | Adds a measurement. Use its handle only with this drawing. |
-| `relate(relationship)`, `relate_all(list)`, `unrelate(name)` | Add or remove relationships. Each call plans afresh, so add many with `relate_all`. |
+| `relate(relationship)`, `relate_all(list)`, `unrelate(name)` | Add or remove relationships. `relate_all` adds all of them or none. |
 | `pin(measurement, value, strength)`, `unpin(measurement)` | Hold a value, or free it. |
 | `drag(measurement, value, strength = :strong)` | Moves a measurement. The first call plans, and the next ones replay. |
 | `release()` | Ends a drag, as any edit but `measure` also does. |
@@ -76,26 +76,40 @@ are rearrangements of the same equation.
   to move, and otherwise those added later move first.
 
 ## Speed
-bench/main.stet gave these times on one core of a shared Xeon.
+An edit repairs the last plan, and runs only the routines that it disturbs. If a repair would take
+too long, the drawing is planned afresh, which is quadratic at worst. `unrelate`, the two `yielded_`
+calls and a refusal for a cycle or a conflict each go through the whole drawing.
 
-| Drawing | One move of a drag | A new plan |
+These times are from one core of a shared Xeon, and vary by up to 2x from run to run. bench/main.stet
+times single calls.
+
+| Drawing | One move of a drag | An edit |
 |-|-|-|
-| The demo's frame, with 17 measurements | 0.02 to 0.14 µs | 1 to 2 µs |
-| Chains of 100,000 relationships | 0.15 to 0.75 ms, if all of them move | 10 to 270 ms |
+| The demo's frame, with 17 measurements | 0.04 to 0.13 µs | 1 µs |
+| Chains of 100,000 relationships, if a few of them move | 0.02 to 0.05 µs | under 0.5 ms |
+| The same, if all of them move | 0.3 to 0.6 ms | 10 to 60 ms, or up to 250 ms to add them all |
 
-A drag runs only what depends on the dragged measurement. Planning was close to linear on those
-chains, but is quadratic at worst.
+bench/day.stet times a builder's day: 20,000 gestures on one frame, and 500 on a range of 200 frames
+that are tied together. Each changes a pin, and drags through 200 moves. Build it with
+`stet build bench/day.stet`, and run `tmp/day`. It peaks at 2.4 MB.
+
+| Part of the day | Time |
+|-|-|
+| The single frame's gestures | 0.35 s |
+| Building the range, one `relate` and one `pin` at a time | 0.06 s |
+| The range's gestures | 0.35 s |
 
 ## How sure it is
 **Proved**
-- A refused edit leaves every value, pin and relationship as it was.
+- A refused edit leaves every value and pin as it was, and the relationships' names and formulas.
 - An edit returns the measurements that changed, with their new values, and no others. A drag leaves
   out the one that's dragged, which gets the value that you gave.
 - Every value is always a finite number.
 
-**Checked each time that a plan is made,** by checks that are proved. A failure would be a panic.
-- No step of a plan writes a measurement that's dragged, held by a pin, or written or read by an
-  earlier step.
+**Checked at each edit and at the start of each drag,** by checks that are proved. A failure would be
+a panic.
+- No step that's run writes a measurement that's dragged, that the plan holds still, or that an
+  earlier step wrote or read.
 - The bytecode stores no measurement twice, and no instruction writes a register that an earlier one
   wrote or read.
 
@@ -103,5 +117,8 @@ chains, but is quadratic at worst.
 - A weaker pin gives way before a stronger one, edits are refused for a cycle or a conflict just when
   they should be, and the values satisfy all that holds. Random edits are compared with a brute-force
   model.
-- The bytecode gives the same answers as the formulas, bit for bit, and a routine reads only its
-  relationship's measurements.
+- A repaired plan gives the same answers as one that's made afresh, and no step that an edit disturbs
+  is left out.
+- A refused edit leaves the relationships' members, strengths and directions as they were.
+- The bytecode gives the same answers as the formulas, bit for bit, even when a long program is
+  rearranged to run in batches. A routine reads only its relationship's measurements.
