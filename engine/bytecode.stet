@@ -130,8 +130,8 @@ simd fn all_finite(values: [F64]) -> Bool {
   values.count(value => not value.is_finite()) == 0
 }
 
-// Apart from the one that's left out, a measurement is listed exactly if it differs, and then with
-// its new value.
+// Apart from the one that's left out, a measurement is listed exactly if it differs, and then just
+// once, with its new value.
 pub spec fn lists_the_changes(
   changes: [Change],
   before: [F64],
@@ -139,12 +139,13 @@ pub spec fn lists_the_changes(
   left_out: u32?,
 ) -> Bool {
   before.size == after.size
-    and every change in changes {
+    and every position, change in changes {
       at = change.measurement.index
       at < after.size
         and left_out != at
         and identical(change.value, after[at])
         and after[at] != before[at]
+        and every earlier in 0..position { changes[earlier].measurement.index != at }
     }
     and every at in 0..after.size {
       after[at] == before[at]
