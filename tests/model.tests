@@ -1,16 +1,19 @@
 // Makes random edits to a drawing, as a user of the package would, and judges each by the rules in
-// NOTES.md. Plans are found by brute force, and every relationship says that its members add up to
-// a whole number, so values can be checked exactly.
+// NOTES.md. Plans are found by brute force, and values by plain arithmetic.
 import eitherway { Drawing, Formula, Measurement, Relationship, Strength, Term }
 import random
 import ../engine/plain_planner { Shape, can_order }
 
 const count = 6
 
-data Rule { name: Text, shape: Shape, total: F64, strength: Strength }
+// What a rule's members come to. The last two can have no answer, by a division or a square root.
+type Law = sum | product | sum_of_squares
+
+data Rule { name: Text, shape: Shape, law: Law, total: F64, strength: Strength }
 data Pin { at: u32, value: F64, strength: Strength }
 
 type Edit = relate(Rule) | unrelate(Text) | pin(Pin) | unpin(u32) | drag(Pin) | release
+type Answer = changes(List<(u32, F64)>) | pinned | no_plan | impossible
 
 // The rules and pins are newest first, and `touched` has every measurement, the latest first.
 data Model { rules: List<Rule> = [], pins: List<Pin> = [], drag: Pin? = none, touched: List<u32> }
@@ -86,7 +89,51 @@ fn Model.outcome(self) -> Outcome? {
   held
 }
 
-fn random_edit(edit rng: random.Rng, model: Model, serial: Int) -> Edit {
+fn Rule.members(self) -> List<u32> { @shape.outputs + @shape.inputs }
+
+fn Rule.solve_for(self, output: u32, values: [F64]) -> F64 {
+  var rest = @total
+  for other in @members().filter(member => member != output) {
+    rest = match @law {
+      :sum => rest - values[other]
+      :product => rest / values[other]
+      :sum_of_squares => rest - values[other] * values[other]
+    }
+  }
+
+  if @law == :sum_of_squares { rest.sqrt() } else { rest }
+}
+
+// It's exact for the routine that ran last, though the others may round differently.
+fn Rule.is_true_of(self, values: [F64]) -> Bool {
+  @shape.outputs.any(output => @solve_for(output, values) == values[output])
+}
+
+// Returns the new values, or none if one is impossible. `met` has the rules that held before.
+fn Outcome.values_after(self, take values: List<F64>, met: [Rule], dragged: u32?) -> List<F64>? {
+  var known = Set.of(@still), updated = Set<u32>(), waiting = copy @rules
+  for pin in @pins {
+    known.add(pin.at)
+    if values[pin.at] == pin.value and dragged != pin.at { continue }
+    values[pin.at] = pin.value
+    updated.add(pin.at)
+  }
+
+  while not waiting.is_empty() {
+    next = waiting.find_where(rule => rule.members().count(member => not known.has(member)) == 1)
+    rule = waiting.remove(next else panic("what holds can be ordered"))
+    output = rule.shape.outputs.first_where(at => not known.has(at)) else panic("it has a routine")
+    known.add(output)
+    if met.has(rule) and not rule.members().any(member => updated.has(member)) { continue }
+    values[output] = rule.solve_for(output, values)
+    if not values[output].is_finite() { return none }
+    updated.add(output)
+  }
+
+  values
+}
+
+fn random_edit(edit rng: random.Rng, model: Model, laws: [Law], serial: Int) -> Edit {
   strength = Strength.all[rng.below(4)]
   pin = Pin { at: u32(rng.below(count)), value: F64(rng.below(19) - 9), strength }
   if model.drag is some(drag) and rng.below(2) == 0 {
@@ -100,7 +147,9 @@ fn random_edit(edit rng: random.Rng, model: Model, serial: Int) -> Edit {
       size = [1, 2, 2, 3, 3, 3, 3, 4][rng.below(8)]
       solvable = if rng.below(4) == 0 { 1 + rng.below(size) } else { size }
       shape = Shape { outputs: copy members[..solvable], inputs: copy members[solvable..size] }
-      :relate(Rule { name: "rule {serial}", shape, total: pin.value, strength })
+      law = laws[rng.below(laws.size)]
+      total = if law == :sum_of_squares { 3.0 * pin.value * pin.value } else { pin.value }
+      :relate(Rule { name: "rule {serial}", shape, law, total, strength })
     }
     0 => :unrelate(model.rules[rng.below(model.rules.size)].name)
     1..=5 => :pin(pin)
@@ -113,18 +162,21 @@ fn random_edit(edit rng: random.Rng, model: Model, serial: Int) -> Edit {
 fn relationship_of(rule: Rule, handles: [Measurement]) -> Relationship {
   routines = rule.shape.outputs.map(output => {
     var rest: Formula = rule.total.formula()
-    for member in rule.shape.outputs + rule.shape.inputs {
-      if member != output { rest = rest.minus(handles[member]) }
+    for other in rule.members().filter(member => member != output) {
+      rest = match rule.law {
+        :sum => rest.minus(handles[other])
+        :product => rest.over(handles[other])
+        :sum_of_squares => rest.minus(handles[other].squared())
+      }
     }
 
-    handles[output].from(rest)
+    handles[output].from(if rule.law == :sum_of_squares { rest.sqrt() } else { rest })
   })
 
   Relationship(rule.name, routines, rule.strength) catch _ { panic("a rule has no flaws") }
 }
 
-// Returns none if the edit was refused.
-fn perform(edit drawing: Drawing, handles: [Measurement], action: Edit) -> List<(u32, F64)>? {
+fn perform(edit drawing: Drawing, handles: [Measurement], action: Edit) -> Answer {
   changes = {
     match action {
       :relate(rule) => drawing.relate(relationship_of(rule, handles))
@@ -134,15 +186,16 @@ fn perform(edit drawing: Drawing, handles: [Measurement], action: Edit) -> List<
       :drag(pin) => drawing.drag(handles[pin.at], pin.value, pin.strength)
       :release => drawing.release()
     }
-  } catch _ {
-    return none
+  } catch refusal {
+    return match refusal {
+      :pinned(_) => :pinned
+      :cycle(_) | :conflict(_) => :no_plan
+      :impossible(_) => :impossible
+      else => panic("the edit's names and numbers are good")
+    }
   }
 
-  changes.map(change => (change.measurement.index, change.value)).sorted()
-}
-
-fn Rule.is_true_of(self, values: [F64]) -> Bool {
-  (@shape.outputs + @shape.inputs).sum(member => values[member]) == @total
+  :changes(changes.map(change => (change.measurement.index, change.value)).sorted())
 }
 
 // Goes by the values alone, and not by the model's way of choosing. No pin is off its value if it
@@ -157,33 +210,54 @@ fn expect_no_pin_wronged(model: Model, values: [F64]) {
   }
 }
 
-test "random edits follow the rules" (seed: u64) {
+// A drawing, and what the model says of it.
+type Trial { drawing: Drawing, handles: List<Measurement>, model: Model, held: Outcome }
+
+fn Trial.values(self) -> List<F64> { @handles.map(handle => @drawing.value(handle)) }
+
+// Makes the edit in the model, and returns the answer and the values that should come of it.
+fn Trial.predict(edit self, action: Edit) -> (Answer, List<F64>) {
+  before = @values()
+  next = @model.after(action) else return (:pinned, before)
+  outcome = next.outcome() else return (:no_plan, before)
+  values =
+    outcome.values_after(before, @held.rules, next.drag?.at) else return (:impossible, before)
+  moved = next.touched.filter(at => values[at] != before[at] and next.drag?.at != at)
+  (@model, @held) = (next, outcome)
+  (:changes(moved.map(at => (at, values[at])).sorted()), values)
+}
+
+fn Trial.expect_right(edit self, action: Edit) {
+  before = @values()
+  (answer, expected) = @predict(action)
+  expect perform(edit @drawing, @handles, action) == answer
+  values = @values()
+  expect values == expected
+  expect @held.rules.all(rule => rule.is_true_of(values))
+  expect @held.pins.all(pin => values[pin.at] == pin.value)
+  expect @held.still.all(at => values[at] == before[at])
+
+  // This also shows that a refused edit left nothing behind.
+  expect @drawing.yielded_relationships().reversed()
+    == @model.rules.filter(rule => not @held.rules.has(rule)).map(rule => rule.name)
+  expect @drawing.yielded_pins().map(handle => handle.index)
+    == @model.demands().filter(pin => not @held.pins.has(pin)).map(pin => pin.at).sorted()
+  expect_no_pin_wronged(@model, values)
+}
+
+fn edit_at_random(seed: u64, laws: [Law]) {
   var rng = random.new(seed), drawing = Drawing.new()
   handles = List.filled_by(count, at => drawing.measure("m{at}", F64(at)))
-  var model = Model { touched: List.filled_by(count, at => u32(at)) }
+  model = Model { touched: List.filled_by(count, at => u32(at)) }
+  var trial = Trial { drawing, handles, model, held: Outcome { rules: [], pins: [] } }
   for serial in 0..60 {
-    action = random_edit(edit rng, model, serial)
-    before = handles.map(handle => drawing.value(handle))
-    changes = perform(edit drawing, handles, action)
-    values = handles.map(handle => drawing.value(handle))
-    next = model.after(action)
-    if next is some(accepted) and accepted.outcome() is some(outcome) {
-      model = accepted
-      moved = model.touched.filter(at => values[at] != before[at] and model.drag?.at != at)
-      expect changes == moved.map(at => (at, values[at])).sorted()
-      expect outcome.rules.all(rule => rule.is_true_of(values))
-      expect outcome.pins.all(pin => values[pin.at] == pin.value)
-      expect outcome.still.all(at => values[at] == before[at])
-    } else {
-      expect changes is none and values == before
-    }
-
-    // This also shows that a refused edit left nothing behind.
-    held = model.outcome() else panic("the model only keeps edits that were accepted")
-    expect drawing.yielded_relationships().reversed()
-      == model.rules.filter(rule => not held.rules.has(rule)).map(rule => rule.name)
-    expect drawing.yielded_pins().map(handle => handle.index)
-      == model.demands().filter(pin => not held.pins.has(pin)).map(pin => pin.at).sorted()
-    expect_no_pin_wronged(model, values)
+    action = random_edit(edit rng, trial.model, laws, serial)
+    trial.expect_right(action)
   }
+}
+
+test "random edits follow the rules" (seed: u64) { edit_at_random(seed, [:sum]) }
+
+test "random edits follow the rules when values can be impossible" (seed: u64) {
+  edit_at_random(seed, Law.all)
 }
