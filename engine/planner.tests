@@ -1,5 +1,5 @@
 import random
-import ./plain_planner { Shape, can_match, can_order }
+import ./plain_planner { Shape, can_match, can_order, can_order_from_the_end }
 
 fn graph_of(measurement_count: Size, shapes: [Shape]) -> Graph {
   var graph = Graph.new(measurement_count)
@@ -55,6 +55,16 @@ fn random_shape(edit rng: random.Rng, measurement_count: Size) -> Shape {
   size = [1, 2, 2, 3, 3, 3, 3, 4][rng.below(8)]
   solvable = if rng.below(3) == 0 { 1 + rng.below(size) } else { size }
   Shape { outputs: copy members[..solvable], inputs: copy members[solvable..size] }
+}
+
+test "the model's quick way to order relationships agrees with brute force" (seed: u64) {
+  var rng = random.new(seed)
+  for _ in 0..20 {
+    count = 4 + rng.below(5)
+    shapes = List.filled_by(rng.below(8), _ => random_shape(edit rng, count))
+    pins = List.filled_by(rng.below(4), at => u32(at))
+    expect can_order_from_the_end(shapes, pins, count) == can_order(shapes, pins)
+  }
 }
 
 type Offer = pin(u32) | relationship(u32)

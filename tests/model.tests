@@ -1,10 +1,11 @@
 // Makes random edits to a drawing, as a user of the package would, and judges each by the rules in
-// NOTES.md. Plans are found by brute force, and values by plain arithmetic.
+// NOTES.md. It shares no code with the planner or the bytecode.
 import eitherway { Drawing, Formula, Measurement, Relationship, Strength, Term }
 import random
-import ../engine/plain_planner { Shape, can_order }
+import ../engine/plain_planner { Shape, can_order, can_order_from_the_end }
 
-const count = 6
+// Plans for up to this many measurements are found by brute force.
+const small = 6
 
 // What a rule's members come to. The last two can have no answer, by a division or a square root.
 type Law = sum | product | sum_of_squares
@@ -21,9 +22,12 @@ data Model { rules: List<Rule> = [], pins: List<Pin> = [], drag: Pin? = none, to
 // What holds, and the measurements that are neither pinned nor solved for.
 data Outcome { rules: List<Rule>, pins: List<Pin>, still: List<u32> = [] }
 
-fn can_hold(rules: [Rule], pins: [Pin], still: [u32] = []) -> Bool {
+fn Model.can_hold(self, rules: [Rule], pins: [Pin], still: [u32] = []) -> Bool {
   fixed = pins.map(pin => pin.at) + still
-  Set.of(fixed).size == fixed.size and can_order(rules.map(rule => rule.shape), fixed)
+  if Set.of(fixed).size < fixed.size { return false }
+  shapes = rules.map(rule => rule.shape)
+  if @touched.size <= small { return can_order(shapes, fixed) }
+  can_order_from_the_end(shapes, fixed, @touched.size)
 }
 
 // Returns none if the edit is plainly not allowed.
@@ -66,7 +70,7 @@ fn Model.outcome(self) -> Outcome? {
   var held = Outcome { rules: [], pins: [] }
   for strength in Strength.all {
     for pin in @demands().filter(pin => pin.strength == strength) {
-      if can_hold(held.rules, held.pins + [pin]) {
+      if @can_hold(held.rules, held.pins + [pin]) {
         held.pins.push(pin)
       } else if strength == :required or @drag == pin {
         return none
@@ -74,7 +78,7 @@ fn Model.outcome(self) -> Outcome? {
     }
 
     for rule in @rules.filter(rule => rule.strength == strength) {
-      if can_hold(held.rules + [rule], held.pins) {
+      if @can_hold(held.rules + [rule], held.pins) {
         held.rules.push(rule)
       } else if strength == :required {
         return none
@@ -83,7 +87,7 @@ fn Model.outcome(self) -> Outcome? {
   }
 
   for at in @touched {
-    if can_hold(held.rules, held.pins, held.still + [at]) { held.still.push(at) }
+    if @can_hold(held.rules, held.pins, held.still + [at]) { held.still.push(at) }
   }
 
   held
@@ -134,6 +138,7 @@ fn Outcome.values_after(self, take values: List<F64>, met: [Rule], dragged: u32?
 }
 
 fn random_edit(edit rng: random.Rng, model: Model, laws: [Law], serial: Int) -> Edit {
+  count = model.touched.size
   strength = Strength.all[rng.below(4)]
   pin = Pin { at: u32(rng.below(count)), value: F64(rng.below(19) - 9), strength }
   if model.drag is some(drag) and rng.below(2) == 0 {
@@ -141,8 +146,10 @@ fn random_edit(edit rng: random.Rng, model: Model, laws: [Law], serial: Int) -> 
   }
 
   match rng.below(10) {
-    0..=2 if model.rules.size < 5 => {
-      var members = List.filled_by(count, at => u32(at))
+    0..=2 if model.rules.size < count - 1 => {
+      // Members are near each other on a ring, which makes for both short and long cycles.
+      start = rng.below(count)
+      var members = List.filled_by(small, at => u32((start + at) % count))
       rng.shuffle(edit members)
       size = [1, 2, 2, 3, 3, 3, 3, 4][rng.below(8)]
       solvable = if rng.below(4) == 0 { 1 + rng.below(size) } else { size }
@@ -206,7 +213,7 @@ fn expect_no_pin_wronged(model: Model, values: [F64]) {
     rules = model.rules.filter(rule => Int(rule.strength) <= rank and rule.is_true_of(values))
     pins =
       model.demands().filter(kept => Int(kept.strength) <= rank and values[kept.at] == kept.value)
-    expect pin.strength != :required and not can_hold(rules, pins + [pin])
+    expect pin.strength != :required and not model.can_hold(rules, pins + [pin])
   }
 }
 
@@ -245,19 +252,24 @@ fn Trial.expect_right(edit self, action: Edit) {
   expect_no_pin_wronged(@model, values)
 }
 
-fn edit_at_random(seed: u64, laws: [Law]) {
+fn edit_at_random(seed: u64, count: Size, laws: [Law]) {
   var rng = random.new(seed), drawing = Drawing.new()
   handles = List.filled_by(count, at => drawing.measure("m{at}", F64(at)))
   model = Model { touched: List.filled_by(count, at => u32(at)) }
   var trial = Trial { drawing, handles, model, held: Outcome { rules: [], pins: [] } }
-  for serial in 0..60 {
+  for serial in 0..10 * count {
     action = random_edit(edit rng, trial.model, laws, serial)
     trial.expect_right(action)
   }
 }
 
-test "random edits follow the rules" (seed: u64) { edit_at_random(seed, [:sum]) }
+test "random edits follow the rules" (seed: u64) { edit_at_random(seed, small, [:sum]) }
 
 test "random edits follow the rules when values can be impossible" (seed: u64) {
-  edit_at_random(seed, Law.all)
+  edit_at_random(seed, small, Law.all)
+}
+
+test "random edits to a larger drawing follow the rules" (seed: u64, is_linear: Bool) {
+  laws = if is_linear { Law.all[..1] } else { Law.all[..] }
+  edit_at_random(seed, small + 1 + Size(seed % 34), laws)
 }
