@@ -78,6 +78,7 @@ spec fn Drawing.is_as_it_was(self, before: Drawing) -> Bool {
   identical(@names, before.names)
     and identical(@values, before.values)
     and identical(@setup, before.setup)
+    and @program.is_as_it_was(before.program)
 }
 
 pub fn Drawing.new() -> Drawing { Drawing {} }
@@ -248,10 +249,13 @@ fn Drawing.begin_drag(edit self, grip: Grip, value: F64) -> List<Change> fails R
 
 fn Drawing.replay(edit self, value: F64) -> List<Change> fails Refusal {
   if @refused is not none { @refused = none }
-  if @program.is_worth_batching() { @program.batch(edit @linker.program) }
   @program.run(value)
   if @program.impossible() is some(measurement) { fail :impossible(@name(measurement)) }
-  @program.commit(edit @values)
+  changes = @program.commit(edit @values)
+
+  // This comes last, so that a move that's refused leaves the program alone.
+  if @program.is_worth_batching() { @program.batch(edit @linker.program) }
+  changes
 }
 
 // Every edit that needs a new plan ends here. Only the network is changed while the edit can still

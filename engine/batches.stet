@@ -7,6 +7,46 @@ part of bytecode
 // it, and none reads another's result.
 type Batch { op: Op?, end: u32 }
 
+spec fn are_batches_of(batches: [Batch], code: [Instruction]) -> Bool {
+  start_of(batches, batches.size) == code.size and every at, batch in batches {
+    if batch.op is some(op) { is_batch(op, code, start_of(batches, at), batch.end) }
+  }
+}
+
+spec fn start_of(batches: [Batch], at: Int) -> Int {
+  if 0 < at <= batches.size { batches[at - 1].end } else { 0 }
+}
+
+// These instructions all have the operation, and write one stretch of registers.
+spec fn is_batch(op: Op, code: [Instruction], start: Int, end: Int) -> Bool {
+  0 <= start <= end <= code.size and every at in start..end {
+    code[at].op == op and code[at].to == code[start].to + at - start
+  }
+}
+
+fn check_batches(batches: [Batch], code: [Instruction]) -> Bool {
+  claim if result { are_batches_of(batches, code) }
+
+  var start = 0
+  for number, batch in batches {
+    invariant start == start_of(batches, number)
+    invariant every at in 0..number {
+      if batches[at].op is some(op) { is_batch(op, code, start_of(batches, at), batches[at].end) }
+    }
+
+    if not (start <= batch.end <= code.size) { return false }
+    if batch.op is some(op) {
+      for at in start..Int(batch.end) {
+        if code[at].op != op or code[at].to != code[start].to + (at - start) { return false }
+      }
+    }
+
+    start = batch.end
+  }
+
+  start == code.size
+}
+
 // With fewer than these, there's nothing to gain.
 const min_batched_program = 64
 const min_batch = 3
@@ -38,6 +78,7 @@ pub fn Program.batch(edit self, edit spare: Program) {
   }
 
   for store in @stores { spare.add_store(store.measurement, renamed[store.register]) }
+  if not check_batches(batches, spare.code) { panic("the batches don't match the code") }
   spare.batches = batches
   spare.first_places = order
   swap(edit self, edit spare)
@@ -89,8 +130,14 @@ fn Program.schedule(self) -> (List<u32>, List<Batch>) {
 }
 
 simd fn execute_batches(code: [Instruction], batches: [Batch], edit registers: [F64]) {
+  proved require is_straight_line(code, registers.size), are_batches_of(batches, code)
+  claim has_run(code, code.size, old registers, registers)
+
   var start: u32 = 0
-  for batch in batches {
+  for number, batch in batches {
+    invariant start == start_of(batches, number)
+    invariant has_run(code, start, old registers, registers)
+
     steps = code[start..batch.end]
     start = batch.end
     if batch.op is some(op) {
@@ -102,8 +149,20 @@ simd fn execute_batches(code: [Instruction], batches: [Batch], edit registers: [
   }
 }
 
+spec fn is_result(op: Op, step: Instruction, known: [F64], value: F64) -> Bool {
+  step.left < known.size
+    and step.right < known.size
+    and identical(value, compute(op, known[step.left], known[step.right]))
+}
+
+spec fn are_results(op: Op, steps: [Instruction], known: [F64], results: [F64]) -> Bool {
+  results.size == steps.size and every at, step in steps { is_result(op, step, known, results[at]) }
+}
+
 // Each arm gets a loop of its own, in which the operation is a constant.
 inline fn execute_batch(op: Op, steps: [Instruction], known: [F64], edit results: [F64]) {
+  claim are_results(op, steps, known, results)
+
   match op {
     :add => in_turn(:add, steps, known, edit results)
     :subtract => in_turn(:subtract, steps, known, edit results)
@@ -128,6 +187,7 @@ inline fn execute_batch(op: Op, steps: [Instruction], known: [F64], edit results
 
 inline fn in_turn(op: Op, steps: [Instruction], known: [F64], edit results: [F64]) {
   require results.size == steps.size
+  claim are_results(op, steps, known, results)
 
   for at, step in steps {
     results[at] = compute(op, known[step.left], known[step.right])
@@ -137,8 +197,11 @@ inline fn in_turn(op: Op, steps: [Instruction], known: [F64], edit results: [F64
 // Any lanes that are left over repeat the last instruction.
 inline fn in_lanes(op: Op, steps: [Instruction], known: [F64], edit results: [F64]) {
   require results.size == steps.size
+  claim are_results(op, steps, known, results)
 
   for start in 0..steps.size by lanes {
+    invariant every at in 0..min(start, steps.size) { is_result(op, steps[at], known, results[at]) }
+
     var lefts = [0.0; lanes], rights = [0.0; lanes]
     for lane in 0..lanes {
       step = steps[min(start + lane, steps.size - 1)]

@@ -31,12 +31,8 @@ pub type Program {
 }
   // Instructions write ever higher registers and read only lower ones. So no register is written
   // twice, or read before it's written.
-  claim every at, step in @code {
-    step.left < step.to
-      and step.right < step.to
-      and step.to < @registers.size
-      and every earlier in 0..at { @code[earlier].to < step.to }
-  }
+  claim is_straight_line(@code, @registers.size)
+  claim @batches.is_empty() or are_batches_of(@batches, @code)
 
   // No measurement is stored twice.
   claim every at, store in @stores {
@@ -46,6 +42,33 @@ pub type Program {
       and @input != store.measurement
       and every earlier in 0..at { @stores[earlier].measurement != store.measurement }
   }
+
+spec fn is_straight_line(code: [Instruction], register_count: Int) -> Bool {
+  every at, step in code {
+    step.left < step.to
+      and step.right < step.to
+      and step.to < register_count
+      and every earlier in 0..at { code[earlier].to < step.to }
+  }
+}
+
+// The same in all but the registers that each run fills in afresh.
+pub spec fn Program.is_as_it_was(self, before: Program) -> Bool {
+  @input == before.input
+    and @code == before.code
+    and @stores == before.stores
+    and @is_stored == before.is_stored
+    and @batches == before.batches
+    and @first_places == before.first_places
+    and @registers.size == before.registers.size
+    and every at in 1..@registers.size {
+      is_written(@code, at) or identical(@registers[at], before.registers[at])
+    }
+}
+
+spec fn is_written(code: [Instruction], register: Int) -> Bool {
+  any step in code { step.to == register }
+}
 
 pub fn Program.new() -> Program { Program {} }
 
@@ -77,7 +100,7 @@ internal fn Program.add_constant(edit self, value: F64) -> u32 {
 
 // Returns a new register that will hold the result.
 internal fn Program.add_instruction(edit self, op: Op, left: u32, right: u32) -> u32 {
-  require left < @registers.size, right < @registers.size
+  require left < @registers.size, right < @registers.size, @batches.is_empty()
 
   to = @add_constant(0.0)
   @code.push(Instruction { op, to, left, right })
@@ -92,7 +115,23 @@ internal fn Program.add_store(edit self, measurement: u32, register: u32) {
   @stores.push(Store { measurement, register })
 }
 
+spec fn has_result(step: Instruction, registers: [F64]) -> Bool {
+  max(step.to, max(step.left, step.right)) < registers.size
+    and identical(registers[step.to], compute(step.op, registers[step.left], registers[step.right]))
+}
+
+// The first `count` instructions have their results, and no other register has changed.
+spec fn has_run(code: [Instruction], count: Int, before: [F64], after: [F64]) -> Bool {
+  before.size == after.size
+    and (every at, step in code { at >= count or has_result(step, after) })
+    and every at in 0..after.size { is_written(code, at) or identical(after[at], before[at]) }
+}
+
 pub fn Program.run(edit self, input: F64) {
+  claim @is_as_it_was(old self)
+  claim identical(@registers[input_register], input)
+  claim every step in @code { has_result(step, @registers) }
+
   @registers[input_register] = input
   if @batches.is_empty() {
     execute(@code, edit @registers)
@@ -102,9 +141,34 @@ pub fn Program.run(edit self, input: F64) {
 }
 
 fn execute(code: [Instruction], edit registers: [F64]) {
-  for step in code {
+  proved require is_straight_line(code, registers.size)
+  claim has_run(code, code.size, old registers, registers)
+
+  for at, step in code {
+    invariant has_run(code, at, old registers, registers)
+
     registers[step.to] = compute(step.op, registers[step.left], registers[step.right])
   }
+}
+
+// What a run leaves in the registers, even a refused one, makes no difference to the next.
+pub fn runs_alike(take program: Program, take before: Program, input: F64) -> ProofOnly<Bool> {
+  proved require program.is_as_it_was(before)
+  claim result
+
+  program.run(input)
+  before.run(input)
+  proof results_agree(program.code, program.registers, before.registers, program.registers.size)
+  proof_only(identical(program, before))
+}
+
+proof fn results_agree(code: [Instruction], a: [F64], b: [F64], count: Int) {
+  require 0 <= count <= a.size, a.size == b.size, is_straight_line(code, a.size)
+  require every step in code { has_result(step, a) and has_result(step, b) }
+  require every at in 0..a.size { is_written(code, at) or identical(a[at], b[at]) }
+  claim every at in 0..count { identical(a[at], b[at]) }
+
+  if count > 0 { results_agree(code, a, b, count - 1) }
 }
 
 pub spec fn Program.is_all_finite(self) -> Bool {

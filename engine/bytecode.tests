@@ -35,3 +35,14 @@ test "a batched program gives the same answers and the same listing" (seed: u64)
     expect values.map(value => value.bits()) == expected.map(value => value.bits())
   }
 }
+
+test "the check catches each way that batches can differ from their code" {
+  steps: [(Op, u32)] = [(:sin, 1), (:sin, 2), (:cos, 3), (:cos, 5)]
+  code = steps.map(((op, to)) => Instruction { op, to, left: 0, right: 0 })
+  sines = Batch { op: :sin, end: 2 }
+  rest = Batch { op: none, end: 4 }
+  expect check_batches([sines, rest], code)
+  expect not check_batches([sines], code)
+  expect not check_batches([Batch { op: :sin, end: 3 }, rest], code)
+  expect not check_batches([sines, Batch { op: :cos, end: 4 }], code)
+}
