@@ -13,6 +13,59 @@ internal type Graph {
   entry_uses: List<Use> = [],
   latest_uses: List<u32>,  // By measurement.
 }
+  claim are_rows_of(@rows, @entry_uses)
+  claim are_linked(@entries, @entry_uses)
+  claim are_latest(@latest_uses, @entries, @entries.size)
+
+// The rows follow each other, and each one's entries say that they're its.
+spec fn are_rows_of(rows: [Row], uses: [Use]) -> Bool {
+  every at, row in rows {
+    row.start < row.solvable_end <= row.end <= uses.size
+      and (every earlier in 0..at { rows[earlier].end <= row.start })
+      and every entry in Int(row.start)..Int(row.end) { uses[entry].relationship == at }
+  }
+}
+
+// The link leads to the last of the first `count` entries that has the measurement.
+spec fn is_last_use(link: u32, measurement: Int, entries: [u32], count: Int) -> Bool {
+  link <= count <= entries.size
+    and (link == 0 or entries[link - 1] == measurement)
+    and every at in Int(link)..count { entries[at] != measurement }
+}
+
+spec fn are_linked(entries: [u32], uses: [Use]) -> Bool {
+  entries.size == uses.size
+    and every at, use in uses { is_last_use(use.earlier, entries[at], entries, at) }
+}
+
+spec fn are_latest(links: [u32], entries: [u32], count: Int) -> Bool {
+  (every entry in entries { entry < links.size })
+    and every measurement, link in links { is_last_use(link, measurement, entries, count) }
+}
+
+// What `members` and `solvable` return, for claims.
+internal spec fn Graph.members_of(self, relationship: Int) -> [u32] {
+  row = @rows.get(relationship) else return []
+  @entries[row.start..row.end]
+}
+
+internal spec fn Graph.solvable_of(self, relationship: Int) -> [u32] {
+  row = @rows.get(relationship) else return []
+  @entries[row.start..row.solvable_end]
+}
+
+internal spec fn Graph.mentions(self, relationship: Int, measurement: u32) -> Bool {
+  @members_of(relationship).has(measurement)
+}
+
+internal spec fn Graph.has_row(self, at: Int, members: [u32], solvable: [u32]) -> Bool {
+  @members_of(at) == members and @solvable_of(at) == solvable
+}
+
+// The first `count` relationships are the same in both.
+internal spec fn Graph.starts_like(self, other: Graph, count: Int) -> Bool {
+  every at in 0..count { @has_row(at, other.members_of(at), other.solvable_of(at)) }
+}
 
 // A relationship, and the measurement that it has been chosen to solve for.
 internal data Step { relationship: u32, output: u32 }
@@ -26,9 +79,18 @@ internal fn Graph.add_measurement(edit self) { @latest_uses.push(0) }
 // The members are all different, and there's a routine for the first `solvable` of them.
 internal fn Graph.add(edit self, members: [u32], solvable: Size) {
   require 1 <= solvable <= members.size
+  claim @relationship_count() == (old self).relationship_count() + 1
+  claim @measurement_count() == (old self).measurement_count()
+  claim @starts_like(old self, (old self).relationship_count())
+  claim @has_row((old self).relationship_count(), members, members[..solvable])
 
   start = @entries.size
-  for member in members {
+  for at, member in members {
+    invariant @entries == old @entries + members[..at]
+    invariant are_rows_of(@rows, @entry_uses) and are_linked(@entries, @entry_uses)
+    invariant are_latest(@latest_uses, @entries, @entries.size)
+    invariant every entry in start..@entries.size { @entry_uses[entry].relationship == @rows.size }
+
     @entries.push(member)
     @entry_uses.push(Use { relationship: u32(@rows.size), earlier: @latest_uses[member] })
     @latest_uses[member] = u32(@entries.size)
@@ -43,8 +105,14 @@ internal fn Graph.add(edit self, members: [u32], solvable: Size) {
 
 // Keeps the first `count` relationships.
 internal fn Graph.truncate(edit self, count: Size) {
+  claim @relationship_count() == min(count, (old self).relationship_count())
+  claim @measurement_count() == (old self).measurement_count()
+  claim @starts_like(old self, count)
+
   first = @rows.get(count) else return
   for at in reverse Int(first.start)..@entries.size {
+    invariant are_latest(@latest_uses, @entries, at)
+
     @latest_uses[@entries[at]] = @entry_uses[at].earlier
   }
 
@@ -55,12 +123,27 @@ internal fn Graph.truncate(edit self, count: Size) {
 
 // The later relationships each move down by one.
 internal fn Graph.remove(edit self, relationship: u32) {
+  claim @relationship_count() == (old self).relationship_count() - 1
+  claim @measurement_count() == (old self).measurement_count()
+  claim @skips(relationship, old self)
+
   offset = @rows[relationship].end
   rows = copy @rows[Int(relationship) + 1..]
   entries = copy @entries[offset..]
   @truncate(relationship)
-  for row in rows {
+  for at, row in rows {
+    invariant @rows.size == relationship + at and @skips(relationship, old self)
+    invariant @measurement_count() == (old self).measurement_count()
+
     @add(entries[row.start - offset..row.end - offset], row.solvable_end - row.start)
+  }
+}
+
+// Its relationships are the other's, in the same order, apart from the one that's skipped.
+internal spec fn Graph.skips(self, skipped: Int, other: Graph) -> Bool {
+  every at in 0..@rows.size {
+    was = if at < skipped { at } else { at + 1 }
+    @has_row(at, other.members_of(was), other.solvable_of(was))
   }
 }
 
@@ -79,16 +162,15 @@ internal inline fn Graph.each_user(self, measurement: u32, visit: fn(u32)) {
 }
 
 internal fn Graph.members(self, relationship: u32) -> [u32] {
+  claim result == @members_of(relationship)
+
   row = @rows[relationship]
   @entries[row.start..row.end]
 }
 
-internal spec fn Graph.mentions(self, relationship: u32, measurement: u32) -> Bool {
-  row = @rows.get(relationship) else return false
-  row.start <= row.end <= @entries.size and @entries[row.start..row.end].has(measurement)
-}
-
 internal fn Graph.solvable(self, relationship: u32) -> [u32] {
+  claim result == @solvable_of(relationship)
+
   row = @rows[relationship]
   @entries[row.start..row.solvable_end]
 }
