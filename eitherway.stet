@@ -183,7 +183,7 @@ pub fn Drawing.source(self, measurement: Measurement) -> Source {
   require measurement.index < @values.size
 
   if @setup.grip?.measurement == measurement.index { return :drag }
-  if @network.writers()[measurement.index] is some(writer) {
+  if @network.settled.writers[measurement.index] is some(writer) {
     return :relationship(@setup.names.key_at(writer))
   }
 
@@ -193,7 +193,7 @@ pub fn Drawing.source(self, measurement: Measurement) -> Source {
 // The measurements whose pins have given way, oldest measurement first.
 pub fn Drawing.yielded_pins(self) -> List<Measurement> {
   var yielded = List<Measurement>()
-  for at, writer in @network.writers() {
+  for at, writer in @network.settled.writers {
     if (@setup.pins[at] is not none) & (writer is not none) {
       yielded.push(formula.measurement_at(u32(at)))
     }
@@ -206,7 +206,7 @@ pub fn Drawing.yielded_pins(self) -> List<Measurement> {
 pub fn Drawing.yielded_relationships(self) -> List<Text> {
   var yielded = List<Text>()
   for at in 0..@setup.names.size {
-    if not @network.is_met(u32(at)) { yielded.push(@setup.names.key_at(at)) }
+    if not @network.settled.is_met(u32(at)) { yielded.push(@setup.names.key_at(at)) }
   }
 
   yielded

@@ -9,11 +9,13 @@ import ./rank {
   Rank, first_stamp, measurement_rank, relationship_rank, stamp_of, untouched_stamp, withdrawn_rank,
 }
 import ./relationship { Strength }
+import ./settled { Settled, Turn }
 import ./setup { Amendment, Grip, Setup }
 
 pub type Network {
   graph: Graph = Graph.new(0),
   plan: Plan = Plan.new(),
+  pub readonly settled: Settled = Settled.new(),
   last_stamp: Int = first_stamp,
 
   replaced_rank: Rank = withdrawn_rank,  // That of whatever the latest amendment is about.
@@ -21,6 +23,7 @@ pub type Network {
   // These are only kept to reuse their memory.
   moved: List<u32> = [],
   steps: List<Step> = [],
+  turns: List<Turn> = [],
   is_used: List<Bool> = [],  // By measurement, and all false between checks.
 }
 
@@ -29,12 +32,9 @@ pub fn Network.new() -> Network { Network {} }
 pub fn Network.add_measurement(edit self) {
   @plan.add_measurement(untouched_stamp(u32(@graph.measurement_count())))
   @graph.add_measurement()
+  @settled.add_measurement()
   @is_used.push(false)
 }
-
-// These two go by the last amendment that was accepted.
-pub fn Network.writers(self) -> [u32?] { @plan.settled_writers }
-pub fn Network.is_met(self, relationship: u32) -> Bool { @plan.is_met(relationship) }
 
 // Fails if the drag or anything that's required can't hold.
 pub fn Network.propose(edit self, setup: Setup, amendment: Amendment) fails Obstacle {
@@ -61,10 +61,13 @@ pub fn Network.propose(edit self, setup: Setup, amendment: Amendment) fails Obst
 }
 
 pub fn Network.accept(edit self, amendment: Amendment) {
-  @plan.settle()
+  @settled.grow_to(@graph.relationship_count())
+  @plan.settle(@settled, edit @turns)
+  if not @settled.make_turns(@turns) { panic("the plan writes a measurement twice") }
   if amendment is :unrelate(relationship) {
     @plan.remove(relationship)
     @graph.remove(relationship)
+    @settled.remove(relationship)
   }
 }
 
@@ -154,7 +157,7 @@ pub fn Network.link(
 fn Network.order(edit self, dragged: u32?) {
   claim is_in_order(@graph, @plan, @steps, dragged)
 
-  @plan.list_disturbed(@graph, @moved, dragged, edit @steps)
+  @plan.list_disturbed(@graph, @settled, @moved, dragged, edit @steps)
   if not check_order(@graph, @plan, @steps, dragged, edit @is_used) {
     panic("the plan's steps are out of order")
   }

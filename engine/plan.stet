@@ -13,6 +13,7 @@ import ./graph { Graph, Step }
 import ./obstacle { Obstacle }
 import ./planner { Planner }
 import ./rank { Rank, required_rank, stamp_of, top_rank, withdrawn_rank }
+import ./settled { Settled, Turn }
 
 part plan_afresh, plan_order, plan_peel, plan_search
 
@@ -20,7 +21,6 @@ type Offer = hold(u32) | relationship(u32)
 type Queued { rank: Rank, offer: Offer }
 
 type MeasurementState {
-  rank: Rank,
   price: Rank,
   floor: Rank,          // The lowest rank upstream. An offer that's no higher can't affect it.
   writer: u32? = none,  // With none, it holds its value.
@@ -36,9 +36,7 @@ type MeasurementState {
 }
 
 type RelationshipState {
-  rank: Rank,
-  output: u32? = none,   // With none, it has given way.
-  is_met: Bool = false,  // Whether the values agreed with it at the last `settle`.
+  output: u32? = none,  // With none, it has given way.
   is_turned: Bool = false,
   is_witness: Bool = false,
   is_queued: Bool = false,
@@ -47,6 +45,10 @@ type RelationshipState {
 }
 
 internal type Plan {
+  // These are kept apart from what planning changes, so a proof can see that it leaves them alone.
+  internal readonly measurement_ranks: List<Rank> = [],
+  internal readonly relationship_ranks: List<Rank> = [],
+
   measurements: List<MeasurementState> = [],
   relationships: List<RelationshipState> = [],
   queue: Heap<Queued> = Heap(),
@@ -56,11 +58,8 @@ internal type Plan {
   // How many relationships the last fresh start visited.
   internal readonly fresh_visits: Int = 0,
 
-  // Each measurement's writer at the last `settle`, which is the plan that the values agree with.
-  internal readonly settled_writers: List<u32?> = [],
-
-  // The measurements that may have come to hold since then, and the relationships that may have
-  // turned.
+  // The measurements that may have come to hold since the last `settle`, and the relationships that
+  // may have turned.
   internal readonly unsettled: List<u32> = [],
   turned: List<u32> = [],
 
@@ -76,10 +75,9 @@ internal type Plan {
 
 internal fn Plan.new() -> Plan { Plan {} }
 
-internal fn Plan.rank(self, measurement: u32) -> Rank { @measurements[measurement].rank }
+internal fn Plan.rank(self, measurement: u32) -> Rank { @measurement_ranks[measurement] }
 internal fn Plan.writer(self, measurement: u32) -> u32? { @measurements[measurement].writer }
 internal fn Plan.output(self, relationship: u32) -> u32? { @relationships[relationship].output }
-internal fn Plan.is_met(self, relationship: u32) -> Bool { @relationships[relationship].is_met }
 
 internal spec fn Plan.is_held(self, measurement: u32) -> Bool {
   measurement < @measurements.size and @measurements[measurement].writer is none
@@ -87,21 +85,21 @@ internal spec fn Plan.is_held(self, measurement: u32) -> Bool {
 
 internal fn Plan.add_measurement(edit self, rank: Rank) {
   anchor = u32(@measurements.size)
-  @measurements.push(MeasurementState { rank, price: force(rank), floor: force(rank), anchor })
-  @settled_writers.push(none)
+  @measurements.push(MeasurementState { price: force(rank), floor: force(rank), anchor })
+  @measurement_ranks.push(rank)
 }
 
 // This and the next two leave the plan in need of `repair`.
 internal fn Plan.add_relationship(edit self, rank: Rank) {
-  @relationships.push(RelationshipState { rank: force(rank) })
+  @relationships.push(RelationshipState {})
+  @relationship_ranks.push(force(rank))
   @queue_relationship(u32(@relationships.size - 1))
 }
 
 internal fn Plan.set_rank(edit self, graph: Graph, measurement: u32, rank: Rank) {
-  before = replace(edit @measurements[measurement].rank, rank)
+  before = replace(edit @measurement_ranks[measurement], rank)
   if @measurements[measurement].writer is none {
-    @unsettle(measurement)
-    @label(graph, measurement, force(rank), force(rank))
+    @hold(graph, measurement)
   } else if rank > before {
     @queue_hold(measurement)
   }
@@ -114,7 +112,7 @@ internal fn Plan.set_relationship_rank(
   relationship: u32,
   rank: Rank,
 ) -> Rank {
-  before = replace(edit @relationships[relationship].rank, force(rank))
+  before = replace(edit @relationship_ranks[relationship], rank)
   @turns.clear()
   @turns.push(Turn { relationship, output: none })
   @make_turns(graph)
@@ -125,18 +123,19 @@ internal fn Plan.set_relationship_rank(
 internal fn Plan.truncate(edit self, count: Size) {
   @turned.retain(relationship => relationship < count)
   @relationships.truncate(count)
+  @relationship_ranks.truncate(count)
 }
 
 // The same for any one relationship, in a plan that's settled. The later ones each move down by
 // one.
 internal fn Plan.remove(edit self, relationship: u32) {
-  require @relationships[relationship].rank == withdrawn_rank
+  require @relationship_ranks[relationship] == withdrawn_rank
 
   @relationships.remove(relationship)
+  @relationship_ranks.remove(relationship)
   for later in Int(relationship)..@relationships.size {
     output = @relationships[later].output else continue
     @measurements[output].writer = u32(later)
-    @settled_writers[output] = u32(later)
   }
 }
 
@@ -170,8 +169,15 @@ fn Plan.queue_hold(edit self, measurement: u32) {
 
 fn Plan.queue_relationship(edit self, relationship: u32) {
   if replace(edit @relationships[relationship].is_queued, true) { return }
-  rank = @relationships[relationship].rank
+  rank = @relationship_ranks[relationship]
   @queue.push(Queued { rank, offer: :relationship(relationship) }, is_stronger)
+}
+
+// Labels a measurement that has no writer.
+fn Plan.hold(edit self, graph: Graph, measurement: u32) {
+  own = force(@rank(measurement))
+  @unsettle(measurement)
+  @label(graph, measurement, own, own)
 }
 
 fn Plan.unsettle(edit self, measurement: u32) {
@@ -200,7 +206,7 @@ fn Plan.relabel(edit self, graph: Graph, relationship: u32) {
 
 // Returns the price and the floor of a step's output.
 inline fn Plan.labels_for(self, graph: Graph, step: Step) -> (Rank, Rank) {
-  var price = @relationships[step.relationship].rank, floor = price
+  var price = @relationship_ranks[step.relationship], floor = price
   solvable = graph.solvable(step.relationship).size
   for at, member in graph.members(step.relationship) {
     if member == step.output { continue }
@@ -220,7 +226,7 @@ fn Plan.label(edit self, graph: Graph, measurement: u32, price: Rank, floor: Ran
   graph.each_user(measurement, user => {
     if @relationships[user].output is some(output) {
       if output != measurement { @mark_stale(user) }
-    } else if price < @relationships[user].rank <= old_price {
+    } else if price < @relationship_ranks[user] <= old_price {
       @queue_relationship(user)
     }
 

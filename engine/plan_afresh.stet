@@ -4,18 +4,14 @@ part of plan
 // Fails, and changes nothing, if the dragged measurement or anything that's required can't hold.
 internal fn Plan.start_afresh(edit self, graph: Graph, dragged: u32?) fails Obstacle {
   var required = List<u32>(), required_pins = List<u32>(), offers = List<Offer>()
-  for at, state in reverse @measurements {
-    if state.rank >= required_rank {
-      required_pins.push(u32(at))
-    } else {
-      offers.push(:hold(u32(at)))
-    }
+  for at, rank in reverse @measurement_ranks {
+    if rank >= required_rank { required_pins.push(u32(at)) } else { offers.push(:hold(u32(at))) }
   }
 
-  for at, state in @relationships {
-    if state.rank >= required_rank {
+  for at, rank in @relationship_ranks {
+    if rank >= required_rank {
       required.push(u32(at))
-    } else if state.rank != withdrawn_rank {
+    } else if rank != withdrawn_rank {
       offers.push(:relationship(u32(at)))
     }
   }
@@ -35,8 +31,8 @@ internal fn Plan.start_afresh(edit self, graph: Graph, dragged: u32?) fails Obst
 
 fn Plan.rank_of(self, offer: Offer) -> Rank {
   match offer {
-    :hold(measurement) => @measurements[measurement].rank
-    :relationship(relationship) => @relationships[relationship].rank
+    :hold(measurement) => @measurement_ranks[measurement]
+    :relationship(relationship) => @relationship_ranks[relationship]
   }
 }
 
@@ -56,20 +52,14 @@ fn Plan.adopt(edit self, graph: Graph, take planner: Planner) {
   @stale = Deque()
   for at in 0..@measurements.size {
     if @writer(u32(at)) is not none { @unsettle(u32(at)) }
+    own = force(@rank(u32(at)))
     edit state = @measurements[at]
-    own = force(state.rank)
     state = MeasurementState { ..state, price: own, floor: own, writer: none, is_queued: false }
   }
 
   @turned = List.filled_by(@relationships.size, at => u32(at))
   for at, edit state in @relationships {
-    is_witness = planner.was_stuck(u32(at))
-    state = RelationshipState {
-      rank: state.rank,
-      is_met: state.is_met,
-      is_turned: true,
-      is_witness,
-    }
+    state = RelationshipState { is_turned: true, is_witness: planner.was_stuck(u32(at)) }
   }
 
   // allow(slow-guard): `finish` makes one pass over the measurements, as this function does.

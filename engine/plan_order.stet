@@ -5,18 +5,16 @@
 // spreads out from each root as the planner does, but only along the ways to a disturbed step.
 part of plan
 
-// Records that the values now agree with the plan.
-internal fn Plan.settle(edit self) {
-  for measurement in @unsettled {
-    @measurements[measurement].is_unsettled = false
-    @settled_writers[measurement] = @writer(measurement)
-  }
-
+// Lists how the plan differs from the settled one, which the caller has to bring up to date.
+internal fn Plan.settle(edit self, settled: Settled, edit turns: List<Turn>) {
+  for measurement in @unsettled { @measurements[measurement].is_unsettled = false }
+  turns.clear()
   for relationship in @turned {
     edit state = @relationships[relationship]
     state.is_turned = false
-    state.is_met = state.output is not none
-    if state.output is some(output) { @settled_writers[output] = relationship }
+    if state.output != settled.outputs[relationship] {
+      turns.push(Turn { relationship, output: state.output })
+    }
   }
 
   @unsettled.clear()
@@ -27,12 +25,13 @@ internal fn Plan.settle(edit self) {
 internal fn Plan.list_disturbed(
   edit self,
   graph: Graph,
+  settled: Settled,
   moved: [u32],
   dragged: u32?,
   edit steps: List<Step>,
 ) {
   steps.clear()
-  @mark_disturbed(graph, moved, dragged)
+  @mark_disturbed(graph, settled, moved, dragged)
   @find_roots(graph, dragged)
   @region.clear()  // From here on, it's a stack of the measurements that have just become known.
   while @queue.pop(is_stronger) is some(root) {
@@ -60,13 +59,13 @@ internal fn Plan.list_disturbed(
 }
 
 // Marks the measurements that get new values, and makes a region of their writers.
-fn Plan.mark_disturbed(edit self, graph: Graph, moved: [u32], dragged: u32?) {
+fn Plan.mark_disturbed(edit self, graph: Graph, settled: Settled, moved: [u32], dragged: u32?) {
   @pending.clear()
   @region.clear()
   if dragged is some(measurement) { @mark(measurement) }
   for measurement in moved { @mark(measurement) }
   for at in 0..@turned.size {
-    if not @relationships[@turned[at]].is_met { @disturb(@turned[at]) }
+    if not settled.is_met(@turned[at]) { @disturb(@turned[at]) }
   }
 
   var next = 0

@@ -71,7 +71,7 @@ fn Plan.merge(edit self, graph: Graph, measurement: u32, rank: Rank) {
 inline fn Plan.tied_to(self, graph: Graph, measurement: u32, rank: Rank) -> u32? {
   writer = try @writer(measurement)
   [a, b] = graph.members(writer) else return none
-  if graph.solvable(writer).size < 2 or @relationships[writer].rank < rank { return none }
+  if graph.solvable(writer).size < 2 or @relationship_ranks[writer] < rank { return none }
   if a == measurement { b } else { a }
 }
 
@@ -102,7 +102,7 @@ fn Plan.gather(edit self, graph: Graph, first: u32, rank: Rank, is_survey: Bool)
       if state.mentions > 1 or state.floor >= rank { continue }
       @pending.push(anchor)
       writer = state.writer else continue
-      if is_survey and @relationships[writer].rank < rank {
+      if is_survey and @relationship_ranks[writer] < rank {
         is_whole = false
       } else if not replace(edit @relationships[writer].is_marked, true) {
         @region.push(writer)
@@ -153,14 +153,14 @@ fn Plan.peel_region(edit self, graph: Graph, first: u32, rank: Rank) -> Bool {
 // Returns the region's relationships below the rank, one at a time. The first call fills the heap.
 fn Plan.pop_weakest(self, edit weaker: Heap<u32>?, rank: Rank) -> u32? {
   if weaker is none {
-    found = @region.filter(at => @relationships[at].is_marked and @relationships[at].rank < rank)
+    found = @region.filter(at => @relationships[at].is_marked and @relationship_ranks[at] < rank)
     weaker = Heap.of(found, (a, b) => @is_weaker(a, b))
   }
 
   if edit weaker is some(heap) { heap.pop((a, b) => @is_weaker(a, b)) } else { none }
 }
 
-fn Plan.is_weaker(self, a: u32, b: u32) -> Bool { @relationships[a].rank < @relationships[b].rank }
+fn Plan.is_weaker(self, a: u32, b: u32) -> Bool { @relationship_ranks[a] < @relationship_ranks[b] }
 
 fn Plan.set_aside(edit self, graph: Graph, turn: Turn, rank: Rank) {
   @turns.push(turn)

@@ -1,9 +1,6 @@
 // Makes room for an offer, by turning relationships around so that weaker offers give way.
 part of plan
 
-// A relationship's new output, or none if it's to give way.
-type Turn { relationship: u32, output: u32? }
-
 // Takes the offer, unless stronger ones block it. Those that give way to it get another try.
 fn Plan.consider(edit self, graph: Graph, offer: Offer) {
   match offer {
@@ -18,7 +15,7 @@ fn Plan.consider(edit self, graph: Graph, offer: Offer) {
       if @relationships[relationship].output is not none { return }
       var price = top_rank
       for member in graph.solvable(relationship) { price = min(price, @measurements[member].price) }
-      @redirect(graph, relationship, @relationships[relationship].rank, price)
+      @redirect(graph, relationship, @relationship_ranks[relationship], price)
     }
   }
 }
@@ -39,7 +36,7 @@ fn Plan.trace_to_weakest(edit self, graph: Graph, first: u32, price: Rank) {
   @turns.clear()
   @pending.clear()
   var relationship = first
-  while @relationships[relationship].rank != price {
+  while @relationship_ranks[relationship] != price {
     @budget -= 1
     current = @relationships[relationship].output
     var chosen: u32? = none
@@ -104,6 +101,6 @@ fn Plan.make_turns(edit self, graph: Graph) {
       @mark_stale(relationship)
     }
 
-    if output is some(freed) and @writer(freed) is none { @set_rank(graph, freed, @rank(freed)) }
+    if output is some(freed) and @writer(freed) is none { @hold(graph, freed) }
   }
 }
