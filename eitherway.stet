@@ -15,6 +15,8 @@ import ./engine/obstacle { Obstacle }
 import ./engine/relationship as relationships
 import ./engine/setup { Amendment, Grip, Pin, Setup }
 
+part proofs/refusals
+
 pub type Measurement = formula.Measurement
 pub type Formula = formula.Formula
 pub type Routine = formula.Routine
@@ -72,12 +74,14 @@ pub type Drawing {
 }
   claim are_finite(@values)
   claim @program.input == @setup.grip?.measurement
+  claim @values.size == @setup.pins.size and @network.is_in_step(@setup)
 
 // The same in all but its scratch space.
 spec fn Drawing.is_as_it_was(self, before: Drawing) -> Bool {
   identical(@names, before.names)
     and identical(@values, before.values)
     and identical(@setup, before.setup)
+    and @network.is_as_it_was(before.network)
     and @program.is_as_it_was(before.program)
 }
 
@@ -220,8 +224,13 @@ pub fn Drawing.listing(self) -> List<Text> {
 // Returns the first name that's taken, by the drawing's relationships or by an earlier one of
 // these.
 fn Drawing.repeated_name(self, added: [Relationship]) -> Text? {
+  claim if result is none { @setup.are_new_names(added) }
+
   var seen = Set<Text>()
-  for relationship in added {
+  for at, relationship in added {
+    invariant @setup.are_new_names(added[..at])
+    invariant added.size <= 1 or every earlier in 0..at { seen.has(added[earlier].name) }
+
     if @setup.names.has(relationship.name) or (added.size > 1 and not seen.add(relationship.name)) {
       return relationship.name
     }
@@ -261,31 +270,32 @@ fn Drawing.replay(edit self, value: F64) -> List<Change> fails Refusal {
 // Every edit that needs a new plan ends here. Only the network is changed while the edit can still
 // fail. Unless it's a drag, the program doesn't read its input.
 fn Drawing.adopt(edit self, amendment: Amendment, input: F64 = 0.0) -> List<Change> fails Refusal {
+  proved require @setup.are_new_names(amendment.added())
   claim if fails { @is_as_it_was(old self) }
   claim if succeeds {
     lists_the_changes(result, old @values, @values, amendment.grip()?.measurement)
   }
 
+  claim if succeeds { @network.has_amended_relationships(amendment, old @network) }
+
   @refused = none
-  @try_out(amendment, input) catch refusal {
-    @network.take_back(@setup, amendment)
-    fail refusal
-  }
-
-  @network.accept(amendment)
-  @setup.amend(amendment)
-  swap(edit @program, edit @linker.program)
-  @program.commit(edit @values)
-}
-
-fn Drawing.try_out(edit self, amendment: Amendment, input: F64) fails Refusal {
+  spec before = @network
   @network.propose(@setup, amendment) catch obstacle {
+    @network.take_back(@setup, amendment, proof_only(before))
     fail refusal_for(obstacle, @setup, amendment)
   }
 
   @network.link(@setup, amendment, @values, edit @linker)
   @linker.program.run(input)
-  if @linker.program.impossible() is some(measurement) { fail :impossible(@name(measurement)) }
+  if @linker.program.impossible() is some(measurement) {
+    @network.take_back(@setup, amendment, proof_only(before))
+    fail :impossible(@names.at(measurement.index))
+  }
+
+  @network.accept(@setup, amendment, proof_only(before))
+  @setup.amend(amendment)
+  swap(edit @program, edit @linker.program)
+  @program.commit(edit @values)
 }
 
 fn refusal_for(obstacle: Obstacle, before: Setup, refused: Amendment) -> Refusal {

@@ -6,17 +6,20 @@ import ./linker { Linker }
 import ./obstacle { Obstacle }
 import ./plan { Plan }
 import ./rank {
-  Rank, first_stamp, measurement_rank, relationship_rank, stamp_of, untouched_stamp, withdrawn_rank,
+  Rank, Stamp, first_stamp, is_relationship_rank, measurement_rank, relationship_rank, stamp_of,
+  untouched_stamp, withdrawn_rank,
 }
-import ./relationship { Strength }
+import ./relationship { Relationship, Strength }
 import ./settled { Settled, Turn }
-import ./setup { Amendment, Grip, Setup }
+import ./setup { Amendment, Grip, Pin, Setup }
+
+part network_rules
 
 pub type Network {
   graph: Graph = Graph.new(0),
   plan: Plan = Plan.new(),
   pub readonly settled: Settled = Settled.new(),
-  last_stamp: Int = first_stamp,
+  last_stamp: Stamp = first_stamp,
 
   replaced_rank: Rank = withdrawn_rank,  // That of whatever the latest amendment is about.
 
@@ -38,29 +41,54 @@ pub fn Network.add_measurement(edit self) {
 
 // Fails if the drag or anything that's required can't hold.
 pub fn Network.propose(edit self, setup: Setup, amendment: Amendment) fails Obstacle {
+  proved require @is_in_step(setup)
+  claim @proposes(amendment, setup, old self)
+
+  @amend(setup, amendment)
+  if not (@repair() and @grants(setup, amendment)) {
+    @plan.start_afresh(@graph, amendment.grip()?.measurement)
+  }
+}
+
+fn Network.amend(edit self, setup: Setup, amendment: Amendment) {
+  proved require @is_in_step(setup)
+  claim @proposes(amendment, setup, old self)
+
   if setup.grip is some(ended) {
     @rerank(ended.measurement, setup.pins[ended.measurement]?.strength)
   }
 
   match amendment {
-    :relate(added) => for relationship in added {
-      @last_stamp += 1
-      @graph.add(relationship.members, relationship.target_count)
-      @plan.add_relationship(relationship_rank(relationship.strength, @last_stamp))
-    }
+    :relate(added) => @add_all(added)
     :unrelate(at) => @replaced_rank = @plan.set_relationship_rank(@graph, at, withdrawn_rank)
     :pin(measurement, pin) => @rerank(measurement, pin.strength, is_touched: true)
     :unpin(measurement) => @rerank(measurement, none)
     :drag(grip) => @rerank(grip.measurement, grip.strength, is_touched: true)
     :release => {}
   }
+}
 
-  if not (@repair() and @grants(setup, amendment)) {
-    @plan.start_afresh(@graph, amendment.grip()?.measurement)
+fn Network.add_all(edit self, added: [Relationship]) {
+  proved require @plan.relationship_ranks.size == @graph.relationship_count()
+  spec count = (old @graph).relationship_count()
+
+  claim @graph.starts_like(old @graph, count) and @ends_with(added, count)
+  claim @plan.relationship_ranks[..count] == old @plan.relationship_ranks
+  claim @last_stamp >= old @last_stamp
+
+  for at, relationship in added {
+    invariant @graph.starts_like(old @graph, count) and @ends_with(added[..at], count)
+
+    @last_stamp += 1
+    @graph.add(relationship.members, relationship.target_count)
+    @plan.add_relationship(relationship_rank(relationship.strength, @last_stamp))
   }
 }
 
-pub fn Network.accept(edit self, amendment: Amendment) {
+pub fn Network.accept(edit self, setup: Setup, amendment: Amendment, before: ProofOnly<Network>) {
+  proved require before.is_in_step(setup), @proposes(amendment, setup, before)
+  claim @has_amended_relationships(amendment, before)
+
   @settled.grow_to(@graph.relationship_count())
   @plan.settle(@settled, edit @turns)
   if not @settled.make_turns(@turns) { panic("the plan writes a measurement twice") }
@@ -73,7 +101,15 @@ pub fn Network.accept(edit self, amendment: Amendment) {
 
 // There's only one right plan for a set of ranks, so it's enough to restore those. A drag that's in
 // force isn't restored, since its moves don't need the plan, and any other edit would end it again.
-pub fn Network.take_back(edit self, setup: Setup, amendment: Amendment) {
+pub fn Network.take_back(
+  edit self,
+  setup: Setup,
+  amendment: Amendment,
+  before: ProofOnly<Network>,
+) {
+  proved require before.is_in_step(setup), @proposes(amendment, setup, before)
+  claim @is_as_it_was(before) and @is_in_step(setup)
+
   match amendment {
     :unrelate(at) => _ = @plan.set_relationship_rank(@graph, at, @replaced_rank)
     :pin(measurement, _) | :unpin(measurement) | :drag(Grip { measurement, .. }) =>

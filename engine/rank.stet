@@ -9,6 +9,8 @@ internal type Rank = Int
 
 const band = 1 << 59
 
+internal type Stamp = Int where 0 <= it < band
+
 // The ranks from here up are required, and none of them gives way to another.
 internal const required_rank: Rank = 7 * band
 
@@ -25,12 +27,16 @@ table band_of(strength: Strength) -> Int {
   :required => 7
 }
 
-internal fn relationship_rank(strength: Strength, stamp: Int) -> Rank {
+internal fn relationship_rank(strength: Strength, stamp: Stamp) -> Rank {
   band_of(strength) * band + stamp
 }
 
+internal spec fn is_relationship_rank(rank: Rank, strength: Strength) -> Bool {
+  rank / band == band_of(strength)
+}
+
 // `pin` is the strength of the measurement's pin or drag, if it has one.
-internal fn measurement_rank(pin: Strength?, stamp: Int) -> Rank {
+internal fn measurement_rank(pin: Strength?, stamp: Stamp) -> Rank {
   strength = pin else return stamp
   (band_of(strength) + 1) * band + stamp
 }

@@ -26,7 +26,7 @@ pub type Relationship {
   internal readonly members: List<u32>,  // The targets come first, in the order of the routines.
   internal readonly target_count: Size,
   internal readonly formulas: Packed,
-}
+} where 1 <= target_count <= members.size
 
 // The routines should all be rearrangements of one equation. A measurement that's read but has no
 // routine is never changed by this relationship.

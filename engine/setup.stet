@@ -20,6 +20,18 @@ pub fn Amendment.grip(self) -> Grip? {
   if self is :drag(grip) { grip } else { none }
 }
 
+// The measurement whose pin or drag it's about.
+pub fn Amendment.measurement(self) -> u32? {
+  match self {
+    :pin(measurement, _) | :unpin(measurement) | :drag(Grip { measurement, .. }) => measurement
+    :relate(_) | :unrelate(_) | :release => none
+  }
+}
+
+pub spec fn Amendment.added(self) -> [Relationship] {
+  if self is :relate(added) { added } else { [] }
+}
+
 // Relationships are numbered from the oldest. Their members and strengths are kept in the Network.
 pub type Setup {
   pub readonly pins: List<Pin?> = [],  // By measurement.
@@ -35,6 +47,14 @@ pub fn Setup.add_measurement(edit self) { @pins.push(none) }
 // A measurement's own pin moves with a drag.
 pub fn Setup.move_pin(edit self, measurement: u32, value: F64) {
   if edit @pins[measurement] is some(pin) { pin.value = value }
+}
+
+pub spec fn Setup.pin_after(self, amendment: Amendment, measurement: Int) -> Pin? {
+  match amendment {
+    :pin(at, pin) if at == measurement => pin
+    :unpin(at) if at == measurement => none
+    else => try @pins.get(measurement)
+  }
 }
 
 // This and the next two say what there would be after the amendment.
@@ -60,12 +80,27 @@ pub fn Setup.formulas(self, amendment: Amendment, relationship: u32) -> read Pac
   }
 }
 
+pub spec fn Setup.are_new_names(self, added: [Relationship]) -> Bool {
+  every at, relationship in added {
+    not @names.has(relationship.name)
+      and every earlier in 0..at { added[earlier].name != relationship.name }
+  }
+}
+
 pub fn Setup.amend(edit self, amendment: Amendment) {
+  proved require @are_new_names(amendment.added())
   claim @grip == amendment.grip()
+  claim @pins.size == old @pins.size
+  claim every at, pin in @pins { identical(pin, (old self).pin_after(amendment, at)) }
+
+  claim @names.size == old @names.size + amendment.added().size - Int(amendment is :unrelate(_))
 
   @grip = amendment.grip()
   match amendment {
-    :relate(added) => for relationship in added {
+    :relate(added) => for at, relationship in added {
+      invariant @names.size == old @names.size + at
+      invariant every later in at..added.size { not @names.has(added[later].name) }
+
       form = @forms.position(relationship.formulas) else @forms.size
       if form == @forms.size { @forms.add(relationship.formulas) }
       @form_numbers.push(u32(form))

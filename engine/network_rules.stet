@@ -1,0 +1,98 @@
+// The terms in which the network's claims are made.
+part of network
+
+// The same members, strengths, ages and settled directions. The pins' strengths are the setup's.
+pub spec fn Network.is_as_it_was(self, before: Network) -> Bool {
+  identical(@settled, before.settled)
+    and @graph.relationship_count() == before.graph.relationship_count()
+    and @graph.starts_like(before.graph, @graph.relationship_count())
+    and @plan.relationship_ranks == before.plan.relationship_ranks
+    and @plan.measurement_ranks.size == before.plan.measurement_ranks.size
+    and every at, rank in @plan.measurement_ranks {
+      stamp_of(rank) == stamp_of(before.plan.measurement_ranks[at])
+    }
+}
+
+// What's true between edits. A dragged measurement may have its pin's rank or the drag's, since
+// planning always begins by ending the drag.
+pub spec fn Network.is_in_step(self, setup: Setup) -> Bool {
+  @plan.measurement_ranks.size == setup.pins.size
+    and @settled.writers.size == setup.pins.size
+    and @settled.outputs.size == setup.names.size
+    and @graph.relationship_count() == setup.names.size
+    and @plan.relationship_ranks.size == setup.names.size
+    and @last_stamp >= first_stamp
+    and every at, rank in @plan.measurement_ranks {
+      0 <= stamp_of(rank) <= @last_stamp
+        and ((setup.grip is some(grip) and grip.measurement == at)
+          or rank == measurement_rank(setup.pins[at]?.strength, stamp_of(rank)))
+    }
+}
+
+// What's true while an amendment is being tried: the planner has been asked for just that.
+pub spec fn Network.proposes(self, amendment: Amendment, setup: Setup, before: Network) -> Bool {
+  identical(@settled, before.settled)
+    and @last_stamp >= before.last_stamp
+    and @proposes_relationships(amendment, before)
+    and @proposes_pins(amendment, setup, before)
+}
+
+spec fn Network.proposes_relationships(self, amendment: Amendment, before: Network) -> Bool {
+  count = before.plan.relationship_ranks.size
+  @graph.starts_like(before.graph, count)
+    and @ends_with(amendment.added(), count)
+    and every at, was in before.plan.relationship_ranks {
+      if amendment is :unrelate(removed) and removed == at {
+        @plan.relationship_ranks[at] == withdrawn_rank and @replaced_rank == was
+      } else {
+        @plan.relationship_ranks[at] == was
+      }
+    }
+}
+
+// Just the amendment's relationships have been added or removed.
+pub spec fn Network.has_amended_relationships(self, amendment: Amendment, before: Network) -> Bool {
+  ranks = before.plan.relationship_ranks
+  if amendment is :unrelate(removed) {
+    return removed < ranks.size
+      and @graph.relationship_count() == ranks.size - 1
+      and @graph.skips(removed, before.graph)
+      and @plan.relationship_ranks == ranks.without(removed)
+  }
+
+  @ends_with(amendment.added(), ranks.size)
+    and @graph.starts_like(before.graph, ranks.size)
+    and @plan.relationship_ranks[..ranks.size] == ranks
+}
+
+// These are the relationships from `start` on.
+spec fn Network.ends_with(self, added: [Relationship], start: Int) -> Bool {
+  start >= 0
+    and @graph.relationship_count() == start + added.size
+    and @plan.relationship_ranks.size == start + added.size
+    and every at, relationship in added {
+      members = relationship.members
+      @graph.has_row(start + at, members, members[..relationship.target_count])
+        and is_relationship_rank(@plan.relationship_ranks[start + at], relationship.strength)
+    }
+}
+
+// Each measurement has its pin's or drag's strength. One that's just been pinned or dragged is the
+// newest, and the others keep their ages.
+spec fn Network.proposes_pins(self, amendment: Amendment, setup: Setup, before: Network) -> Bool {
+  @plan.measurement_ranks.size == setup.pins.size
+    and before.plan.measurement_ranks.size == setup.pins.size
+    and every at, was in before.plan.measurement_ranks {
+      rank = @plan.measurement_ranks[at]
+      undragged = measurement_rank(setup.pins[at]?.strength, stamp_of(was))
+      if amendment.measurement() is some(amended) and amended == at {
+        @replaced_rank == undragged and match amendment {
+          :pin(_, Pin { strength, .. }) | :drag(Grip { strength, .. }) =>
+            rank == measurement_rank(strength, @last_stamp) and @last_stamp > before.last_stamp
+          else => rank == measurement_rank(none, stamp_of(was))
+        }
+      } else {
+        rank == undragged
+      }
+    }
+}
