@@ -75,6 +75,7 @@ pub type Drawing {
   claim are_finite(@values)
   claim @program.input == @setup.grip?.measurement
   claim @values.size == @setup.pins.size and @network.is_in_step(@setup)
+  claim @network.is_followed_by(@program)
 
 // The same in all but its scratch space.
 spec fn Drawing.is_as_it_was(self, before: Drawing) -> Bool {
@@ -277,6 +278,7 @@ fn Drawing.adopt(edit self, amendment: Amendment, input: F64 = 0.0) -> List<Chan
   }
 
   claim if succeeds { @network.has_amended_relationships(amendment, old @network) }
+  claim if succeeds { @network.runs_what_is_new(amendment, old @network, @program) }
 
   @refused = none
   spec before = @network
@@ -292,7 +294,7 @@ fn Drawing.adopt(edit self, amendment: Amendment, input: F64 = 0.0) -> List<Chan
     fail :impossible(@names.at(measurement.index))
   }
 
-  @network.accept(@setup, amendment, proof_only(before))
+  @network.accept(@setup, amendment, @linker.program, proof_only(before))
   @setup.amend(amendment)
   swap(edit @program, edit @linker.program)
   @program.commit(edit @values)

@@ -59,7 +59,7 @@ pub fn Program.is_worth_batching(self) -> Bool {
 
 // Replaces the program with one that gives the same answers, using the spare one's memory.
 pub fn Program.batch(edit self, edit spare: Program) {
-  claim @input == old @input
+  claim @input == old @input and @updated() == (old self).updated()
 
   (order, batches) = @schedule()
   spare.reset(@is_stored.size, @input)
@@ -77,7 +77,13 @@ pub fn Program.batch(edit self, edit spare: Program) {
     renamed[step.to] = spare.add_instruction(step.op, renamed[step.left], renamed[step.right])
   }
 
-  for store in @stores { spare.add_store(store.measurement, renamed[store.register]) }
+  for at, store in @stores {
+    invariant spare.stores.size == at
+    invariant every done, copied in spare.stores { copied.measurement == @stores[done].measurement }
+
+    spare.add_store(store.measurement, renamed[store.register])
+  }
+
   if not check_batches(batches, spare.code) { panic("the batches don't match the code") }
   spare.batches = batches
   spare.first_places = order

@@ -91,6 +91,20 @@ internal fn Program.updates(self, measurement: u32) -> Bool {
   @is_stored[measurement] or @input == measurement
 }
 
+// The measurements that a run gives new values, in the order that they're worked out.
+pub spec fn Program.updated(self) -> [u32] {
+  stored = @stores.map(store => store.measurement)
+  if @input is some(input) { [input] + stored } else { stored }
+}
+
+internal fn Program.list_updated(self, edit updated: List<u32>) {
+  claim updated == @updated()
+
+  updated.clear()
+  if @input is some(input) { updated.push(input) }
+  for store in @stores { updated.push(store.measurement) }
+}
+
 // Returns a new register that holds the value.
 internal fn Program.add_constant(edit self, value: F64) -> u32 {
   register = u32(@registers.size)

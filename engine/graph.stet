@@ -161,6 +161,28 @@ internal inline fn Graph.each_user(self, measurement: u32, visit: fn(u32)) {
   }
 }
 
+internal inline fn Graph.all_users(self, measurement: u32, passes: fn(u32) -> Bool) -> Bool {
+  claim if result {
+    every user: u32 {
+      if @mentions(user, measurement) { passes(user) }
+    }
+  }
+
+  var link = @latest_uses[measurement]
+  while link != 0 {
+    invariant link <= @entries.size and (link == 0 or @entries[link - 1] == measurement)
+    invariant every at in Int(link)..@entries.size {
+      if @entries[at] == measurement { passes(@entry_uses[at].relationship) }
+    }
+
+    entry = @entry_uses[link - 1]
+    if not passes(entry.relationship) { return false }
+    link = entry.earlier
+  }
+
+  true
+}
+
 internal fn Graph.members(self, relationship: u32) -> [u32] {
   claim result == @members_of(relationship)
 

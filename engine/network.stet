@@ -1,6 +1,7 @@
 // Keeps the graph and its plan in step with the setup, and turns an amendment into a program.
 //
 // An amendment is tried in place by `propose`, which has to be followed by `accept` or `take_back`.
+import ./bytecode { Program }
 import ./graph { Graph, Step }
 import ./linker { Linker }
 import ./obstacle { Obstacle }
@@ -10,7 +11,7 @@ import ./rank {
   untouched_stamp, withdrawn_rank,
 }
 import ./relationship { Relationship, Strength }
-import ./settled { Settled, Turn }
+import ./settled { Revision, Settled }
 import ./setup { Amendment, Grip, Pin, Setup }
 
 part network_rules
@@ -26,7 +27,7 @@ pub type Network {
   // These are only kept to reuse their memory.
   moved: List<u32> = [],
   steps: List<Step> = [],
-  turns: List<Turn> = [],
+  revision: Revision = Revision {},
   is_used: List<Bool> = [],  // By measurement, and all false between checks.
 }
 
@@ -85,13 +86,23 @@ fn Network.add_all(edit self, added: [Relationship]) {
   }
 }
 
-pub fn Network.accept(edit self, setup: Setup, amendment: Amendment, before: ProofOnly<Network>) {
+pub fn Network.accept(
+  edit self,
+  setup: Setup,
+  amendment: Amendment,
+  program: Program,
+  before: ProofOnly<Network>,
+) {
   proved require before.is_in_step(setup), @proposes(amendment, setup, before)
   claim @has_amended_relationships(amendment, before)
+  claim @settled.is_ordered(@graph)
+  claim @is_followed_by(program)
+  claim @runs_what_is_new(amendment, before, program)
 
   @settled.grow_to(@graph.relationship_count())
-  @plan.settle(@settled, edit @turns)
-  if not @settled.make_turns(@turns) { panic("the plan writes a measurement twice") }
+  program.list_updated(edit @revision.updated)
+  @plan.settle(@graph, @settled, edit @revision)
+  if not @settled.revise(@graph, @revision) { panic("the plan or its program is out of order") }
   if amendment is :unrelate(relationship) {
     @plan.remove(relationship)
     @graph.remove(relationship)

@@ -21,12 +21,33 @@ pub spec fn Network.is_in_step(self, setup: Setup) -> Bool {
     and @settled.outputs.size == setup.names.size
     and @graph.relationship_count() == setup.names.size
     and @plan.relationship_ranks.size == setup.names.size
+    and @settled.is_ordered(@graph)
     and @last_stamp >= first_stamp
     and every at, rank in @plan.measurement_ranks {
       0 <= stamp_of(rank) <= @last_stamp
         and ((setup.grip is some(grip) and grip.measurement == at)
           or rank == measurement_rank(setup.pins[at]?.strength, stamp_of(rank)))
     }
+}
+
+// The program leaves out no step that it disturbs, and has each after all that it reads.
+pub spec fn Network.is_followed_by(self, program: Program) -> Bool {
+  @settled.leaves_nothing_stale(@graph, program.updated())
+}
+
+// The program updates the output of each relationship that holds now, and didn't before.
+pub spec fn Network.runs_what_is_new(
+  self,
+  amendment: Amendment,
+  before: Network,
+  program: Program,
+) -> Bool {
+  every at, chosen in @settled.outputs {
+    was = if amendment is :unrelate(removed) and at >= removed { at + 1 } else { at }
+    if chosen is some(output) and before.settled.outputs.get(was) is not some(some(_)) {
+      program.updated().has(output)
+    }
+  }
 }
 
 // What's true while an amendment is being tried: the planner has been asked for just that.

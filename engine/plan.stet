@@ -13,7 +13,7 @@ import ./graph { Graph, Step }
 import ./obstacle { Obstacle }
 import ./planner { Planner }
 import ./rank { Rank, required_rank, stamp_of, top_rank, withdrawn_rank }
-import ./settled { Settled, Turn }
+import ./settled { Revision, Settled, Turn }
 
 part plan_afresh, plan_order, plan_peel, plan_search
 
@@ -71,6 +71,7 @@ internal type Plan {
   turns: List<Turn> = [],
   region: List<u32> = [],
   pending: List<u32> = [],
+  visits: List<Visit> = [],
 }
 
 internal fn Plan.new() -> Plan { Plan {} }

@@ -5,20 +5,50 @@
 // spreads out from each root as the planner does, but only along the ways to a disturbed step.
 part of plan
 
-// Lists how the plan differs from the settled one, which the caller has to bring up to date.
-internal fn Plan.settle(edit self, settled: Settled, edit turns: List<Turn>) {
+// Completes a revision that says what's updated. The caller has to make it to the settled plan.
+internal fn Plan.settle(edit self, graph: Graph, settled: Settled, edit revision: Revision) {
   for measurement in @unsettled { @measurements[measurement].is_unsettled = false }
-  turns.clear()
+  revision.turns.clear()
   for relationship in @turned {
     edit state = @relationships[relationship]
     state.is_turned = false
     if state.output != settled.outputs[relationship] {
-      turns.push(Turn { relationship, output: state.output })
+      revision.turns.push(Turn { relationship, output: state.output })
     }
   }
 
   @unsettled.clear()
   @turned.clear()
+  @list_postponed(graph, edit revision)
+}
+
+type Visit = enter(u32) | leave(u32)
+
+// Orders what's downstream of the turns and isn't updated, by a depth-first search.
+fn Plan.list_postponed(edit self, graph: Graph, edit revision: Revision) {
+  revision.postponed.clear()
+  if revision.turns.is_empty() { return }
+  @pending.clear()
+  for measurement in revision.updated { @mark(measurement) }
+  for turn in revision.turns {
+    @visit(turn.output)
+    while @visits.pop() is some(visit) {
+      match visit {
+        :enter(measurement) => if @mark(measurement) {
+          @visits.push(:leave(measurement))
+          graph.each_user(measurement, user => @visit(@output(user)))
+        }
+        :leave(measurement) => revision.postponed.push(measurement)
+      }
+    }
+  }
+
+  revision.postponed.reverse()
+  @clear_marks()
+}
+
+inline fn Plan.visit(edit self, output: u32?) {
+  if output is some(at) and not @measurements[at].is_marked { @visits.push(:enter(at)) }
 }
 
 // Lists the relationships that aren't met yet, and all that follow from them or from what's moved.
