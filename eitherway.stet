@@ -76,6 +76,7 @@ pub type Drawing {
   claim @program.input == @setup.grip?.measurement
   claim @values.size == @setup.pins.size and @network.is_in_step(@setup)
   claim @network.is_followed_by(@program)
+  claim @network.keeps_required(@setup.pins, @setup.grip)
 
 // The same in all but its scratch space.
 spec fn Drawing.is_as_it_was(self, before: Drawing) -> Bool {

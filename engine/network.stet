@@ -7,14 +7,14 @@ import ./linker { Linker }
 import ./obstacle { Obstacle }
 import ./plan { Plan }
 import ./rank {
-  Rank, Stamp, first_stamp, is_relationship_rank, measurement_rank, relationship_rank, stamp_of,
-  untouched_stamp, withdrawn_rank,
+  Rank, Stamp, first_stamp, is_relationship_rank, measurement_rank, relationship_rank,
+  required_rank, stamp_of, untouched_stamp, withdrawn_rank,
 }
 import ./relationship { Relationship, Strength }
 import ./settled { Revision, Settled }
 import ./setup { Amendment, Grip, Pin, Setup }
 
-part network_rules
+part network_checks, network_rules
 
 pub type Network {
   graph: Graph = Graph.new(0),
@@ -94,20 +94,38 @@ pub fn Network.accept(
   before: ProofOnly<Network>,
 ) {
   proved require before.is_in_step(setup), @proposes(amendment, setup, before)
+  proved require before.keeps_required(setup.pins, setup.grip)
   claim @has_amended_relationships(amendment, before)
   claim @settled.is_ordered(@graph)
+  claim @keeps_required(setup.pins_after(amendment), amendment.grip())
   claim @is_followed_by(program)
   claim @runs_what_is_new(amendment, before, program)
+
+  @settle(program)
+  if not @check_required(setup, amendment, before) {
+    panic("the plan leaves out something that's required")
+  }
+
+  if amendment is :unrelate(relationship) { @remove(relationship) }
+}
+
+fn Network.settle(edit self, program: Program) {
+  proved require @settled.is_ordered(@graph), @settled.outputs.size <= @graph.relationship_count()
+  claim @settled.outputs.size == @graph.relationship_count()
+  claim @settled.has_only_turned(@revision.turns, old @settled)
+  claim @settled.is_ordered(@graph) and @is_followed_by(program)
+  claim @settled.runs_what_is_new(old @settled, program.updated())
 
   @settled.grow_to(@graph.relationship_count())
   program.list_updated(edit @revision.updated)
   @plan.settle(@graph, @settled, edit @revision)
   if not @settled.revise(@graph, @revision) { panic("the plan or its program is out of order") }
-  if amendment is :unrelate(relationship) {
-    @plan.remove(relationship)
-    @graph.remove(relationship)
-    @settled.remove(relationship)
-  }
+}
+
+fn Network.remove(edit self, relationship: u32) {
+  @plan.remove(relationship)
+  @graph.remove(relationship)
+  @settled.remove(relationship)
 }
 
 // There's only one right plan for a set of ranks, so it's enough to restore those. A drag that's in
@@ -212,50 +230,4 @@ fn Network.order(edit self, dragged: u32?) {
   for step in @steps {
     for member in @graph.members(step.relationship) { @is_used[member] = false }
   }
-}
-
-// No step writes what's dragged or held, nor what an earlier step wrote or read.
-spec fn is_in_order(graph: Graph, plan: Plan, steps: [Step], dragged: u32?) -> Bool {
-  every at, step in steps {
-    graph.mentions(step.relationship, step.output)
-      and dragged != step.output
-      and not plan.is_held(step.output)
-      and every earlier in 0..at { not graph.mentions(steps[earlier].relationship, step.output) }
-  }
-}
-
-fn check_order(
-  graph: Graph,
-  plan: Plan,
-  steps: [Step],
-  dragged: u32?,
-  edit is_used: [Bool],
-) -> Bool {
-  claim if result { is_in_order(graph, plan, steps, dragged) }
-
-  for at, step in steps {
-    invariant every earlier in 0..at {
-      every member: u32 {
-        if graph.mentions(steps[earlier].relationship, member) {
-          member < is_used.size and is_used[member]
-        }
-      }
-    }
-
-    members = graph.members(step.relationship)
-    if dragged == step.output or plan.writer(step.output) is none { return false }
-    if is_used[step.output] or not members.has(step.output) { return false }
-    mark_all(edit is_used, members)
-  }
-
-  true
-}
-
-fn mark_all(edit marks: [Bool], positions: [u32]) {
-  claim every at in positions { at < marks.size and marks[at] }
-  claim every at, was_marked in old marks {
-    if was_marked { marks[at] }
-  }
-
-  for at in positions { marks[at] = true }
 }

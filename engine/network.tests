@@ -1,3 +1,6 @@
+import ./formula { measurement_at }
+import ./settled { Turn }
+
 // Measurement 0 equals 1, and 1 equals 2.
 fn passes(steps: [(u32, u32)], pinned: u32 = 0, dragged: u32? = none) -> Bool {
   var network = Network.new()
@@ -20,4 +23,54 @@ test "the check catches each way that a plan can be out of order" {
   expect not passes([(0, 2)])          // Not one of its members.
   expect not passes([(0, 1), (1, 2)], pinned: 2)
   expect not passes([(0, 1), (1, 2)], dragged: 1)
+}
+
+const a = measurement_at(0)
+const b = measurement_at(1)
+
+fn tie(strength: Strength) -> Relationship { Relationship("tie", [a.from(b), b.from(a)], strength) }
+
+// Two measurements and a tie, which has just been turned to this output, rightly or not.
+fn turned(strength: Strength, output: u32?) -> (Network, Setup) {
+  var network = Network.new(), setup = Setup.new()
+  for _ in 0..2 {
+    network.add_measurement()
+    setup.add_measurement()
+  }
+
+  network.add_all([tie(strength)])
+  setup.amend(:relate([tie(strength)]))
+  network.settled.grow_to(1)
+  network.revision.turns.push(Turn { relationship: 0, output })
+  if output is some(at) { network.revision.updated.push(at) }
+  expect network.settled.revise(network.graph, network.revision)
+  (network, setup)
+}
+
+fn Network.spares_all(self, setup: Setup, amendment: Amendment) -> Bool {
+  @check_required(setup, amendment, proof_only(self))
+}
+
+test "the check catches a required relationship that's left out" {
+  strength = each(Strength.all)
+  var (network, setup) = turned(strength, none)
+  expect network.spares_all(setup, :release) == (strength != :required)
+
+  // One that's just been added needn't have turned.
+  network.revision.turns.clear()
+  expect network.spares_all(Setup.new(), :relate([tie(strength)])) == (strength != :required)
+}
+
+test "the check catches a required pin or a drag that's written over" {
+  strength = each(Strength.all)
+  pin = Pin { value: 1.0, strength }
+  var (network, setup) = turned(:required, 1)
+  setup.amend(:pin(1, pin))
+  expect network.spares_all(setup, :release) == (strength != :required)
+  expect network.spares_all(setup, :unpin(1))
+
+  network.revision.turns.clear()
+  expect network.spares_all(setup, :pin(1, pin)) == (strength != :required)
+  expect not network.spares_all(setup, :drag(Grip { measurement: 1, strength }))
+  expect network.spares_all(setup, :drag(Grip { measurement: 0, strength }))
 }

@@ -30,6 +30,17 @@ pub spec fn Network.is_in_step(self, setup: Setup) -> Bool {
     }
 }
 
+// Every required relationship holds, and nothing writes a required pin or the dragged measurement.
+pub spec fn Network.keeps_required(self, pins: [Pin?], grip: Grip?) -> Bool {
+  (every at, rank in @plan.relationship_ranks {
+    if is_relationship_rank(rank, :required) { @settled.holds(at) }
+  })
+    and (every at, pin in pins {
+      if pin?.strength == :required { not @settled.writes(at) }
+    })
+    and if grip is some(drag) { not @settled.writes(drag.measurement) }
+}
+
 // The program leaves out no step that it disturbs, and has each after all that it reads.
 pub spec fn Network.is_followed_by(self, program: Program) -> Bool {
   @settled.leaves_nothing_stale(@graph, program.updated())
@@ -44,9 +55,7 @@ pub spec fn Network.runs_what_is_new(
 ) -> Bool {
   every at, chosen in @settled.outputs {
     was = if amendment is :unrelate(removed) and at >= removed { at + 1 } else { at }
-    if chosen is some(output) and before.settled.outputs.get(was) is not some(some(_)) {
-      program.updated().has(output)
-    }
+    if chosen is some(output) and not before.settled.holds(was) { program.updated().has(output) }
   }
 }
 

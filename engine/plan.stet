@@ -131,6 +131,7 @@ internal fn Plan.truncate(edit self, count: Size) {
 // one.
 internal fn Plan.remove(edit self, relationship: u32) {
   require @relationship_ranks[relationship] == withdrawn_rank
+  claim @relationship_ranks == (old @relationship_ranks).without(relationship)
 
   @relationships.remove(relationship)
   @relationship_ranks.remove(relationship)

@@ -39,6 +39,14 @@ spec fn points_back(from: [u32?], to: [u32?]) -> Bool {
   }
 }
 
+pub spec fn Settled.holds(self, relationship: Int) -> Bool {
+  @outputs.get(relationship) is some(some(_))
+}
+
+pub spec fn Settled.writes(self, measurement: Int) -> Bool {
+  @writers.get(measurement) is some(some(_))
+}
+
 // The relationship has a routine for its output, and all else that it mentions comes earlier.
 spec fn Settled.is_in_place(self, graph: Graph, relationship: Int) -> Bool {
   some(some(output)) = @outputs.get(relationship) else return true
@@ -64,11 +72,9 @@ internal spec fn Settled.leaves_nothing_stale(self, graph: Graph, updated: [u32]
 }
 
 // Each relationship that has come to hold has its output updated.
-spec fn Settled.runs_what_is_new(self, before: Settled, updated: [u32]) -> Bool {
+internal spec fn Settled.runs_what_is_new(self, before: Settled, updated: [u32]) -> Bool {
   every relationship, chosen in @outputs {
-    if chosen is some(output) and before.outputs.get(relationship) is not some(some(_)) {
-      updated.has(output)
-    }
+    if chosen is some(output) and not before.holds(relationship) { updated.has(output) }
   }
 }
 
@@ -92,6 +98,9 @@ internal fn Settled.grow_to(edit self, relationship_count: Size) {
 // The later relationships each move down by one.
 internal fn Settled.remove(edit self, relationship: u32) {
   require @outputs[relationship] is none
+  claim @outputs == (old @outputs).without(relationship)
+  claim @writers.size == old @writers.size
+  claim every at in 0..@writers.size { @writes(at) == (old self).writes(at) }
 
   @outputs.remove(relationship)
   for edit writer in @writers {
@@ -103,7 +112,7 @@ internal fn Settled.remove(edit self, relationship: u32) {
 // has to run is left out or out of order. It's then left partly revised.
 internal fn Settled.revise(edit self, graph: Graph, revision: Revision) -> Bool {
   proved require @is_ordered(graph)
-  claim @has_only_turned(revision.turns, old self)
+  claim @outputs.size == old @outputs.size and @has_only_turned(revision.turns, old self)
   claim if result { @is_ordered(graph) }
   claim if result { @leaves_nothing_stale(graph, revision.updated) }
   claim if result { @runs_what_is_new(old self, revision.updated) }
@@ -147,11 +156,9 @@ fn Settled.is_after(self, output: u32?, place: Int) -> Bool {
 }
 
 internal spec fn Settled.has_only_turned(self, turns: [Turn], before: Settled) -> Bool {
-  @outputs.size == before.outputs.size
-    and @writers.size == before.writers.size
-    and every at, output in @outputs {
-      output == before.outputs[at] or any turn in turns { turn.relationship == at }
-    }
+  @writers.size == before.writers.size and every at, output in @outputs {
+    output == (before.outputs.get(at) else none) or any turn in turns { turn.relationship == at }
+  }
 }
 
 // Returns false if a measurement would be written twice.

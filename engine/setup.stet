@@ -49,21 +49,26 @@ pub fn Setup.move_pin(edit self, measurement: u32, value: F64) {
   if edit @pins[measurement] is some(pin) { pin.value = value }
 }
 
-pub spec fn Setup.pin_after(self, amendment: Amendment, measurement: Int) -> Pin? {
+pub spec fn Setup.pins_after(self, amendment: Amendment) -> [Pin?] {
   match amendment {
-    :pin(at, pin) if at == measurement => pin
-    :unpin(at) if at == measurement => none
-    else => try @pins.get(measurement)
+    :pin(at, pin) if at < @pins.size => @pins.with_item_at(at, pin)
+    :unpin(at) if at < @pins.size => @pins.with_item_at(at, none)
+    else => @pins
   }
 }
 
-// This and the next two say what there would be after the amendment.
+// This and the next three say what there would be after the amendment.
 pub fn Setup.pin(self, amendment: Amendment, measurement: u32) -> Pin? {
   match amendment {
     :pin(at, pin) if at == measurement => pin
     :unpin(at) if at == measurement => none
     else => @pins[measurement]
   }
+}
+
+pub fn Setup.insists_on(self, amendment: Amendment, measurement: u32) -> Bool {
+  amendment.grip()?.measurement == measurement
+    or @pin(amendment, measurement)?.strength == :required
 }
 
 pub fn Setup.name(self, amendment: Amendment, relationship: u32) -> Text {
@@ -91,7 +96,7 @@ pub fn Setup.amend(edit self, amendment: Amendment) {
   proved require @are_new_names(amendment.added())
   claim @grip == amendment.grip()
   claim @pins.size == old @pins.size
-  claim every at, pin in @pins { identical(pin, (old self).pin_after(amendment, at)) }
+  claim identical(@pins, (old self).pins_after(amendment))
 
   claim @names.size == old @names.size + amendment.added().size - Int(amendment is :unrelate(_))
 
