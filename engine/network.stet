@@ -11,7 +11,7 @@ import ./rank {
   required_rank, stamp_of, untouched_stamp, withdrawn_rank,
 }
 import ./relationship { Relationship, Strength }
-import ./settled { Revision, Settled }
+import ./settled { Demands, Revision, Settled, has_no_plan }
 import ./setup { Amendment, Grip, Pin, Setup }
 
 part network_checks, network_rules
@@ -44,10 +44,18 @@ pub fn Network.add_measurement(edit self) {
 pub fn Network.propose(edit self, setup: Setup, amendment: Amendment) fails Obstacle {
   proved require @is_in_step(setup)
   claim @proposes(amendment, setup, old self)
+  claim if fails and amendment.insists_only_on_required() {
+    @cannot_keep_required(setup, amendment)
+  }
 
   @amend(setup, amendment)
-  if not (@repair() and @grants(setup, amendment)) {
-    @plan.start_afresh(@graph, amendment.grip()?.measurement)
+  if @repair() and @grants(setup, amendment) { return }
+  @plan.start_afresh(@graph, amendment.grip()?.measurement) catch obstacle {
+    if amendment.insists_only_on_required() and not has_no_plan(@graph, @required_demands()) {
+      panic("the edit has a plan, and shouldn't be refused")
+    }
+
+    fail obstacle
   }
 }
 

@@ -83,3 +83,10 @@ fn Network.spares_required(self, setup: Setup, amendment: Amendment, relationshi
     none => @plan.relationship_ranks[relationship] < required_rank
   }
 }
+
+fn Network.required_demands(self) -> Demands {
+  Demands {
+    is_wanted: @plan.relationship_ranks.map(rank => rank == required_rank),
+    is_held: @plan.measurement_ranks.map(rank => rank >= required_rank),
+  }
+}

@@ -32,13 +32,30 @@ pub spec fn Network.is_in_step(self, setup: Setup) -> Bool {
 
 // Every required relationship holds, and nothing writes a required pin or the dragged measurement.
 pub spec fn Network.keeps_required(self, pins: [Pin?], grip: Grip?) -> Bool {
-  (every at, rank in @plan.relationship_ranks {
-    if is_relationship_rank(rank, :required) { @settled.holds(at) }
+  keeps_required(@settled, @plan.relationship_ranks, pins, grip)
+}
+
+spec fn keeps_required(plan: Settled, ranks: [Rank], pins: [Pin?], grip: Grip?) -> Bool {
+  (every at, rank in ranks {
+    if is_relationship_rank(rank, :required) { plan.holds(at) }
   })
     and (every at, pin in pins {
-      if pin?.strength == :required { not @settled.writes(at) }
+      if pin?.strength == :required { not plan.writes(at) }
     })
-    and if grip is some(drag) { not @settled.writes(drag.measurement) }
+    and if grip is some(drag) { not plan.writes(drag.measurement) }
+}
+
+// No choice of directions would do that without a cycle.
+pub spec fn Network.cannot_keep_required(self, setup: Setup, amendment: Amendment) -> Bool {
+  every other: Settled {
+    not (other.is_ordered(@graph)
+      and keeps_required(
+        other,
+        @plan.relationship_ranks,
+        setup.pins_after(amendment),
+        amendment.grip(),
+      ))
+  }
 }
 
 // The program leaves out no step that it disturbs, and has each after all that it reads.

@@ -1,11 +1,6 @@
 import random
 import ./plain_planner { Shape, can_match, can_order, can_order_from_the_end }
-
-fn graph_of(measurement_count: Size, shapes: [Shape]) -> Graph {
-  var graph = Graph.new(measurement_count)
-  for shape in shapes { graph.add(shape.outputs + shape.inputs, shape.outputs.size) }
-  graph
-}
+import ./shapes { graph_of, random_shape }
 
 fn any_way(take members: List<u32>) -> Shape { Shape { outputs: members, inputs: [] } }
 
@@ -46,15 +41,6 @@ fn is_real(obstacle: Obstacle, shapes: [Shape], pins: [u32]) -> Bool {
       shapes[writer].outputs.any(output => (reader.outputs + reader.inputs).has(output))
     }
   }
-}
-
-// Mostly two or three members, and now and then one that it can't solve for.
-fn random_shape(edit rng: random.Rng, measurement_count: Size) -> Shape {
-  var members = List.filled_by(measurement_count, at => u32(at))
-  rng.shuffle(edit members)
-  size = [1, 2, 2, 3, 3, 3, 3, 4][rng.below(8)]
-  solvable = if rng.below(3) == 0 { 1 + rng.below(size) } else { size }
-  Shape { outputs: copy members[..solvable], inputs: copy members[solvable..size] }
 }
 
 test "the model's quick way to order relationships agrees with brute force" (seed: u64) {

@@ -4,6 +4,8 @@
 // changed, and its claims say what follows for the whole plan.
 import ./graph { Graph }
 
+part settled_knots
+
 // A relationship's new output, or none if it's to give way.
 internal data Turn { relationship: u32, output: u32? }
 

@@ -1,3 +1,7 @@
+import random
+import ./plain_planner { can_order }
+import ./shapes { graph_of, random_shape }
+
 // Relationship 0 joins measurements 0 and 1, and so on up to 3. The last only solves for 0, from 3.
 fn ring() -> Graph {
   var graph = Graph.new(4)
@@ -57,4 +61,21 @@ test "no order gets a cycle through" {
   order.swap(1, each(1..4))
   order.swap(2, each(2..4))
   expect not passes([(2, 3), (3, 0)], updated: order)
+}
+
+test "a knot is found just when brute force finds no order" (seed: u64) {
+  var rng = random.new(seed)
+  for _ in 0..20 {
+    count = 4 + rng.below(5)
+    shapes = List.filled_by(rng.below(8), _ => random_shape(edit rng, count))
+    graph = graph_of(count, shapes)
+    is_wanted = shapes.map(_ => rng.below(4) > 0)
+    is_held = List.filled_by(count, _ => rng.below(4) == 0)
+    has_order = can_order(positions(is_wanted).map(at => shapes[at]), positions(is_held))
+    expect has_no_plan(graph, Demands { is_wanted, is_held }) != has_order
+  }
+}
+
+fn positions(marks: [Bool]) -> List<u32> {
+  List.filled_by(marks.size, at => u32(at)).filter(at => marks[at])
 }

@@ -28,6 +28,11 @@ pub fn Amendment.measurement(self) -> u32? {
   }
 }
 
+// A drag is insisted on whatever its strength.
+pub fn Amendment.insists_only_on_required(self) -> Bool {
+  if self is :drag(grip) { grip.strength == :required } else { true }
+}
+
 pub spec fn Amendment.added(self) -> [Relationship] {
   if self is :relate(added) { added } else { [] }
 }
