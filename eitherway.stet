@@ -77,6 +77,7 @@ pub type Drawing {
   claim @values.size == @setup.pins.size and @network.is_in_step(@setup)
   claim @network.is_followed_by(@program)
   claim @network.keeps_required(@setup.pins, @setup.grip)
+  claim if @network.is_small() { @network.wrongs_no_pin(@setup.pins, @setup.grip) }
 
 // The same in all but its scratch space.
 spec fn Drawing.is_as_it_was(self, before: Drawing) -> Bool {
@@ -280,6 +281,7 @@ fn Drawing.adopt(edit self, amendment: Amendment, input: F64 = 0.0) -> List<Chan
 
   claim if succeeds { @network.has_amended_relationships(amendment, old @network) }
   claim if succeeds { @network.runs_what_is_new(amendment, old @network, @program) }
+  tested claim if succeeds { @network.check_priorities() }  // However large the drawing is.
 
   @refused = none
   spec before = @network

@@ -1,3 +1,5 @@
+import arrays
+import random
 import ./common { equal, product, right_triangle, sum }
 
 const reach = formula.measurement_at(0)
@@ -246,4 +248,49 @@ test "a refusal reads as a sentence" {
   expect "{Refusal.conflict(["top tube", "gap"])}" == "too much is fixed to satisfy: top tube, gap"
   expect "{Refusal.pinned("reach")}" == "reach is pinned more strongly than it's being dragged"
   expect "{Flaw.reads_its_target(reach)}" == "a routine reads the measurement that it solves for"
+}
+
+// Mostly medium, so that long chains stay whole.
+fn any_strength(edit rng: random.Rng) -> Strength {
+  if rng.below(3) == 0 { Strength.all[rng.below(4)] } else { :medium }
+}
+
+// A part of a ladder: a link in one of its two rails, or a rung that adds them up. Pinning two
+// rungs makes a cycle through all the links between them.
+fn ladder_part(at: Size, strength: Strength) -> Relationship {
+  [earlier, left, right, own] =
+    arrays.map([3, 2, 1, 0], back => formula.measurement_at(u32(at - back)))
+  Relationship(
+    "r{at}",
+    if at % 3 == 2 { sum(own, left, right) } else { equal(earlier, own) },
+    strength,
+  )
+}
+
+test "nothing gives way wrongly in a drawing that's too large to be checked as it runs" (
+  seed: u64,
+) {
+  var rng = random.new(seed), drawing = Drawing.new()
+  handles = List.filled_by(105, at => drawing.measure("m{at}", 1.0))
+  _ = drawing.relate_all(List.filled_by(102, at => ladder_part(at + 3, any_strength(edit rng))))
+  expect not drawing.network.is_small()
+  for _ in 0..80 {
+    at = 3 + rng.below(102)
+    (strength, value) = (Strength.all[min(rng.below(8), 3)], F64(rng.below(9)))
+    _ = {
+      match rng.below(8) {
+        0 if drawing.setup.names.has("r{at}") => drawing.unrelate("r{at}")
+        0 => drawing.relate(ladder_part(at, strength))
+        1..=2 => drawing.unpin(handles[at])
+        3..=5 =>
+          drawing.pin(handles[if rng.below(6) == 0 { at } else { at / 3 * 3 + 2 }], value, strength)
+        else => drawing.drag(handles[at], value, strength)
+      }
+    } catch refusal {
+      expect refusal is :cycle(_) | :conflict(_) | :pinned(_)
+      continue
+    }
+
+    expect drawing.network.check_priorities()
+  }
 }

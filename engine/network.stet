@@ -7,14 +7,14 @@ import ./linker { Linker }
 import ./obstacle { Obstacle }
 import ./plan { Plan }
 import ./rank {
-  Rank, Stamp, first_stamp, is_relationship_rank, measurement_rank, relationship_rank,
+  Rank, Stamp, first_stamp, is_pinned, is_relationship_rank, measurement_rank, relationship_rank,
   required_rank, stamp_of, untouched_stamp, withdrawn_rank,
 }
 import ./relationship { Relationship, Strength }
 import ./settled { Demands, Revision, Settled, has_no_plan }
 import ./setup { Amendment, Grip, Pin, Setup }
 
-part network_checks, network_rules
+part network_checks, network_priorities, network_rules
 
 pub type Network {
   graph: Graph = Graph.new(0),
@@ -106,6 +106,11 @@ pub fn Network.accept(
   claim @has_amended_relationships(amendment, before)
   claim @settled.is_ordered(@graph)
   claim @keeps_required(setup.pins_after(amendment), amendment.grip())
+  claim if @is_small() { @follows_ranks() }
+  claim if @is_small() {
+    @wrongs_no_pin(setup.pins_after(amendment), amendment.grip())
+  }
+
   claim @is_followed_by(program)
   claim @runs_what_is_new(amendment, before, program)
 
@@ -115,6 +120,8 @@ pub fn Network.accept(
   }
 
   if amendment is :unrelate(relationship) { @remove(relationship) }
+  if @is_small() and not @check_priorities() { panic("something gave way that could have held") }
+  proof ranks_follow_strengths(self, setup.pins_after(amendment), amendment.grip())
 }
 
 fn Network.settle(edit self, program: Program) {

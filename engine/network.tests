@@ -74,3 +74,28 @@ test "the check catches a required pin or a drag that's written over" {
   expect not network.spares_all(setup, :drag(Grip { measurement: 1, strength }))
   expect network.spares_all(setup, :drag(Grip { measurement: 0, strength }))
 }
+
+test "the check catches a pin that gives way to a weaker or an older one" {
+  (older, newer) = (each(Strength.all), each(Strength.all[1..]))
+  written: u32 = each(0, 1)
+  var (network, _) = turned(:required, written)
+  network.rerank(0, older, is_touched: true)
+  network.rerank(1, newer, is_touched: true)
+  expect network.check_priorities() == (older.is_stronger_than(newer) == (written == 1))
+}
+
+test "the check catches a pin or a relationship that gives way needlessly" {
+  var (network, _) = turned(:medium, 1)
+  network.rerank(1, :medium)
+  expect not network.check_priorities()
+  network.rerank(0, :strong)
+  expect not network.check_priorities()  // The relationship should have given way.
+  network.rerank(1, :weak)
+  expect network.check_priorities()
+
+  (network, _) = turned(:medium, none)
+  network.rerank(0, :medium)
+  expect not network.check_priorities()
+  network.rerank(1, :medium)
+  expect network.check_priorities()
+}

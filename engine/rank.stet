@@ -41,6 +41,7 @@ internal fn measurement_rank(pin: Strength?, stamp: Stamp) -> Rank {
   (band_of(strength) + 1) * band + stamp
 }
 
+internal fn is_pinned(measurement: Rank) -> Bool { measurement >= band }
 internal fn stamp_of(rank: Rank) -> Int { rank % band }
 
 // Stamps count up from here. Measurements that have never been touched count down, so that those
