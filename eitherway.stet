@@ -61,7 +61,16 @@ pub type Source = drag | pin | relationship(Text) | free
 
 // A hand keeps moving after its drag is refused, so that's remembered until anything else is tried.
 // If a value was impossible, the linker still has the drag's program.
-type RefusedDrag { grip: Grip, refusal: Refusal }
+type RefusedDrag { grip: Grip, refusal: Refusal, grounds: ProofOnly<Grounds> }
+
+// The drawing that a drag was refused in, and the program that was linked for it.
+spec data Grounds {
+  names: Names,
+  values: List<F64>,
+  setup: Setup,
+  network: Network,
+  program: Program,
+}
 
 pub type Drawing {
   names: Names = Names.new(),
@@ -78,6 +87,21 @@ pub type Drawing {
   claim @network.is_followed_by(@program)
   claim @network.keeps_required(@setup.pins, @setup.grip)
   claim if @network.is_small() { @network.wrongs_no_pin(@setup.pins, @setup.grip) }
+  claim if @refused is some(last) { @has_grounds_for(last) }
+
+// Nothing that led to the refusal has changed.
+spec fn Drawing.has_grounds_for(self, last: RefusedDrag) -> Bool {
+  identical(@names, last.grounds.names)
+    and identical(@values, last.grounds.values)
+    and identical(@setup, last.grounds.setup)
+    and @network.is_as_it_was(last.grounds.network)
+    and match last.refusal {
+      :cycle(_) | :conflict(_) => true
+      :impossible(_) => @linker.program.is_as_it_was(last.grounds.program)
+        and @linker.program.input == last.grip.measurement
+      else => false
+    }
+}
 
 // The same in all but its scratch space.
 spec fn Drawing.is_as_it_was(self, before: Drawing) -> Bool {
@@ -95,6 +119,7 @@ pub fn Drawing.measure(edit self, take name: Text, value: F64) -> Measurement fa
   claim if fails { identical(self, old self) }
 
   if not value.is_finite() { fail :not_finite(name) }
+  @refused = none
   @names.add(name)
   @values.push(value)
   @setup.add_measurement()
@@ -243,6 +268,13 @@ fn Drawing.repeated_name(self, added: [Relationship]) -> Text? {
 }
 
 fn Drawing.begin_drag(edit self, grip: Grip, value: F64) -> List<Change> fails Refusal {
+  // Only the same drag is refused from memory, and an impossible one only if this value is too.
+  claim Drawing.adopt called
+    or fails :pinned(_)
+    or (old @refused is some(last)
+      and last.grip == grip
+      and (last.refusal is not :impossible(_) or @linker.program.has_failed_on(value)))
+
   if @setup.pins[grip.measurement] is some(pin) and pin.strength.is_stronger_than(grip.strength) {
     fail :pinned(@names.at(grip.measurement))
   }
@@ -254,7 +286,15 @@ fn Drawing.begin_drag(edit self, grip: Grip, value: F64) -> List<Change> fails R
   }
 
   @adopt(:drag(grip), value) catch refusal {
-    @refused = RefusedDrag { grip, refusal }
+    spec grounds = Grounds {
+      names: old @names,
+      values: old @values,
+      setup: old @setup,
+      network: old @network,
+      program: @linker.program,
+    }
+
+    @refused = RefusedDrag { grip, refusal, grounds: proof_only(grounds) }
     fail refusal
   }
 }
@@ -281,6 +321,7 @@ fn Drawing.adopt(edit self, amendment: Amendment, input: F64 = 0.0) -> List<Chan
 
   claim if succeeds { @network.has_amended_relationships(amendment, old @network) }
   claim if succeeds { @network.runs_what_is_new(amendment, old @network, @program) }
+  claim if fails :impossible(_) { @linker.program.has_failed_on(input) }
   tested claim if succeeds { @network.check_priorities() }  // However large the drawing is.
 
   @refused = none

@@ -294,3 +294,54 @@ test "nothing gives way wrongly in a drawing that's too large to be checked as i
     expect drawing.network.check_priorities()
   }
 }
+
+// Returns the start of a chain that's long enough to be batched, and has no answer if it's
+// negative.
+fn long_chain(edit drawing: Drawing, name: Str) -> Measurement {
+  links = List.filled_by(36, at => drawing.measure("{name} {at}", 1.0))
+  _ = drawing.relate_all(List.filled_by(35, at => {
+    Relationship("{name} {at}", [links[at + 1].from(links[at].sqrt().plus(1.0))])
+  }))
+
+  links[0]
+}
+
+test "batching one drag doesn't spoil another that was refused" {
+  var drawing = Drawing.new()
+  long = long_chain(edit drawing, "long")
+  (short, root) = (drawing.measure("short", -1.0), drawing.measure("root", 1.0))
+  _ = drawing.relate(Relationship("root", [root.from(short.negated().sqrt())]))
+  _ = drawing.drag(long, 4.0)
+  expect drawing.drag(short, 4.0) fails :impossible("root")
+  expect drawing.program.is_worth_batching()
+  _ = drawing.drag(long, 9.0)
+  expect not drawing.program.is_worth_batching()
+
+  // The linker now has the long program, which would refuse this value.
+  expect drawing.drag(short, -4.0) == [change(root, 2.0)]
+}
+
+test "a drawing that's had refusals answers as one that never saw them" (seed: u64) {
+  var rng = random.new(seed), drawing = Drawing.new()
+  starts = [long_chain(edit drawing, "left"), long_chain(edit drawing, "right")]
+  total = drawing.measure("total", 2.0)
+  _ = drawing.relate(Relationship("total", sum(total, starts[0], starts[1])))
+  handles = [starts[0], starts[1], total, formula.measurement_at(1)]
+  var spared = copy drawing
+  for _ in 0..40 {
+    handle = handles[rng.below(4)]
+    grip = Grip { measurement: handle.index, strength: Strength.all[1 + rng.below(2)] }
+    (value, is_pin) = (F64(rng.below(7) - 2), rng.below(6) == 0)
+    var trial = copy spared
+    answer = drawing.pin_or_move(is_pin, grip, value)
+    expect answer == trial.pin_or_move(is_pin, grip, value)
+    if answer is :changes(_) { spared = trial }
+    expect drawing.values == spared.values and drawing.listing() == spared.listing()
+  }
+}
+
+fn Drawing.pin_or_move(edit self, is_pin: Bool, grip: Grip, value: F64) -> Move {
+  if not is_pin { return @move(grip, value) }
+  measurement = formula.measurement_at(grip.measurement)
+  Move.changes(@pin(measurement, value, grip.strength)) catch refusal { Move.refused(refusal) }
+}

@@ -189,6 +189,13 @@ pub spec fn Program.is_all_finite(self) -> Bool {
   every store in @stores { @registers[store.register].is_finite() }
 }
 
+// Its registers hold a run on this input, which gave some measurement no finite value.
+pub spec fn Program.has_failed_on(self, input: F64) -> Bool {
+  identical(@registers.get(input_register), some(input))
+    and (every step in @code { has_result(step, @registers) })
+    and not @is_all_finite()
+}
+
 // Returns the first measurement that the last run gave no finite value.
 pub fn Program.impossible(self) -> Measurement? {
   claim (result is none) == @is_all_finite()
