@@ -82,10 +82,12 @@ pub type Drawing {
   refused: RefusedDrag? = none,
 }
   claim are_finite(@values)
-  claim @program.input == @setup.grip?.measurement
+  claim @program.input == @setup.grip?.measurement and @setup.allows(@setup.grip)
   claim @values.size == @setup.pins.size and @network.is_in_step(@setup)
   claim @network.is_followed_by(@program)
   claim @network.keeps_required(@setup.pins, @setup.grip)
+  claim @network.keeps_pins(@setup, @values)
+  claim @network.will_keep_pins(@setup.pins, @program, @values)
   claim if @network.is_small() { @network.wrongs_no_pin(@setup.pins, @setup.grip) }
   claim if @refused is some(last) { @has_grounds_for(last) }
 
@@ -110,6 +112,17 @@ spec fn Drawing.is_as_it_was(self, before: Drawing) -> Bool {
     and identical(@setup, before.setup)
     and @network.is_as_it_was(before.network)
     and @program.is_as_it_was(before.program)
+}
+
+spec fn Drawing.has_changed_one_pin(
+  self,
+  before: Drawing,
+  changed: Measurement,
+  pin: Pin?,
+) -> Bool {
+  every at, now in @setup.pins {
+    identical(now, if at == changed.index { pin } else { before.setup.pins.get(at) else none })
+  }
 }
 
 pub fn Drawing.new() -> Drawing { Drawing {} }
@@ -164,6 +177,11 @@ pub fn Drawing.pin(
 ) -> List<Change> fails Refusal {
   claim if fails { @is_as_it_was(old self) }
   claim if succeeds { lists_the_changes(result, old @values, @values, none) }
+  claim if succeeds {
+    @has_changed_one_pin(old self, measurement, Pin { value, strength })
+  }
+
+  claim if succeeds and strength == :required { @value(measurement) == value }
 
   if not value.is_finite() { fail :not_finite(@name(measurement)) }
   @adopt(:pin(measurement.index, Pin { value, strength }))
@@ -173,6 +191,7 @@ pub fn Drawing.pin(
 pub fn Drawing.unpin(edit self, measurement: Measurement) -> List<Change> fails Refusal {
   claim if fails { @is_as_it_was(old self) }
   claim if succeeds { lists_the_changes(result, old @values, @values, none) }
+  claim if succeeds { @has_changed_one_pin(old self, measurement, none) }
 
   @adopt(:unpin(measurement.index))
 }
@@ -194,6 +213,10 @@ pub fn Drawing.drag(
   }
 
   claim if succeeds { identical(@value(measurement), value) }
+  claim if succeeds {
+    own = (old @setup.pins)[measurement.index]
+    @has_changed_one_pin(old self, measurement, own.map(pin => Pin { ..pin, value }))
+  }
 
   if not value.is_finite() { fail :not_finite(@name(measurement)) }
   grip = Grip { measurement: measurement.index, strength }
@@ -313,7 +336,7 @@ fn Drawing.replay(edit self, value: F64) -> List<Change> fails Refusal {
 // Every edit that needs a new plan ends here. Only the network is changed while the edit can still
 // fail. Unless it's a drag, the program doesn't read its input.
 fn Drawing.adopt(edit self, amendment: Amendment, input: F64 = 0.0) -> List<Change> fails Refusal {
-  proved require @setup.are_new_names(amendment.added())
+  proved require @setup.are_new_names(amendment.added()), @setup.allows(amendment.grip())
   claim if fails { @is_as_it_was(old self) }
   claim if succeeds {
     lists_the_changes(result, old @values, @values, amendment.grip()?.measurement)
@@ -338,7 +361,7 @@ fn Drawing.adopt(edit self, amendment: Amendment, input: F64 = 0.0) -> List<Chan
     fail :impossible(@names.at(measurement.index))
   }
 
-  @network.accept(@setup, amendment, @linker.program, proof_only(before))
+  @network.accept(@setup, amendment, @linker.program, @values, proof_only(before))
   @setup.amend(amendment)
   swap(edit @program, edit @linker.program)
   @program.commit(edit @values)

@@ -60,6 +60,10 @@ pub fn Program.is_worth_batching(self) -> Bool {
 // Replaces the program with one that gives the same answers, using the spare one's memory.
 pub fn Program.batch(edit self, edit spare: Program) {
   claim @input == old @input and @updated() == (old self).updated()
+  claim @stores.size == old @stores.size
+  claim every at, was in old @stores {
+    @keeps_constant(old self, was.register, @stores[at].register)
+  }
 
   (order, batches) = @schedule()
   spare.reset(@is_stored.size, @input)
@@ -69,17 +73,30 @@ pub fn Program.batch(edit self, edit spare: Program) {
   var renamed = List.filled(@registers.size, input_register)
   for step in @code { renamed[step.to] = unplaced }
   for at in 1..renamed.size {
+    invariant every done in 1..min(at, renamed.size) {
+      spare.keeps_constant(self, done, renamed[done])
+    }
+
+    invariant every later in at..renamed.size {
+      renamed[later] != unplaced or is_written(@code, later)
+    }
+
     if renamed[at] != unplaced { renamed[at] = spare.add_constant(@registers[at]) }
   }
 
   for at in order {
+    invariant every was, now in renamed { spare.keeps_constant(self, was, now) }
+
     step = @code[at]
     renamed[step.to] = spare.add_instruction(step.op, renamed[step.left], renamed[step.right])
   }
 
   for at, store in @stores {
     invariant spare.stores.size == at
-    invariant every done, copied in spare.stores { copied.measurement == @stores[done].measurement }
+    invariant every done, copied in spare.stores {
+      copied.measurement == @stores[done].measurement
+        and copied.register == renamed[@stores[done].register]
+    }
 
     spare.add_store(store.measurement, renamed[store.register])
   }
@@ -88,6 +105,12 @@ pub fn Program.batch(edit self, edit spare: Program) {
   spare.batches = batches
   spare.first_places = order
   swap(edit self, edit spare)
+}
+
+// If a register held a constant, the one that it's become holds the same.
+spec fn Program.keeps_constant(self, before: Program, was: Int, now: Int) -> Bool {
+  not before.is_constant(was)
+    or (@is_constant(now) and identical(@registers[now], before.registers[was]))
 }
 
 // What scheduling knows of a register.

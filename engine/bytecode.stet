@@ -13,7 +13,7 @@ pub data Change { measurement: Measurement, value: F64 }
 internal const input_register: u32 = 0
 
 internal data Instruction { op: Op, to: u32, left: u32, right: u32 }
-type Store { measurement: u32, register: u32 }
+internal data Store { measurement: u32, register: u32 }
 
 // A register that's neither the input nor written by an instruction holds a constant.
 pub type Program {
@@ -21,7 +21,7 @@ pub type Program {
   pub readonly input: u32? = none,
   internal readonly registers: List<F64> = [0.0],
   internal readonly code: List<Instruction> = [],
-  stores: List<Store> = [],
+  internal readonly stores: List<Store> = [],
   is_stored: List<Bool> = [],  // By measurement.
 
   // These are empty until the code is batched. Then it's listed by where each instruction first
@@ -32,6 +32,7 @@ pub type Program {
   // Instructions write ever higher registers and read only lower ones. So no register is written
   // twice, or read before it's written.
   claim is_straight_line(@code, @registers.size)
+  claim input_register < @registers.size
   claim @batches.is_empty() or are_batches_of(@batches, @code)
 
   // No measurement is stored twice.
@@ -42,6 +43,12 @@ pub type Program {
       and @input != store.measurement
       and every earlier in 0..at { @stores[earlier].measurement != store.measurement }
   }
+
+  claim every at, is_stored in @is_stored { not is_stored or has_store(@stores, at) }
+
+spec fn has_store(stores: [Store], measurement: Int) -> Bool {
+  any store in stores { store.measurement == measurement }
+}
 
 spec fn is_straight_line(code: [Instruction], register_count: Int) -> Bool {
   every at, step in code {
@@ -103,6 +110,33 @@ internal fn Program.list_updated(self, edit updated: List<u32>) {
   updated.clear()
   if @input is some(input) { updated.push(input) }
   for store in @stores { updated.push(store.measurement) }
+}
+
+internal spec fn Program.stores_to(self, measurement: Int) -> Bool {
+  has_store(@stores, measurement)
+}
+
+// Whatever the input, no run gives the measurement another value.
+internal spec fn Program.only_stores(self, measurement: Int, value: F64) -> Bool {
+  every store in @stores {
+    store.measurement != measurement or @always_holds(store.register, value)
+  }
+}
+
+spec fn Program.always_holds(self, register: Int, value: F64) -> Bool {
+  @is_constant(register) and @registers[register] == value
+}
+
+spec fn Program.is_constant(self, register: Int) -> Bool {
+  0 < register < @registers.size and not is_written(@code, register)
+}
+
+// Pins are set before any routine is joined, so their constants come before all the results.
+internal fn Program.is_preset(self, register: u32, value: F64) -> Bool {
+  claim if result { @always_holds(register, value) }
+
+  if @code.first() is some(step) and step.to <= register { return false }
+  register != input_register and @registers[register] == value
 }
 
 // Returns a new register that holds the value.
@@ -245,6 +279,11 @@ pub fn Program.commit(self, edit values: [F64]) -> List<Change> {
   claim values.size == (old values).size
   claim lists_the_changes(result, old values, values, @input)
   claim if @is_all_finite() and are_finite(old values) { are_finite(values) }
+  claim every store in @stores {
+    identical(values.get(store.measurement), some(@registers[store.register]))
+  }
+
+  claim every at, value in values { @stores_to(at) or identical(value, (old values)[at]) }
 
   var changes = List<Change>()
   changes.reserve(@stores.size)

@@ -99,10 +99,11 @@ pub fn Network.accept(
   setup: Setup,
   amendment: Amendment,
   program: Program,
+  values: [F64],
   before: ProofOnly<Network>,
 ) {
   proved require before.is_in_step(setup), @proposes(amendment, setup, before)
-  proved require before.keeps_required(setup.pins, setup.grip)
+  proved require before.keeps_required(setup.pins, setup.grip), before.keeps_pins(setup, values)
   claim @has_amended_relationships(amendment, before)
   claim @settled.is_ordered(@graph)
   claim @keeps_required(setup.pins_after(amendment), amendment.grip())
@@ -111,12 +112,17 @@ pub fn Network.accept(
     @wrongs_no_pin(setup.pins_after(amendment), amendment.grip())
   }
 
+  claim @will_keep_pins(setup.pins_after(amendment), program, values)
   claim @is_followed_by(program)
   claim @runs_what_is_new(amendment, before, program)
 
   @settle(program)
   if not @check_required(setup, amendment, before) {
     panic("the plan leaves out something that's required")
+  }
+
+  if not @check_pins(setup, amendment, program, values, before) {
+    panic("a pin that holds would be off its value")
   }
 
   if amendment is :unrelate(relationship) { @remove(relationship) }

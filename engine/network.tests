@@ -1,4 +1,4 @@
-import ./formula { measurement_at }
+import ./formula { Term, measurement_at }
 import ./settled { Turn }
 
 // Measurement 0 equals 1, and 1 equals 2.
@@ -73,6 +73,35 @@ test "the check catches a required pin or a drag that's written over" {
   expect network.spares_all(setup, :pin(1, pin)) == (strength != :required)
   expect not network.spares_all(setup, :drag(Grip { measurement: 1, strength }))
   expect network.spares_all(setup, :drag(Grip { measurement: 0, strength }))
+}
+
+fn Network.sets_pins(self, setup: Setup, amendment: Amendment, linker: Linker) -> Bool {
+  @check_pins(setup, amendment, linker.program, [0.0, 0.0], proof_only(self))
+}
+
+test "the check catches a pin that holds and doesn't get its value" {
+  pinning = Amendment.pin(0, Pin { value: 1.0, strength: :weak })
+  var (network, setup) = turned(:required, 1)
+  var linker = Linker.new()
+  linker.start(2, none)
+  stored: F64? = each(none, 1.0, 2.0)
+  if stored is some(value) { linker.set(0, value) }
+
+  // It may have come back by a turn, or have just been placed.
+  setup.amend(pinning)
+  expect network.sets_pins(setup, :release, linker) == (stored == 1.0)
+  network.revision.turns.clear()
+  expect network.sets_pins(setup, pinning, linker) == (stored == 1.0)
+}
+
+test "the check catches a pin that would follow the drag" {
+  (network, setup) = turned(:weak, none)
+  var linker = Linker.new()
+  linker.start(2, input: 1)
+  follower = Relationship("follower", [if each(true, false) { a.from(b) } else { a.from(b.abs()) }])
+  linker.solve(0, follower.formulas, follower.members, [0.0, 0.0])
+  linker.program.run(1.0)
+  expect not network.sets_pins(setup, :pin(0, Pin { value: 1.0, strength: :weak }), linker)
 }
 
 test "the check catches a pin that gives way to a weaker or an older one" {

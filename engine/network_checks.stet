@@ -50,7 +50,7 @@ fn mark_all(edit marks: [Bool], positions: [u32]) {
 // All that's required held before, and only the listed turns have been made since.
 spec fn Network.is_revised(self, amendment: Amendment, setup: Setup, before: Network) -> Bool {
   before.keeps_required(setup.pins, setup.grip)
-    and before.plan.relationship_ranks.size == setup.names.size
+    and before.is_in_step(setup)
     and @proposes_relationships(amendment, before)
     and @settled.outputs.size == @plan.relationship_ranks.size
     and @settled.has_only_turned(@revision.turns, before.settled)
@@ -82,6 +82,48 @@ fn Network.spares_required(self, setup: Setup, amendment: Amendment, relationshi
     some(output) => not setup.insists_on(amendment, output)
     none => @plan.relationship_ranks[relationship] < required_rank
   }
+}
+
+// Only looks at what's stored, and at the pins that may have just come to hold.
+fn Network.check_pins(
+  self,
+  setup: Setup,
+  amendment: Amendment,
+  program: Program,
+  values: [F64],
+  before: ProofOnly<Network>,
+) -> Bool {
+  claim if result and @is_revised(amendment, setup, before) and before.keeps_pins(setup, values) {
+    @will_keep_pins(setup.pins_after(amendment), program, values)
+  }
+
+  program.stores.all(store => {
+    pin = @held_pin(setup, amendment, store.measurement) else return true
+    program.is_preset(store.register, pin.value)
+  })
+    and [setup.grip?.measurement, amendment.measurement()].all(touched => {
+      @gets_its_value(setup, amendment, program, values, touched else return true)
+    })
+    and @revision.turns.all(turn => {
+      @graph.solvable(turn.relationship)
+        .all(at => @gets_its_value(setup, amendment, program, values, at))
+    })
+}
+
+fn Network.held_pin(self, setup: Setup, amendment: Amendment, at: u32) -> Pin? {
+  if @settled.writers[at] is none { setup.pin(amendment, at) } else { none }
+}
+
+fn Network.gets_its_value(
+  self,
+  setup: Setup,
+  amendment: Amendment,
+  program: Program,
+  values: [F64],
+  at: u32,
+) -> Bool {
+  pin = @held_pin(setup, amendment, at) else return true
+  values[at] == pin.value or program.updates(at)
 }
 
 fn Network.required_demands(self) -> Demands {

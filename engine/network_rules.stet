@@ -58,6 +58,28 @@ pub spec fn Network.cannot_keep_required(self, setup: Setup, amendment: Amendmen
   }
 }
 
+// The value of the measurement's pin, unless that has given way or is being dragged.
+spec fn Network.held_value(self, at: Int, pins: [Pin?], dragged: u32?) -> F64? {
+  if @settled.writes(at) or (dragged is some(input) and input == at) { return none }
+  (try pins.get(at))?.value
+}
+
+// Each pin that holds has its value.
+pub spec fn Network.keeps_pins(self, setup: Setup, values: [F64]) -> Bool {
+  every at, value in values {
+    if @held_value(at, setup.pins, setup.grip?.measurement) is some(held) { value == held }
+  }
+}
+
+// The same will be true after any run of the program.
+pub spec fn Network.will_keep_pins(self, pins: [Pin?], program: Program, values: [F64]) -> Bool {
+  every at, value in values {
+    if @held_value(at, pins, program.input) is some(held) {
+      (value == held or program.stores_to(at)) and program.only_stores(at, held)
+    }
+  }
+}
+
 // The program leaves out no step that it disturbs, and has each after all that it reads.
 pub spec fn Network.is_followed_by(self, program: Program) -> Bool {
   @settled.leaves_nothing_stale(@graph, program.updated())

@@ -54,6 +54,13 @@ pub fn Setup.move_pin(edit self, measurement: u32, value: F64) {
   if edit @pins[measurement] is some(pin) { pin.value = value }
 }
 
+// A drag never takes along a pin that's stronger than it is.
+pub spec fn Setup.allows(self, grip: Grip?) -> Bool {
+  drag = grip else return true
+  some(some(pin)) = @pins.get(drag.measurement) else return true
+  not pin.strength.is_stronger_than(drag.strength)
+}
+
 pub spec fn Setup.pins_after(self, amendment: Amendment) -> [Pin?] {
   match amendment {
     :pin(at, pin) if at < @pins.size => @pins.with_item_at(at, pin)
