@@ -54,7 +54,7 @@ fn add_any(edit rng: random.Rng, edit graph: Graph) {
   graph.add(members[..size], if rng.below(3) == 0 { 1 + rng.below(size) } else { size })
 }
 
-test "a repaired plan is the one that's found afresh" (seed: u64) {
+fn expect_repairs_to_match(seed: u64) {
   var rng = random.new(seed)
   count = 6 + rng.below(25)
   var graph = Graph.new(count), plan = plan_for(count)
@@ -87,4 +87,15 @@ test "a repaired plan is the one that's found afresh" (seed: u64) {
     expect plan.summary() == fresh.summary()
     if rng.below(20) == 0 { plan = fresh }
   }
+}
+
+test "a repaired plan is the one that's found afresh" (seed: u64) { expect_repairs_to_match(seed) }
+
+// It took a long search to find these two cases. If the edits above change, they'll need new seeds.
+test "ties that were merged for a weaker offer don't block a stronger one" {
+  expect_repairs_to_match(7_041_094)
+}
+
+test "an offer gets another try when its witness's floor falls, though no price does" {
+  expect_repairs_to_match(6_938_774_359_988_011_301)
 }

@@ -63,6 +63,15 @@ test "no order gets a cycle through" {
   expect not passes([(2, 3), (3, 0)], updated: order)
 }
 
+test "the check refuses a knot that has a way out" {
+  free = [false; 4]
+  expect check_knot(ring(), [true; 4], free)
+  chain = [true, true, true, false]
+  expect check_knot(ring(), chain, [true, false, false, true])
+  expect not check_knot(ring(), chain, [true, false, false, false])
+  expect not check_knot(ring(), chain, free)
+}
+
 test "a knot is found just when brute force finds no order" (seed: u64) {
   var rng = random.new(seed)
   for _ in 0..20 {

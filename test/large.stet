@@ -1,6 +1,7 @@
 // Plans and drags chains of 100,000 relationships, and checks every value. A planner that recursed
 // would run out of stack here, and one that searched the chain for each link would take minutes.
 import eitherway { Drawing, Measurement, Relationship, Term }
+import random
 
 const size = 100_000
 
@@ -24,7 +25,28 @@ fn check_drags(edit drawing: Drawing, links: [Measurement], dragged: Size) {
   }
 }
 
+// With this many different constants and instructions, some have the same hash in the linker.
+fn check_shared_hashes() {
+  var drawing = Drawing.new(), rng = random.new(0)
+  hub = drawing.measure("hub", 0.0)
+  spokes = List.filled_by(size, at => drawing.measure("m{at}", 0.0))
+  scales = spokes.map(_ => rng.float())
+  offsets = spokes.map(_ => rng.float())
+  _ = drawing.relate_all(List.filled_by(size, at => {
+    formula = hub.times(scales[at]).plus(offsets[at]).minus(offsets[at * at % size])
+    Relationship("r{at}", [spokes[at].from(formula)])
+  }))
+
+  _ = drawing.drag(hub, 3.0)
+  for at, spoke in spokes {
+    expected = 3.0 * scales[at] + offsets[at] - offsets[at * at % size]
+    if drawing.value(spoke) != expected { panic("spoke {at} is wrong") }
+  }
+}
+
 fn main() {
+  check_shared_hashes()
+
   var two_way = Drawing.new(), one_way = Drawing.new()
   links = chain(edit two_way, true)
   for dragged in [0, size / 2, size] { check_drags(edit two_way, links, dragged) }

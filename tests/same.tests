@@ -127,10 +127,11 @@ test "a chain that has to be planned afresh gives the plain answers" (seed: u64)
   for _ in 0..60 { pair.measure() }
   links = copy pair.handles[8..]
 
-  // The larger step overflows, so the new plan has to be taken back.
-  for step in [1e308, 1.0] {
+  // The larger step overflows, so the new plan has to be taken back. The last time, that brings
+  // back a whole chain, so that repair gives up too.
+  for (step, strength) in [(1e308, Strength.medium), (1.0, :medium), (1e308, :strong)] {
     pair.expect_same(:relate(List.filled_by(links.size - 1, at => {
-      Relationship("link {at}", [links[at + 1].from(links[at].plus(step))], :medium)
+      Relationship("{strength} {at}", [links[at + 1].from(links[at].plus(step))], strength)
     })))
 
     pair.edit_at_random(10, 12)
