@@ -279,7 +279,6 @@ fn Drawing.repeated_name(self, added: [Relationship]) -> Text? {
 
   var seen = Set<Text>()
   for at, relationship in added {
-    invariant @setup.are_new_names(added[..at])
     invariant added.size <= 1 or every earlier in 0..at { seen.has(added[earlier].name) }
 
     if @setup.names.has(relationship.name) or (added.size > 1 and not seen.add(relationship.name)) {

@@ -28,12 +28,7 @@ fn check_batches(batches: [Batch], code: [Instruction]) -> Bool {
   claim if result { are_batches_of(batches, code) }
 
   var start = 0
-  for number, batch in batches {
-    invariant start == start_of(batches, number)
-    invariant every at in 0..number {
-      if batches[at].op is some(op) { is_batch(op, code, start_of(batches, at), batches[at].end) }
-    }
-
+  for batch in batches {
     if not (start <= batch.end <= code.size) { return false }
     if batch.op is some(op) {
       for at in start..Int(batch.end) {

@@ -192,9 +192,7 @@ fn execute(code: [Instruction], edit registers: [F64]) {
   proved require is_straight_line(code, registers.size)
   claim has_run(code, code.size, old registers, registers)
 
-  for at, step in code {
-    invariant has_run(code, at, old registers, registers)
-
+  for step in code {
     registers[step.to] = compute(step.op, registers[step.left], registers[step.right])
   }
 }

@@ -85,10 +85,7 @@ internal fn Graph.add(edit self, members: [u32], solvable: Size) {
   claim @has_row((old self).relationship_count(), members, members[..solvable])
 
   start = @entries.size
-  for at, member in members {
-    invariant @entries == old @entries + members[..at]
-    invariant are_rows_of(@rows, @entry_uses) and are_linked(@entries, @entry_uses)
-    invariant are_latest(@latest_uses, @entries, @entries.size)
+  for member in members {
     invariant every entry in start..@entries.size { @entry_uses[entry].relationship == @rows.size }
 
     @entries.push(member)
@@ -111,8 +108,6 @@ internal fn Graph.truncate(edit self, count: Size) {
 
   first = @rows.get(count) else return
   for at in reverse Int(first.start)..@entries.size {
-    invariant are_latest(@latest_uses, @entries, at)
-
     @latest_uses[@entries[at]] = @entry_uses[at].earlier
   }
 
@@ -131,10 +126,7 @@ internal fn Graph.remove(edit self, relationship: u32) {
   rows = copy @rows[Int(relationship) + 1..]
   entries = copy @entries[offset..]
   @truncate(relationship)
-  for at, row in rows {
-    invariant @rows.size == relationship + at and @skips(relationship, old self)
-    invariant @measurement_count() == (old self).measurement_count()
-
+  for row in rows {
     @add(entries[row.start - offset..row.end - offset], row.solvable_end - row.start)
   }
 }

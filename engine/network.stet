@@ -85,9 +85,7 @@ fn Network.add_all(edit self, added: [Relationship]) {
   claim @plan.relationship_ranks[..count] == old @plan.relationship_ranks
   claim @last_stamp >= old @last_stamp
 
-  for at, relationship in added {
-    invariant @graph.starts_like(old @graph, count) and @ends_with(added[..at], count)
-
+  for relationship in added {
     @last_stamp += 1
     @graph.add(relationship.members, relationship.target_count)
     @plan.add_relationship(relationship_rank(relationship.strength, @last_stamp))

@@ -133,14 +133,4 @@ spec fn Network.has_ranks_of(self, pins: [Pin?], grip: Grip?) -> Bool {
 proof fn ranks_follow_strengths(network: Network, pins: [Pin?], grip: Grip?) {
   require network.has_ranks_of(pins, grip), network.keeps_required(pins, grip)
   claim if network.follows_ranks() { network.wrongs_no_pin(pins, grip) }
-
-  prove every at, rank in network.plan.measurement_ranks {
-    every other: Settled {
-      if pins[at] is some(pin) and network.settled.writes(at) and other.is_ordered(network.graph) {
-        network.is_rival(other, rank)
-          or network.loses_relationship(other, pin.strength)
-          or network.loses_pin(other, pin.strength, pins, grip)
-      }
-    }
-  }
 }

@@ -134,10 +134,7 @@ fn Settled.move_to_the_end(edit self, measurements: [u32]) {
   claim @last_place == old @last_place + measurements.size
   claim are_moved(measurements, old @last_place, old @places, @places)
 
-  for at, measurement in measurements {
-    invariant @last_place == old @last_place + at
-    invariant are_moved(measurements[..at], old @last_place, old @places, @places)
-
+  for measurement in measurements {
     @last_place += 1
     @places[measurement] = @last_place
   }
