@@ -83,13 +83,15 @@ pub type Drawing {
 }
   claim are_finite(@values)
   claim @program.input == @setup.grip?.measurement and @setup.allows(@setup.grip)
+  claim if @refused is some(last) { @has_grounds_for(last) }
+
+  // These rest on the checks in `Network.accept`, which panic if the planner has gone wrong.
   claim @values.size == @setup.pins.size and @network.is_in_step(@setup)
   claim @network.is_followed_by(@program)
   claim @network.keeps_required(@setup.pins, @setup.grip)
   claim @network.keeps_pins(@setup, @values)
   claim @network.will_keep_pins(@setup.pins, @program, @values)
   claim if @network.is_small() { @network.wrongs_no_pin(@setup.pins, @setup.grip) }
-  claim if @refused is some(last) { @has_grounds_for(last) }
 
 // Nothing that led to the refusal has changed.
 spec fn Drawing.has_grounds_for(self, last: RefusedDrag) -> Bool {
@@ -341,6 +343,8 @@ fn Drawing.adopt(edit self, amendment: Amendment, input: F64 = 0.0) -> List<Chan
     lists_the_changes(result, old @values, @values, amendment.grip()?.measurement)
   }
 
+  claim if succeeds { identical(@setup.pins, (old @setup).pins_after(amendment)) }
+  claim if succeeds { @setup.grip == amendment.grip() }
   claim if succeeds { @network.has_amended_relationships(amendment, old @network) }
   claim if succeeds { @network.runs_what_is_new(amendment, old @network, @program) }
   claim if fails :impossible(_) { @linker.program.has_failed_on(input) }
