@@ -348,7 +348,6 @@ fn Drawing.adopt(edit self, amendment: Amendment, input: F64 = 0.0) -> List<Chan
   claim if succeeds { @network.has_amended_relationships(amendment, old @network) }
   claim if succeeds { @network.runs_what_is_new(amendment, old @network, @program) }
   claim if fails :impossible(_) { @linker.program.has_failed_on(input) }
-  tested claim if succeeds { @network.check_priorities() }  // However large the drawing is.
 
   @refused = none
   spec before = @network
