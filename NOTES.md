@@ -17,8 +17,8 @@
 2. A weaker pin always gives way before a stronger one, and no pin gives way needlessly.
 3. An edit is refused when the required relationships can't be ordered without a cycle, and never
    for a cycle or a conflict that some choice of directions avoids.
-4. A refused edit leaves every value, pin and relationship as it was.
-5. A drag returns all the other measurements that changed, and no more.
+4. A refused edit leaves every value, pin and relationship as it was, and changes no later answer.
+5. A drag returns all the other measurements that changed, once each, and no more.
 6. After every edit the drawing adds up: each relationship that holds is true of the values, each
    pin that holds has its value, and every value is a finite number.
 

@@ -80,6 +80,10 @@ An edit repairs the last plan, and runs only the routines that it disturbs. If a
 too long, the drawing is planned afresh, which is quadratic at worst. `unrelate`, the two `yielded_`
 calls and a refusal for a cycle or a conflict each go through the whole drawing.
 
+The checks below add 10 to 30% to most edits, and nothing to a move. Two kinds of edit pay more. One
+that turns a relationship around visits all that's downstream, even if none of it moves, which takes
+1.4 ms for 100,000. And in a small drawing, each pin that has given way costs up to 1 µs an edit.
+
 These times are from one core of a shared Xeon, and vary by up to 2x from run to run. bench/main.stet
 times single calls.
 
@@ -101,24 +105,44 @@ that are tied together. Each changes a pin, and drags through 200 moves. Build i
 
 ## How sure it is
 **Proved**
-- A refused edit leaves every value and pin as it was, and the relationships' names and formulas.
-- An edit returns the measurements that changed, with their new values, and no others. A drag leaves
-  out the one that's dragged, which gets the value that you gave.
+- A refused edit leaves every value and pin as it was, and which pin is the newer. The same goes for
+  each relationship's name, formulas, members, strength and direction. `source` and the `yielded_`
+  calls say what they did, and a drag that's in force gives the same answer at its next move.
+- An edit returns the measurements that changed, once each, with their new values, and no others. A
+  drag leaves out the one that's dragged, which gets the value that you gave.
+- `pin`, `unpin` and `drag` change just their own measurement's pin.
+- A drag is only refused from memory if the same drag was refused, and no value, pin or relationship
+  has changed since. If that was for an impossible value, the same program has to fail on the new one.
 - Every value is always a finite number.
 
-**Checked at each edit and at the start of each drag,** by checks that are proved. A failure would be
-a panic.
+**Checked at each edit and at the start of each drag.** The planner isn't proved, and if it broke one
+of these rules, the edit would panic. The checks are proved to give each rule for the whole drawing,
+and for each later move of the drag.
+- The relationships that hold have an order with no cycle, and no two write the same measurement.
+- Every required relationship and pin holds, and so does the drag. So no edit is accepted if those
+  can't be ordered.
+- Each pin that holds has its value.
+- When the bytecode updates a measurement, it goes on to update each one that's worked out from it.
+  It also updates the output of each relationship that has just come to hold.
 - No step that's run writes a measurement that's dragged, that the plan holds still, or that an
   earlier step wrote or read.
 - The bytecode stores no measurement twice, and no instruction writes a register that an earlier one
   wrote or read.
+- An edit is only refused for a cycle or a conflict if no choice of directions keeps all that's
+  required. This leaves out drags that aren't `:required`.
+- **In a drawing of up to 100 measurements and relationships in all,** which is about four frames, a
+  pin or a relationship only gives way if no plan keeps it along with all that holds and beats it.
 
 **Only tested**
-- A weaker pin gives way before a stronger one, edits are refused for a cycle or a conflict just when
-  they should be, and the values satisfy all that holds. Random edits are compared with a brute-force
-  model.
-- A repaired plan gives the same answers as one that's made afresh, and no step that an edit disturbs
-  is left out.
-- A refused edit leaves the relationships' members, strengths and directions as they were.
-- The bytecode gives the same answers as the formulas, bit for bit, even when a long program is
-  rearranged to run in batches. A routine reads only its relationship's measurements.
+- In a larger drawing, a weaker pin gives way before a stronger one. The check would take too long
+  there, so a test runs it after each edit of some long ladders.
+- A drag that isn't `:required` is refused just when it should be, a refusal names the right
+  relationships, the right unpinned measurements move, and the values satisfy each relationship that
+  holds. Random edits of up to 40 measurements, with nonlinear relationships and impossible values,
+  are compared with a model.
+- A repaired plan gives the same answers as one that's made afresh. The planner's working state isn't
+  among what a refusal is proved to leave alone, so it's only tested that later edits answer as they
+  would have, and that planning again would agree with a remembered refusal.
+- The bytecode works out each measurement by its relationship's routine, bit for bit, even when a long
+  program is rearranged to run in batches. A routine reads only its relationship's measurements.
+- Nothing panics, if each measurement is used with its own drawing.
