@@ -1,4 +1,5 @@
 import random
+import ../engine/plain_drawing { Edit, PlainDrawing }
 
 fn expect_near(drawing: Drawing, measurement: Measurement, expected: F64) {
   expect drawing.value(measurement).is_near(expected, 1e-6)
@@ -28,21 +29,51 @@ fn expect_frame_closes(drawing: Drawing, frame: Frame) {
   expect_near(drawing, frame.chainstay, rear_x.hypot(axle_y))
 }
 
-test "the frame closes whatever is pinned and whatever is dragged" (seed: u64) {
-  var rng = random.new(seed), drawing = Drawing.new()
+// Makes the edits to a plain drawing of the frame, which has to refuse the last in just this way.
+fn expect_plainly_impossible(edits: [Edit], name: Str) {
+  var drawing = Drawing.new(), plain = PlainDrawing.new()
+  frame = measure(edit drawing)
+  for part in frame.all() { plain.measure(drawing.name(part), drawing.value(part)) }
+  _ = plain.perform(:relate(relationships(frame)))
+  for action in edits[..edits.size - 1] { _ = plain.perform(action) }
+  expect plain.perform(edits[edits.size - 1]) fails :impossible(found) and found == name
+}
+
+// Returns the measurements that had no answer. Even a nudge can bring back a pin that's far off.
+fn nudge_each_part(seed: u64) -> List<Text> {
+  var rng = random.new(seed), drawing = Drawing.new(), impossible = List<Text>()
   frame = draw(edit drawing)
   var parts = frame.all()
   rng.shuffle(edit parts)
+  var edits = parts.map(part => Edit.pin(part, drawing.value(part), :weak))
   for part in parts { _ = drawing.pin(part, drawing.value(part), :weak) }
   for part in parts {
     start = drawing.value(part)
     for nudge in [0.01, -0.01] {
-      _ = drawing.drag(part, start + nudge)
+      move = Edit.drag(part, start + nudge, :strong)
+      _ = drawing.drag(part, start + nudge) catch :impossible(name) {
+        expect_plainly_impossible(edits + [move], name)
+        impossible.push(name)
+        continue
+      }
+
+      edits.push(move)
       expect drawing.value(part) == start + nudge
       expect_frame_closes(drawing, frame)
     }
 
     _ = drawing.release()
+    edits.push(:release)
     expect_frame_closes(drawing, frame)
   }
+
+  impossible
+}
+
+test "the frame closes whatever is pinned and whatever is dragged" (seed: u64) {
+  _ = nudge_each_part(seed)
+}
+
+test "a nudge is refused if it would leave the rear triangle open" {
+  expect nudge_each_part(5_403_970_347_877_311_056) == ["drop", "drop"]
 }
