@@ -1,4 +1,3 @@
-import arrays
 import random
 import ./common { equal, product, right_triangle, sum }
 
@@ -258,13 +257,9 @@ fn any_strength(edit rng: random.Rng) -> Strength {
 // A part of a ladder: a link in one of its two rails, or a rung that adds them up. Pinning two
 // rungs makes a cycle through all the links between them.
 fn ladder_part(at: Size, strength: Strength) -> Relationship {
-  [earlier, left, right, own] =
-    arrays.map([3, 2, 1, 0], back => formula.measurement_at(u32(at - back)))
-  Relationship(
-    "r{at}",
-    if at % 3 == 2 { sum(own, left, right) } else { equal(earlier, own) },
-    strength,
-  )
+  near = List.filled_by(4, back => formula.measurement_at(u32(at - back)))
+  routines = if at % 3 == 2 { sum(near[0], near[2], near[1]) } else { equal(near[3], near[0]) }
+  Relationship("r{at}", routines, strength)
 }
 
 test "nothing gives way wrongly in a drawing that's too large to be checked as it runs" (
