@@ -132,6 +132,7 @@ and for each later move of the drag.
   required. This leaves out drags that aren't `:required`.
 - **In a drawing of up to 100 measurements and relationships in all,** which is about four frames, a
   pin or a relationship only gives way if no plan keeps it along with all that holds and beats it.
+  That the newer of two equally strong relationships ranks higher is only tested.
 
 **Only tested**
 - In a larger drawing, a weaker pin gives way before a stronger one. The check would take too long
