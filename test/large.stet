@@ -44,8 +44,24 @@ fn check_shared_hashes() {
   }
 }
 
+// This takes about 0.1 s, or a minute if each new link goes over those before it.
+fn check_one_link_at_a_time() {
+  var drawing = Drawing.new(), last = drawing.measure("start", 0.0)
+  deadline = Clock.monotonic() + 10s
+  for at in 0..size {
+    next = drawing.measure("m{at}", 0.0)
+    routines = [next.from(last.plus(1.0)), last.from(next.minus(1.0))]
+    _ = drawing.relate(Relationship("r{at}", routines))
+    if Clock.monotonic() > deadline { panic("only {at} links were added in 10 s") }
+    last = next
+  }
+
+  if drawing.value(last) != F64(size) { panic("the last link is wrong") }
+}
+
 fn main() {
   check_shared_hashes()
+  check_one_link_at_a_time()
 
   var two_way = Drawing.new(), one_way = Drawing.new()
   links = chain(edit two_way, true)
