@@ -1,7 +1,7 @@
 // A builder's long day of edits, to a single frame and to a range of 200 that are tied together.
 //
-// Usage: day [DAYS] [calm|usual|tangled]. It prints a digest of the answers, and logs the mean
-// times.
+// Usage: day [DAYS] [calm|usual|tangled]. It prints a digest of the answers, which doesn't depend
+// on the order of each one's changes, and logs the mean times.
 import eitherway { Drawing, Measurement, Relationship, Routine, Strength, Term }
 import random
 import eitherway/common { equal }
@@ -23,7 +23,7 @@ data Bike { frame: Frame, parts: List<Measurement>, drawn: List<F64>, pinned: Li
 
 data Tally {
   changes: Int = 0,
-  sum: F64 = 0.0,
+  sum: u64 = 0,  // Of the new values' bits.
   digest: u64 = 0,
   wide_drags: Int = 0,
   refused_drags: Int = 0,
@@ -114,7 +114,7 @@ fn Desk.change_a_pin(edit self, at: Int, edit tally: Tally) -> Int {
 fn Desk.drag(edit self, dragged: Measurement, target: F64, edit tally: Tally) {
   start = @drawing.value(dragged)
   stride = (target - start) / F64(moves)
-  var was_refused = false, sum = 0.0
+  var was_refused = false, sum: u64 = 0
   for move in 1..=moves {
     changes = @drawing.drag(dragged, start + stride * F64(move)) catch _ {
       was_refused = true
@@ -123,7 +123,7 @@ fn Desk.drag(edit self, dragged: Measurement, target: F64, edit tally: Tally) {
 
     tally.changes += changes.size
     for change in changes {
-      sum += change.value
+      sum = sum +% change.value.bits()
       if not @has_moved[change.measurement.index] {
         @has_moved[change.measurement.index] = true
         @moved.push(change.measurement)
@@ -131,7 +131,7 @@ fn Desk.drag(edit self, dragged: Measurement, target: F64, edit tally: Tally) {
     }
   }
 
-  tally.sum += sum
+  tally.sum = tally.sum +% sum
   tally.refused_drags += Int(was_refused)
   tally.wide_drags += Int(@moved.size >= 300)
 }
@@ -144,6 +144,7 @@ fn Desk.gesture(edit self, edit tally: Tally) {
   @drag(@bikes[at].parts[part], target, edit tally)
   tally.note(@drawing.release().size) catch _ { tally.refused_edits += 1 }
   for yielded in @drawing.yielded_pins() { tally.note(yielded.index) }
+  @moved.sort_by_int(measurement => measurement.index)
   for measurement in @moved {
     @has_moved[measurement.index] = false
     tally.note(measurement.index)
