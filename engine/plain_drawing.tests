@@ -148,18 +148,37 @@ fn PlainDrawing.disturb(edit self) -> List<Change> {
     }
   }
 
-  @disturbed.clear()
+  var disturbed = List<Step>()
   for step in @steps {
     entry = @entries[step.relationship]
     if not entry.is_met or entry.relationship.members.any(member => is_updated[member]) {
-      @disturbed.push(step)
+      disturbed.push(step)
       is_updated[step.output] = true
     }
   }
 
+  @disturbed = @in_order(disturbed)
   for edit entry in @entries { entry.is_met = false }
   for step in @steps { @entries[step.relationship].is_met = true }
   changes
+}
+
+// Each time, this takes the oldest relationship that reads nothing that's still to be written.
+fn PlainDrawing.in_order(self, steps: [Step]) -> List<Step> {
+  var waiting = steps.sorted_by(step => step.relationship), ordered = List<Step>()
+  var is_due = List.filled(@values.size, false)
+  for step in steps { is_due[step.output] = true }
+  while not waiting.is_empty() {
+    next = waiting.find_where(step => {
+      @entries[step.relationship].relationship.members.count(member => is_due[member]) == 1
+    })
+
+    step = waiting.remove(next else panic("a plan has no cycle"))
+    is_due[step.output] = false
+    ordered.push(step)
+  }
+
+  ordered
 }
 
 fn PlainDrawing.run(edit self) -> List<Change> fails Refusal {

@@ -12,7 +12,7 @@
 import ./graph { Graph, Step }
 import ./obstacle { Obstacle }
 import ./planner { Planner }
-import ./rank { Rank, required_rank, stamp_of, top_rank, withdrawn_rank }
+import ./rank { Rank, required_rank, top_rank, withdrawn_rank }
 import ./settled { Revision, Settled, Turn }
 
 part plan_afresh, plan_order, plan_peel, plan_search
@@ -29,6 +29,8 @@ type MeasurementState {
   mentions: u32 = 0,
   mentioned_by: u32 = 0,
   anchor: u32,  // The measurement that it's counted as, which is itself unless it's in `merged`.
+
+  awaited: u32 = 0,  // While steps are put in order, how many its writer still has to wait for.
 
   is_unsettled: Bool = false,
   is_queued: Bool = false,
@@ -72,6 +74,7 @@ internal type Plan {
   region: List<u32> = [],
   pending: List<u32> = [],
   visits: List<Visit> = [],
+  ready: Heap<Step> = Heap(),
 }
 
 internal fn Plan.new() -> Plan { Plan {} }

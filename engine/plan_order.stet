@@ -1,8 +1,7 @@
 // Finds the steps that an edit disturbs, and puts them in order.
 //
-// That's the order in which planner.stet would come upon them, so it doesn't depend on how the plan
-// was reached. Each step follows from the offer that sets its floor, which is its *root*. So this
-// spreads out from each root as the planner does, but only along the ways to a disturbed step.
+// Of the steps that could run next, the oldest relationship's does. So the order doesn't depend on
+// how the plan was reached, and finding it takes no time for what the edit leaves alone.
 part of plan
 
 // Completes a revision that says what's updated. The caller has to make it to the settled plan.
@@ -62,30 +61,34 @@ internal fn Plan.list_disturbed(
 ) {
   steps.clear()
   @mark_disturbed(graph, settled, moved, dragged)
-  @find_roots(graph, dragged)
-  @region.clear()  // From here on, it's a stack of the measurements that have just become known.
-  while @queue.pop(is_stronger) is some(root) {
-    if root.rank < top_rank { @spread(graph, edit steps) }
-    match root.offer {
-      :hold(measurement) => {
-        @measurements[measurement].is_queued = false
-        @region.push(measurement)
-      }
-      :relationship(relationship) => {
-        output = @output(relationship) else panic("a root holds")
-        @relationships[relationship].is_marked = false
-        @region.push(output)
-        if @measurements[output].is_marked { steps.push(Step { relationship, output }) }
-      }
-    }
+  for relationship in @region {
+    output = @output(relationship) else panic("the region only has writers")
+    awaited = graph.members(relationship).count(member => member != output and @is_due(member))
+    @measurements[output].awaited = u32(awaited)
+    if awaited == 0 { @ready.push(Step { relationship, output }, is_older) }
   }
 
-  @spread(graph, edit steps)
-  if steps.size != @pending.size - moved.size - Int(dragged is not none) {
-    panic("a plan has no cycle, so every step is reached")
+  while @ready.pop(is_older) is some(step) {
+    steps.push(step)
+    graph.each_user(step.output, user => {
+      if user != step.relationship and @output(user) is some(output) {
+        @measurements[output].awaited -= 1
+        if @measurements[output].awaited == 0 {
+          @ready.push(Step { relationship: user, output }, is_older)
+        }
+      }
+    })
   }
 
+  if steps.size != @region.size { panic("a plan has no cycle, so every step is reached") }
   @clear_marks()
+}
+
+fn is_older(a: Step, b: Step) -> Bool { a.relationship < b.relationship }
+
+// Whether a disturbed step writes it.
+fn Plan.is_due(self, measurement: u32) -> Bool {
+  @measurements[measurement].is_marked and @writer(measurement) is not none
 }
 
 // Marks the measurements that get new values, and makes a region of their writers.
@@ -106,65 +109,5 @@ fn Plan.mark_disturbed(edit self, graph: Graph, settled: Settled, moved: [u32], 
 }
 
 inline fn Plan.disturb(edit self, relationship: u32) {
-  if @output(relationship) is some(output) and @mark(output) {
-    @relationships[relationship].is_marked = true
-    @region.push(relationship)
-  }
-}
-
-// Extends the region up to its roots, and queues them. Each output's `mentions` is left as the
-// number of inputs that it has to wait for.
-fn Plan.find_roots(edit self, graph: Graph, dragged: u32?) {
-  var next = 0
-  while next < @region.size {
-    relationship = @region[next]
-    next += 1
-    output = @output(relationship) else panic("the region only has writers")
-    floor = @measurements[output].floor
-    var inputs: u32 = 0
-    for member in graph.members(relationship) {
-      if @measurements[member].floor != floor or member == output { continue }
-      inputs += 1
-      if @writer(member) is some(writer) {
-        if not replace(edit @relationships[writer].is_marked, true) { @region.push(writer) }
-      } else if not replace(edit @measurements[member].is_queued, true) {
-        @queue.push(Queued { rank: @turn_of(member, dragged), offer: :hold(member) }, is_stronger)
-      }
-    }
-
-    @measurements[output].mentions = inputs
-    if inputs == 0 {
-      // Required relationships that read nothing come before all else, the oldest first.
-      rank = if floor < required_rank { floor } else { Int.max_value() - Int(relationship) }
-      @queue.push(Queued { rank, offer: :relationship(relationship) }, is_stronger)
-    }
-  }
-}
-
-// Roots go by rank, except that a required drag is first, and then the oldest required pin.
-fn Plan.turn_of(self, measurement: u32, dragged: u32?) -> Rank {
-  rank = @rank(measurement)
-  if rank < required_rank { return rank }
-  if dragged == measurement { top_rank - 1 } else { top_rank - 1 - stamp_of(rank) }
-}
-
-// Works out what follows from the measurements on the stack, and lists the disturbed steps.
-fn Plan.spread(edit self, graph: Graph, edit steps: List<Step>) {
-  while @region.pop() is some(known) {
-    start = @region.size
-    graph.each_user(known, user => {
-      if @relationships[user].is_marked and @output(user) is some(output) {
-        if @measurements[output].floor != @measurements[known].floor { return }
-        @measurements[output].mentions -= 1
-        if @measurements[output].mentions == 0 { @region.push(output) }
-      }
-    })
-
-    @region[start..].reverse()
-    for output in @region[start..] {
-      relationship = @measurements[output].writer else panic("an output has a writer")
-      @relationships[relationship].is_marked = false
-      if @measurements[output].is_marked { steps.push(Step { relationship, output }) }
-    }
-  }
+  if @output(relationship) is some(output) and @mark(output) { @region.push(relationship) }
 }
