@@ -60,6 +60,13 @@ fn Plan.trace_to_weakest(edit self, graph: Graph, first: u32, price: Rank) {
 
 // Turning a path around makes a cycle exactly if there's a second path from where it starts.
 fn Plan.would_close_a_cycle(edit self, graph: Graph, price: Rank) -> Bool {
+  // No path starts from a measurement that no other relationship mentions.
+  if @turns is [Turn { relationship, output: some(output) }]
+      and graph.all_users(output, user => user == relationship) {
+    @clear_marks()
+    return false
+  }
+
   var next = 0
   while next < @pending.size {
     state = @measurements[@pending[next]]
