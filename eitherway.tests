@@ -104,6 +104,14 @@ test "required pins that conflict are refused" {
   expect drawing.state() == before.state()
 }
 
+test "a drag's conflict names every relationship between it and the pins" {
+  var drawing = sketch()
+  offset = drawing.measure("saddle offset", 170.0)
+  _ = drawing.relate(Relationship("saddle", equal(setback, offset)))
+  for fixed in [reach, offset] { _ = drawing.pin(fixed, drawing.value(fixed), :required) }
+  expect drawing.drag(top_tube, 560.0, each(Strength.all)) fails :conflict(["top tube", "saddle"])
+}
+
 test "a triangle that can't close is refused" {
   var drawing = Drawing.new()
   drop = drawing.measure("drop", 70.0)
