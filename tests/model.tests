@@ -2,7 +2,7 @@
 // NOTES.md. It shares no code with the planner or the bytecode.
 import eitherway { Drawing, Formula, Measurement, Relationship, Strength, Term }
 import random
-import ../engine/plain_planner { Shape, can_order, can_order_from_the_end }
+import ../engine/plain_planner { Shape, can_match, can_order, can_order_from_the_end }
 
 // Plans for up to this many measurements are found by brute force.
 const small = 6
@@ -14,7 +14,18 @@ data Rule { name: Text, shape: Shape, law: Law, total: F64, strength: Strength }
 data Pin { at: u32, value: F64, strength: Strength }
 
 type Edit = relate(Rule) | unrelate(Text) | pin(Pin) | unpin(u32) | drag(Pin) | release
-type Answer = changes(List<(u32, F64)>) | pinned | no_plan | impossible
+
+// The model expects `no_plan`, where the drawing has to name a cycle or a conflict.
+type Answer =
+  | changes(List<(u32, F64)>)
+  | pinned
+  | impossible
+  | no_plan(Deadlock)
+  | cycle(List<Text>)
+  | conflict(List<Text>)
+
+// These can't all hold, and none of them may give way.
+data Deadlock { rules: List<Rule>, pins: List<Pin> }
 
 // The rules and pins are newest first, and `touched` has every measurement, the latest first.
 data Model { rules: List<Rule> = [], pins: List<Pin> = [], drag: Pin? = none, touched: List<u32> }
@@ -65,15 +76,15 @@ fn Model.demands(self) -> List<Pin> {
   [drag] + @pins.filter(pin => pin.at != drag.at)
 }
 
-// Returns none if the edit should be refused.
-fn Model.outcome(self) -> Outcome? {
+// Fails if the edit should be refused.
+fn Model.outcome(self) -> Outcome fails Deadlock {
   var held = Outcome { rules: [], pins: [] }
   for strength in Strength.all {
     for pin in @demands().filter(pin => pin.strength == strength) {
       if @can_hold(held.rules, held.pins + [pin]) {
         held.pins.push(pin)
       } else if strength == :required or @drag == pin {
-        return none
+        fail Deadlock { rules: held.rules, pins: held.pins + [pin] }
       }
     }
 
@@ -81,7 +92,10 @@ fn Model.outcome(self) -> Outcome? {
       if @can_hold(held.rules + [rule], held.pins) {
         held.rules.push(rule)
       } else if strength == :required {
-        return none
+        fail Deadlock {
+          rules: @rules.filter(other => other.strength == :required),
+          pins: held.pins,
+        }
       }
     }
   }
@@ -196,7 +210,8 @@ fn perform(edit drawing: Drawing, handles: [Measurement], action: Edit) -> Answe
   } catch refusal {
     return match refusal {
       :pinned(_) => :pinned
-      :cycle(_) | :conflict(_) => :no_plan
+      :cycle(names) => :cycle(names)
+      :conflict(names) => :conflict(names)
       :impossible(_) => :impossible
       else => panic("the edit's names and numbers are good")
     }
@@ -217,6 +232,28 @@ fn expect_no_pin_wronged(model: Model, values: [F64]) {
   }
 }
 
+// The relationships that a refusal names are enough to see the trouble, given the pins.
+fn Deadlock.expect_named(self, refusal: Answer) {
+  (:cycle(names) | :conflict(names)) = refusal else panic("the edit should have no plan")
+  expect Set.of(names).size == names.size
+  shapes = names.map(name => {
+    @rules.first_where(rule => rule.name == name)?.shape else panic("{name} could give way")
+  })
+
+  pinned = @pins.map(pin => pin.at)
+  if refusal is :conflict(_) {
+    expect not can_match(shapes, pinned)
+    for at in 0..shapes.size { expect can_match(shapes[..at] + shapes[at + 1..], pinned) }
+    return
+  }
+
+  expect shapes.size >= 2 and can_match(shapes, pinned)
+  for at, writer in shapes {
+    Shape { outputs, inputs } = shapes[(at + 1) % shapes.size]
+    expect writer.outputs.any(output => not pinned.has(output) and (outputs + inputs).has(output))
+  }
+}
+
 // A drawing, and what the model says of it.
 type Trial { drawing: Drawing, handles: List<Measurement>, model: Model, held: Outcome }
 
@@ -226,7 +263,7 @@ fn Trial.values(self) -> List<F64> { @handles.map(handle => @drawing.value(handl
 fn Trial.predict(edit self, action: Edit) -> (Answer, List<F64>) {
   before = @values()
   next = @model.after(action) else return (:pinned, before)
-  outcome = next.outcome() else return (:no_plan, before)
+  outcome = next.outcome() catch deadlock { return (:no_plan(deadlock), before) }
   values =
     outcome.values_after(before, @held.rules, next.drag?.at) else return (:impossible, before)
   moved = next.touched.filter(at => values[at] != before[at] and next.drag?.at != at)
@@ -237,7 +274,8 @@ fn Trial.predict(edit self, action: Edit) -> (Answer, List<F64>) {
 fn Trial.expect_right(edit self, action: Edit) {
   before = @values()
   (answer, expected) = @predict(action)
-  expect perform(edit @drawing, @handles, action) == answer
+  given = perform(edit @drawing, @handles, action)
+  if answer is :no_plan(deadlock) { deadlock.expect_named(given) } else { expect given == answer }
   values = @values()
   expect values == expected
   expect @held.rules.all(rule => rule.is_true_of(values))
