@@ -92,7 +92,7 @@ internal fn Planner.insist_on_pin(edit self, measurement: u32) fails Obstacle {
   if @offer_pin(measurement) { return }
   writer = @measurements[measurement].writer else panic("a measurement is only pinned once")
   if @measurements[measurement].is_known or @measurements[measurement].is_spoken_for {
-    fail Obstacle.conflict([writer])
+    fail Obstacle.conflict(@rivals_of(writer))
   }
 
   fail @obstacle(pin: measurement)
@@ -230,6 +230,20 @@ fn Planner.clear_stuck(edit self) {
       @measurements[member].mentioned_by = 0
     }
   }
+}
+
+// The relationship, and all that would have to make room for it to solve for something else.
+fn Planner.rivals_of(self, first: u32) -> List<u32> {
+  var rivals = Set.of([first]), next = 0
+  while next < rivals.size {
+    for wanted in @graph.solvable(rivals.key_at(next)) {
+      if @measurements[wanted].writer is some(writer) { rivals.add(writer) }
+    }
+
+    next += 1
+  }
+
+  rivals.into_list().sorted()
 }
 
 // Explains the last peel, which failed. `pin` is the one that it was making room for.
