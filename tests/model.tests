@@ -288,6 +288,12 @@ fn Trial.expect_right(edit self, action: Edit) {
   expect @drawing.yielded_pins().map(handle => handle.index)
     == @model.demands().filter(pin => not @held.pins.has(pin)).map(pin => pin.at).sorted()
   expect_no_pin_wronged(@model, values)
+
+  // Even if its release would be refused, a drag can be ended by pinning it where it is.
+  if @model.drag is some(drag) {
+    var ended = copy @drawing
+    expect perform(edit ended, @handles, :pin(drag)) == :changes([])
+  }
 }
 
 fn edit_at_random(seed: u64, count: Size, laws: [Law]) {
