@@ -148,6 +148,9 @@ pub fn Drawing.name(self, measurement: Measurement) -> Str { @names.at(measureme
 pub fn Drawing.relate(edit self, take relationship: Relationship) -> List<Change> fails Refusal {
   claim if fails { @is_as_it_was(old self) }
   claim if succeeds { lists_the_changes(result, old @values, @values, none) }
+  claim if succeeds {
+    @network.has_amended_relationships(:relate([relationship]), old @network)
+  }
 
   @relate_all([relationship])
 }
@@ -156,6 +159,9 @@ pub fn Drawing.relate(edit self, take relationship: Relationship) -> List<Change
 pub fn Drawing.relate_all(edit self, take added: List<Relationship>) -> List<Change> fails Refusal {
   claim if fails { @is_as_it_was(old self) }
   claim if succeeds { lists_the_changes(result, old @values, @values, none) }
+  claim if succeeds {
+    @network.has_amended_relationships(:relate(added), old @network)
+  }
 
   if @repeated_name(added) is some(name) { fail :duplicate_relationship(name) }
   @adopt(:relate(added))
@@ -164,6 +170,10 @@ pub fn Drawing.relate_all(edit self, take added: List<Relationship>) -> List<Cha
 pub fn Drawing.unrelate(edit self, name: Str) -> List<Change> fails Refusal {
   claim if fails { @is_as_it_was(old self) }
   claim if succeeds { lists_the_changes(result, old @values, @values, none) }
+  claim if succeeds {
+    (old @setup).names.position(name) is some(was)
+      and @network.has_amended_relationships(:unrelate(u32(was)), old @network)
+  }
 
   at = @setup.names.position(name) else fail :unknown_relationship(name)
   @adopt(:unrelate(u32(at)))
@@ -232,6 +242,7 @@ pub fn Drawing.drag(
 pub fn Drawing.release(edit self) -> List<Change> fails Refusal {
   claim if fails { @is_as_it_was(old self) }
   claim if succeeds { lists_the_changes(result, old @values, @values, none) }
+  claim if succeeds { @setup.grip is none }
 
   if @setup.grip is none { [] } else { @adopt(:release) }
 }
