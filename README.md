@@ -56,20 +56,26 @@ demo/ has a whole road frame, and prints a drag's bytecode. Build it with
 | `value(measurement)`, `name(measurement)` | Read a measurement. |
 | `source(measurement)`, `yielded_pins()`, `yielded_relationships()`, `listing()` | Show what decides a value, what gave way, and the drag's bytecode. |
 
-An edit returns the measurements that changed, with their new values. Or it fails with a `Refusal`,
-such as a `:cycle` or a `:conflict` that names the relationships, or an `:impossible` value.
+An edit returns the measurements that changed, with their new values, each after those that it's
+worked out from. Or it fails with a `Refusal`, such as a `:cycle` or a `:conflict` that names the
+relationships, or an `:impossible` value.
 
 Formulas are made of measurements and floats, by `plus`, `minus`, `times`, `over`, `at_most`,
 `at_least`, `hypot`, `squared`, `negated`, `abs`, `sqrt`, `sin`, `cos`, `tan`, `asin`, `acos`, `atan`,
 `atan2`, `to_radians` and `to_degrees`. Import `Term` to get those. The module `common` has the
 routines for `equal`, `sum`, `product` and `right_triangle`. Nothing checks that your own routines
-are rearrangements of the same equation.
+are rearrangements of the same equation. A routine gives one root, so `right_triangle` turns a
+negative side positive whenever it solves for it.
 
 ## What gives way
 - The strengths are `:required`, `:strong`, `:medium` and `:weak`. A relationship is required unless
   you give it a strength. What's required never gives way, so the edit is refused instead.
 - At equal strength, a drag beats a pin, a pin beats a relationship, and the newer beats the older.
-- What gave way is kept, and comes back when it can. So releasing a drag may spring back.
+- A pin that isn't required also gives way if it would need a cycle, however strong it is. `pin`
+  still succeeds, so look at `yielded_pins()`.
+- What gave way is kept, and comes back when it can. So releasing a drag may spring back, or be
+  refused if that's impossible. You can always end a drag by pinning its measurement where it is, at
+  the drag's strength.
 - A drag never gives way. It's refused if something stronger is in its way. It takes its
   measurement's own pin along, unless that pin is stronger.
 - Unpinned measurements move only when they must. Those pinned or dragged most recently are the last
@@ -78,7 +84,8 @@ are rearrangements of the same equation.
 ## Speed
 An edit repairs the last plan, and runs only the routines that it disturbs. If a repair would take
 too long, the drawing is planned afresh, which is quadratic at worst. `unrelate`, the two `yielded_`
-calls and a refusal for a cycle or a conflict each go through the whole drawing.
+calls and a refusal for a cycle or a conflict each go through the whole drawing. An edit that adds or
+turns a relationship may search all that's upstream for a cycle, which takes about 1.2 ms for 100,000.
 
 The checks below add 10 to 30% to most edits, and nothing to a move. Two kinds of edit pay more. One
 that turns a relationship around visits all that's downstream, even if none of it moves, which takes
@@ -90,7 +97,7 @@ times single calls.
 | Drawing | One move of a drag | An edit |
 |-|-|-|
 | The demo's frame, with 17 measurements | 0.04 to 0.13 µs | 1 µs |
-| Chains of 100,000 relationships, if a few of them move | 0.02 to 0.05 µs | under 0.5 ms |
+| Chains of 100,000 relationships, if a few of them move | 0.02 to 0.05 µs | a few µs, apart from the cases above |
 | The same, if all of them move | 0.3 to 0.6 ms | 10 to 60 ms, or up to 250 ms to add them all |
 
 bench/day.stet times a builder's day: 20,000 gestures on one frame, and 500 on a range of 200 frames
@@ -110,7 +117,8 @@ that are tied together. Each changes a pin, and drags through 200 moves. Build i
   calls say what they did, and a drag that's in force gives the same answer at its next move.
 - An edit returns the measurements that changed, once each, with their new values, and no others. A
   drag leaves out the one that's dragged, which gets the value that you gave.
-- `pin`, `unpin` and `drag` change just their own measurement's pin.
+- `pin`, `unpin` and `drag` change just their own measurement's pin. `relate` and `unrelate` add or
+  remove just the relationships that you name, and `release` ends the drag.
 - A drag is only refused from memory if the same drag was refused, and no value, pin or relationship
   has changed since. If that was for an impossible value, the same program has to fail on the new one.
 - Every value is always a finite number.
@@ -137,13 +145,14 @@ and for each later move of the drag.
 **Only tested**
 - In a larger drawing, a weaker pin gives way before a stronger one. The check would take too long
   there, so a test runs it after each edit of some long ladders.
-- A drag that isn't `:required` is refused just when it should be, a refusal names the right
-  relationships, the right unpinned measurements move, and the values satisfy each relationship that
-  holds. Random edits of up to 40 measurements, with nonlinear relationships and impossible values,
-  are compared with a model.
+- A drag that isn't `:required` is refused just when it should be, and so is an impossible value. A
+  refusal names the right relationships, and a drag can always be ended. The right unpinned
+  measurements move, and the values satisfy each relationship that holds. Random edits of up to 40
+  measurements, with nonlinear relationships and impossible values, are compared with a model.
 - A repaired plan gives the same answers as one that's made afresh. The planner's working state isn't
   among what a refusal is proved to leave alone, so it's only tested that later edits answer as they
   would have, and that planning again would agree with a remembered refusal.
 - The bytecode works out each measurement by its relationship's routine, bit for bit, even when a long
   program is rearranged to run in batches. A routine reads only its relationship's measurements.
+- A small edit at the far end of a chain, a ladder or a hub is about as quick at any size.
 - Nothing panics, if each measurement is used with its own drawing.
