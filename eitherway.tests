@@ -270,9 +270,7 @@ fn ladder_part(at: Size, strength: Strength) -> Relationship {
   Relationship("r{at}", routines, strength)
 }
 
-test "nothing gives way wrongly in a drawing that's too large to be checked as it runs" (
-  seed: u64,
-) {
+fn edit_a_large_ladder(seed: u64) {
   var rng = random.new(seed), drawing = Drawing.new()
   handles = List.filled_by(105, at => drawing.measure("m{at}", 1.0))
   _ = drawing.relate_all(List.filled_by(102, at => ladder_part(at + 3, any_strength(edit rng))))
@@ -280,6 +278,7 @@ test "nothing gives way wrongly in a drawing that's too large to be checked as i
   for _ in 0..80 {
     at = 3 + rng.below(102)
     (strength, value) = (Strength.all[min(rng.below(8), 3)], F64(rng.below(9)))
+    (grip, outputs) = (drawing.setup.grip, drawing.network.settled.outputs)
     _ = {
       match rng.below(8) {
         0 if drawing.setup.names.has("r{at}") => drawing.unrelate("r{at}")
@@ -294,8 +293,24 @@ test "nothing gives way wrongly in a drawing that's too large to be checked as i
       continue
     }
 
-    expect drawing.network.check_priorities()
+    // A move keeps the plan that was checked when its drag began. That can't be checked again,
+    // since a refusal in between leaves the drag out of the ranks.
+    if grip is not none and drawing.setup.grip == grip {
+      expect drawing.network.settled.outputs == outputs
+    } else {
+      expect drawing.network.check_priorities()
+    }
   }
+}
+
+test "nothing gives way wrongly in a drawing that's too large to be checked as it runs" (
+  seed: u64,
+) {
+  edit_a_large_ladder(seed)
+}
+
+test "a ladder's drag keeps its plan when it carries on after a refusal" {
+  edit_a_large_ladder(7_500_986_461_436_770_034)
 }
 
 // Returns the start of a chain that's long enough to be batched, and has no answer if it's
