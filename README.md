@@ -97,7 +97,7 @@ times single calls.
 | Drawing | One move of a drag | An edit |
 |-|-|-|
 | The demo's frame, with 17 measurements | 0.04 to 0.13 µs | 1 µs |
-| Chains of 100,000 relationships, if a few of them move | 0.02 to 0.05 µs | a few µs, apart from the cases above |
+| Chains of 100,000 relationships, if a few of them move | 0.02 to 0.05 µs | under 0.1 ms, apart from the cases above |
 | The same, if all of them move | 0.3 to 0.6 ms | 10 to 60 ms, or up to 250 ms to add them all |
 
 bench/day.stet times a builder's day: 20,000 gestures on one frame, and 500 on a range of 200 frames
