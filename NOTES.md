@@ -1,21 +1,11 @@
 # Notes
 
 ## Open questions about the spec
-- **Does a cycle refuse an edit that could avoid it by letting a pin go?** Here it doesn't. A pin
-  that isn't required gives way to a cycle as it does to a conflict, so a weaker pin may hold while
-  it doesn't, even one inside the cycle. With the demo's top tube, head tube and both angles
-  required, a strong pin on the down tube is accepted and gives way, while a weak one on the reach
-  holds. Only required relationships, required pins and the drag itself can get an edit refused.
-- **Should a pin give way when the numbers are impossible,** as with a triangle that can't close?
-  Here it doesn't. Directions are chosen without looking at values, and an edit whose plan gives a
-  measurement no finite value is refused. If that's a release, edits to any other part of the drawing
-  are refused too, since each would end the drag. On a range of tied frames, that can last a while.
-  0 / 0 counts as impossible too, so a `product` whose total is pinned at 0 refuses a factor of 0.
+- **Should a release be refused when springing back is impossible?** Here it is, and edits to any
+  other part of the drawing are then refused too, since each would end the drag.
 - **Should a routine keep to the root that the drawing is on?** Here it can't, since it doesn't read
   its own measurement. If the demo's drop is −20 and its rear center is pinned, just taking hold of
   the chainstay makes the drop +20, with no refusal.
-- **Does a pin that gave way keep its value?** Here it does, and it comes back as soon as it can,
-  since a tube that was cut to 560 mm is still 560 mm long.
 
 ## What must always hold
 1. No plan writes a measurement twice, or reads it before it's been updated.
@@ -28,6 +18,11 @@
    pin that holds has its value, and every value is a finite number.
 
 ## Other rules
+- A pin that isn't required gives way to a cycle. A weaker pin may hold meanwhile, even one inside
+  the cycle, so long as dropping weaker things couldn't have saved the stronger one.
+- Directions are chosen without looking at values, so no pin gives way because the numbers are
+  impossible. 0 / 0 is impossible too, so a `product` whose total is pinned at 0 refuses a factor of 0.
+- A pin that gave way keeps its value, and comes back when it can.
 - A routine counts as reading all of its relationship's other measurements, even one that its own
   formula leaves out.
 - Relationships that say the same thing twice are refused if both are required, even when their
