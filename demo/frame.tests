@@ -77,3 +77,43 @@ test "the frame closes whatever is pinned and whatever is dragged" (seed: u64) {
 test "a nudge is refused if it would leave the rear triangle open" {
   expect nudge_each_part(5_403_970_347_877_311_056) == ["drop", "drop"]
 }
+
+fn shown(drawing: Drawing, parts: [Measurement]) -> Text {
+  parts.map(part => drawing.value(part).to_fixed(2)).join(" ")
+}
+
+// The bottom bracket is above the axles, as on a BMX, and the drop is left free to move.
+fn with_a_rise() -> (Drawing, Frame) {
+  var drawing = Drawing.new()
+  frame = draw(edit drawing)
+  _ = drawing.pin(frame.drop, -20.0, :weak)
+  _ = drawing.pin(frame.rear, 399.75, :required)
+  _ = drawing.unpin(frame.drop)
+  expect shown(drawing, [frame.chainstay, frame.head_tube]) == "400.25 255.49"
+  (drawing, frame)
+}
+
+test "a rise stays a rise when the chainstay is dragged" {
+  var (drawing, frame) = with_a_rise()
+  expect drawing.drag(frame.chainstay, 400.25) == []
+  expect shown(drawing, [frame.drop, frame.head_tube]) == "-20.00 255.49"
+  _ = drawing.drag(frame.chainstay, 409.75)
+  expect shown(drawing, [frame.drop, frame.head_tube]) == "-89.97 328.66"
+  expect drawing.release() == []
+}
+
+test "a rise survives touching zero during a drag, but not being left there" {
+  var (drawing, frame) = with_a_rise()
+  _ = drawing.drag(frame.chainstay, 409.75)
+  expect shown(drawing, [frame.drop]) == "-89.97"
+  _ = drawing.drag(frame.chainstay, 399.75)
+  expect drawing.value(frame.drop).bits() == 0.0.bits()
+  expect drawing.drag(frame.chainstay, 399.0) fails :impossible("drop")
+  _ = drawing.drag(frame.chainstay, 400.25)
+  expect shown(drawing, [frame.drop]) == "-20.00"
+
+  _ = drawing.drag(frame.chainstay, 399.75)
+  _ = drawing.release()
+  _ = drawing.drag(frame.chainstay, 400.25)
+  expect shown(drawing, [frame.drop]) == "20.00"
+}
