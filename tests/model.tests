@@ -1,14 +1,16 @@
 // Makes random edits to a drawing, as a user of the package would, and judges each by the rules in
 // NOTES.md. It shares no code with the planner or the bytecode.
-import eitherway { Drawing, Formula, Measurement, Relationship, Strength, Term }
+import eitherway { Drawing, Formula, Measurement, Relationship, Routine, Strength, Term }
 import random
+import eitherway/common { right_triangle }
 import ../engine/plain_planner { Shape, can_match, can_order, can_order_from_the_end }
 
 // Plans for up to this many measurements are found by brute force.
 const small = 6
 
-// What a rule's members come to. The last two can have no answer, by a division or a square root.
-type Law = sum | product | sum_of_squares
+// What a rule's members come to. All but a sum can have no answer, by a division or a square root.
+// A triangle has no total, and its first member is the hypotenuse.
+type Law = sum | product | sum_of_squares | triangle
 
 data Rule { name: Text, shape: Shape, law: Law, total: F64, strength: Strength }
 data Pin { at: u32, value: F64, strength: Strength }
@@ -109,26 +111,51 @@ fn Model.outcome(self) -> Outcome fails Deadlock {
 
 fn Rule.members(self) -> List<u32> { @shape.outputs + @shape.inputs }
 
-fn Rule.solve_for(self, output: u32, values: [F64]) -> F64 {
+fn Rule.keeps_sign_of(self, output: u32) -> Bool {
+  @law == :triangle and output != @shape.outputs[0]
+}
+
+// What's left of the total for one member, given the others.
+fn Rule.remainder(self, others: [F64]) -> F64 {
   var rest = @total
-  for other in @members().filter(member => member != output) {
+  for other in others {
     rest = match @law {
-      :sum => rest - values[other]
-      :product => rest / values[other]
-      :sum_of_squares => rest - values[other] * values[other]
+      :sum => rest - other
+      :product => rest / other
+      else => rest - other * other
     }
   }
 
   if @law == :sum_of_squares { rest.sqrt() } else { rest }
 }
 
+// An output that keeps its sign gets the one that it has in `signs`.
+fn Rule.solve_for(self, output: u32, values: [F64], signs: [F64]) -> F64 {
+  others = @members().filter(member => member != output).map(member => values[member])
+  answer = if @law != :triangle {
+    @remainder(others)
+  } else if output == @shape.outputs[0] {
+    others[0].hypot(others[1])
+  } else {
+    ((others[0] - others[1].abs()) * (others[0].abs() + others[1].abs())).sqrt()
+  }
+
+  if @keeps_sign_of(output) and signs[output] < 0.0 { -answer } else { answer }
+}
+
 // It's exact for the routine that ran last, though the others may round differently.
 fn Rule.is_true_of(self, values: [F64]) -> Bool {
-  @shape.outputs.any(output => @solve_for(output, values) == values[output])
+  @shape.outputs.any(output => @solve_for(output, values, signs: values) == values[output])
 }
 
 // Returns the new values, or none if one is impossible. `met` has the rules that held before.
-fn Outcome.values_after(self, take values: List<F64>, met: [Rule], dragged: u32?) -> List<F64>? {
+fn Outcome.values_after(
+  self,
+  take values: List<F64>,
+  met: [Rule],
+  dragged: u32?,
+  signs: [F64],
+) -> List<F64>? {
   var known = Set.of(@still), updated = Set<u32>(), waiting = copy @rules
   for pin in @pins {
     known.add(pin.at)
@@ -143,7 +170,7 @@ fn Outcome.values_after(self, take values: List<F64>, met: [Rule], dragged: u32?
     output = rule.shape.outputs.first_where(at => not known.has(at)) else panic("it has a routine")
     known.add(output)
     if met.has(rule) and not rule.members().any(member => updated.has(member)) { continue }
-    values[output] = rule.solve_for(output, values)
+    values[output] = rule.solve_for(output, values, signs)
     if not values[output].is_finite() { return none }
     updated.add(output)
   }
@@ -165,10 +192,10 @@ fn random_edit(edit rng: random.Rng, model: Model, laws: [Law], serial: Int) -> 
       start = rng.below(count)
       var members = List.filled_by(small, at => u32((start + at) % count))
       rng.shuffle(edit members)
-      size = [1, 2, 2, 3, 3, 3, 3, 4][rng.below(8)]
-      solvable = if rng.below(4) == 0 { 1 + rng.below(size) } else { size }
-      shape = Shape { outputs: copy members[..solvable], inputs: copy members[solvable..size] }
       law = laws[rng.below(laws.size)]
+      size = if law == :triangle { 3 } else { [1, 2, 2, 3, 3, 3, 3, 4][rng.below(8)] }
+      solvable = if law != :triangle and rng.below(4) == 0 { 1 + rng.below(size) } else { size }
+      shape = Shape { outputs: copy members[..solvable], inputs: copy members[solvable..size] }
       total = if law == :sum_of_squares { 3.0 * pin.value * pin.value } else { pin.value }
       :relate(Rule { name: "rule {serial}", shape, law, total, strength })
     }
@@ -180,20 +207,25 @@ fn random_edit(edit rng: random.Rng, model: Model, laws: [Law], serial: Int) -> 
   }
 }
 
-fn relationship_of(rule: Rule, handles: [Measurement]) -> Relationship {
-  routines = rule.shape.outputs.map(output => {
+fn routines_of(rule: Rule, handles: [Measurement]) -> List<Routine> {
+  members = rule.members().map(member => handles[member])
+  if rule.law == :triangle { return right_triangle(members[0], members[1], members[2]) }
+  members[..rule.shape.outputs.size].map(output => {
     var rest: Formula = rule.total.formula()
-    for other in rule.members().filter(member => member != output) {
+    for other in members.filter(member => member != output) {
       rest = match rule.law {
-        :sum => rest.minus(handles[other])
-        :product => rest.over(handles[other])
-        :sum_of_squares => rest.minus(handles[other].squared())
+        :sum => rest.minus(other)
+        :product => rest.over(other)
+        else => rest.minus(other.squared())
       }
     }
 
-    handles[output].from(if rule.law == :sum_of_squares { rest.sqrt() } else { rest })
+    output.from(if rule.law == :sum_of_squares { rest.sqrt() } else { rest })
   })
+}
 
+fn relationship_of(rule: Rule, handles: [Measurement]) -> Relationship {
+  routines = routines_of(rule, handles)
   Relationship(rule.name, routines, rule.strength) catch _ { panic("a rule has no flaws") }
 }
 
@@ -255,26 +287,53 @@ fn Deadlock.expect_named(self, refusal: Answer) {
 }
 
 // A drawing, and what the model says of it.
-type Trial { drawing: Drawing, handles: List<Measurement>, model: Model, held: Outcome }
+type Trial {
+  drawing: Drawing,
+  handles: List<Measurement>,
+  model: Model,
+  held: Outcome,
+  before_drag: List<F64> = [],  // The values just before the drag's first accepted move.
+}
 
 fn Trial.values(self) -> List<F64> { @handles.map(handle => @drawing.value(handle)) }
+
+// The values whose signs the edit has to keep.
+fn Trial.signs_for(self, action: Edit) -> List<F64> {
+  is_next_move = action is :drag(move)
+    and @model.drag is some(drag)
+    and (move.at, move.strength) == (drag.at, drag.strength)
+  if is_next_move { @before_drag } else { @values() }
+}
+
+// Goes by the drawing's own account of what it solved for.
+fn Trial.expect_no_side_flipped(self, signs: [F64]) {
+  for rule in @model.rules {
+    for side in rule.shape.outputs.filter(output => rule.keeps_sign_of(output)) {
+      if @drawing.source(@handles[side]) != :relationship(rule.name) { continue }
+      value = @drawing.value(@handles[side])
+      expect if signs[side] < 0.0 { value <= 0.0 } else { value >= 0.0 }
+    }
+  }
+}
 
 // Makes the edit in the model, and returns the answer and the values that should come of it.
 fn Trial.predict(edit self, action: Edit) -> (Answer, List<F64>) {
   before = @values()
   next = @model.after(action) else return (:pinned, before)
   outcome = next.outcome() catch deadlock { return (:no_plan(deadlock), before) }
-  values =
-    outcome.values_after(before, @held.rules, next.drag?.at) else return (:impossible, before)
+  signs = @signs_for(action)
+  values = outcome.values_after(before, @held.rules, next.drag?.at, signs)
+    else return (:impossible, before)
   moved = next.touched.filter(at => values[at] != before[at] and next.drag?.at != at)
-  (@model, @held) = (next, outcome)
+  (@model, @held, @before_drag) = (next, outcome, signs)
   (:changes(moved.map(at => (at, values[at])).sorted()), values)
 }
 
 fn Trial.expect_right(edit self, action: Edit) {
-  before = @values()
+  (before, signs) = (@values(), @signs_for(action))
   (answer, expected) = @predict(action)
   given = perform(edit @drawing, @handles, action)
+  @expect_no_side_flipped(signs)
   if answer is :no_plan(deadlock) { deadlock.expect_named(given) } else { expect given == answer }
   values = @values()
   expect values == expected
