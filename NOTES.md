@@ -3,9 +3,6 @@
 ## Open questions about the spec
 - **Should a release be refused when springing back is impossible?** Here it is, and edits to any
   other part of the drawing are then refused too, since each would end the drag.
-- **Should a routine keep to the root that the drawing is on?** Here it can't, since it doesn't read
-  its own measurement. If the demo's drop is −20 and its rear center is pinned, just taking hold of
-  the chainstay makes the drop +20, with no refusal.
 
 ## What must always hold
 1. No plan writes a measurement twice, or reads it before it's been updated.
@@ -16,6 +13,8 @@
 5. A drag returns all the other measurements that changed, once each, and no more.
 6. After every edit the drawing adds up: each relationship that holds is true of the values, each
    pin that holds has its value, and every value is a finite number.
+7. Solving for a short side of a `right_triangle`, or by any routine that keeps its sign, never turns
+   the measurement from negative to positive, or the other way.
 
 ## Other rules
 - A pin that isn't required gives way to a cycle. A weaker pin may hold meanwhile, even one inside
@@ -25,6 +24,8 @@
 - A pin that gave way keeps its value, and comes back when it can.
 - A routine counts as reading all of its relationship's other measurements, even one that its own
   formula leaves out.
+- A routine that keeps its sign ignores its formula's own sign, and gives 0 rather than −0.
+- Dragging the same measurement at another strength is a new drag, which takes its signs afresh.
 - Relationships that say the same thing twice are refused if both are required, even when their
   numbers agree.
 - An edit runs only the relationships that it disturbs. One that's just turned around isn't run, so

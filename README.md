@@ -64,8 +64,18 @@ Formulas are made of measurements and floats, by `plus`, `minus`, `times`, `over
 `at_least`, `hypot`, `squared`, `negated`, `abs`, `sqrt`, `sin`, `cos`, `tan`, `asin`, `acos`, `atan`,
 `atan2`, `to_radians` and `to_degrees`. Import `Term` to get those. The module `common` has the
 routines for `equal`, `sum`, `product` and `right_triangle`. Nothing checks that your own routines
-are rearrangements of the same equation. A routine gives one root, so `right_triangle` turns a
-negative side positive whenever it solves for it.
+are rearrangements of the same equation.
+
+## Signs
+When `right_triangle` solves for a short side, that side keeps the sign that it had just before the
+edit, so a bottom bracket rise stays a rise. A drag keeps the signs from just before its first
+accepted move until it ends, even if a side touches zero on the way. A routine of your own can ask
+for the same, as in `x.from(area.sqrt()).keeping_sign()`. Its formula then gives only the size.
+
+That's the whole rule, and it has limits:
+- Nothing else chooses between two roots. Any other routine gives just what its formula does, and a
+  hypotenuse that's solved for is never negative.
+- Zero counts as positive, so a side that's left at zero grows positive.
 
 ## What gives way
 - The strengths are `:required`, `:strong`, `:medium` and `:weak`. A relationship is required unless

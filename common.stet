@@ -17,9 +17,13 @@ pub fn product(total: Measurement, a: Measurement, b: Measurement) -> List<Routi
   [total.from(a.times(b)), a.from(total.over(b)), b.from(total.over(a))]
 }
 
-// The routines for the sides of a right triangle. A side that's solved for is never negative.
+// The routines for the sides of a right triangle. A short side that's solved for keeps its sign.
 pub fn right_triangle(hypotenuse: Measurement, a: Measurement, b: Measurement) -> List<Routine> {
-  [hypotenuse.from(a.hypot(b)), a.from(other_leg(hypotenuse, b)), b.from(other_leg(hypotenuse, a))]
+  [
+    hypotenuse.from(a.hypot(b)),
+    a.from(other_leg(hypotenuse, b)).keeping_sign(),
+    b.from(other_leg(hypotenuse, a)).keeping_sign(),
+  ]
 }
 
 // √(h² − leg²), factored so that a negative hypotenuse has no answer either.

@@ -123,6 +123,24 @@ test "a triangle that can't close is refused" {
   expect drawing.state() == before.state()
 }
 
+test "a routine keeps its measurement's sign only if it asks to" {
+  var drawing = Drawing.new()
+  (area, x) = (drawing.measure("area", 9.0), drawing.measure("x", -3.0))
+  root = x.from(area.sqrt())
+  (routine, expected) = each((root.keeping_sign(), -4.0), (root, 4.0))
+  _ = drawing.relate(Relationship("square", [area.from(x.squared()), routine]))
+  _ = drawing.pin(area, 16.0, :required)
+  expect drawing.value(x) == expected
+}
+
+test "a kept sign wins over the formula's, and either zero counts as positive" {
+  (start, expected) = each((-5e-324, -2.0), (-0.0, 2.0), (0.0, 2.0), (7.0, 2.0))
+  var drawing = Drawing.new()
+  (size, x) = (drawing.measure("size", each(2.0, -2.0)), drawing.measure("x", start))
+  expect drawing.relate(Relationship("size", [x.from(size).keeping_sign()]))
+    == [change(x, expected)]
+}
+
 test "a relationship that's only turned around isn't run" {
   var drawing = Drawing.new()
   width = drawing.measure("width", 0.0)

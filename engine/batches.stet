@@ -196,6 +196,7 @@ inline fn execute_batch(op: Op, steps: [Instruction], known: [F64], edit results
     :max => in_turn(:max, steps, known, edit results)
     :hypot => in_lanes(:hypot, steps, known, edit results)
     :atan2 => in_lanes(:atan2, steps, known, edit results)
+    :with_sign => in_turn(:with_sign, steps, known, edit results)
     :square => in_turn(:square, steps, known, edit results)
     :negate => in_turn(:negate, steps, known, edit results)
     :abs => in_turn(:abs, steps, known, edit results)

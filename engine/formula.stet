@@ -18,6 +18,7 @@ pub table Op | operands: Int {
   max        | 2
   hypot      | 2
   atan2      | 2
+  with_sign  | 2
   square     | 1
   negate     | 1
   abs        | 1
@@ -41,6 +42,7 @@ pub inline fn compute(op: Op, left: F64, right: F64) -> F64 {
     :max => max(left, right)
     :hypot => left.hypot(right)
     :atan2 => left.atan2(right)
+    :with_sign => with_sign(left, right)
     :square => left * left
     :negate => -left
     :abs => left.abs()
@@ -52,6 +54,11 @@ pub inline fn compute(op: Op, left: F64, right: F64) -> F64 {
     :acos => left.acos()
     :atan => left.atan()
   }
+}
+
+// Unlike `copysign`, this counts −0 as positive, and never returns it.
+inline fn with_sign(size: F64, sign: F64) -> F64 {
+  if sign < 0.0 { 0.0 - size.abs() } else { size.abs() }
 }
 
 internal type Token = measurement(u32) | number(F64) | apply(Op)
@@ -97,11 +104,29 @@ pub fn Term.atan2(take self, take run: any Term) -> Formula { binary(:atan2, sel
 pub fn Term.to_radians(take self) -> Formula { binary(:multiply, self, 1.0.to_radians()) }
 pub fn Term.to_degrees(take self) -> Formula { binary(:multiply, self, 1.0.to_degrees()) }
 
-pub type Routine { internal target: Measurement, internal formula: Formula }
+pub type Routine {
+  internal target: Measurement,
+  internal formula: Formula,
+  keeps_sign: Bool = false,
+}
 
 // The routine that works out this measurement from a formula of the others.
 pub fn Measurement.from(self, take formula: any Term) -> Routine {
   Routine { target: self, formula: formula.formula() }
+}
+
+// The formula only gives the size, and the measurement keeps the sign that it had just before the
+// edit or the drag. Zero counts as positive.
+pub fn Routine.keeping_sign(take self) -> Routine { Routine { ..self, keeps_sign: true } }
+
+// Visits all that the routine works out. Nothing else in a plan writes its target, so reading that
+// gives the value from when the plan was linked, at every move of a drag.
+internal inline fn Routine.each_token(self, visit: fn(Token)) {
+  for token in @formula.tokens { visit(token) }
+  if @keeps_sign {
+    visit(:measurement(@target.index))
+    visit(:apply(:with_sign))
+  }
 }
 
 fn unary(op: Op, take operand: any Term) -> Formula {

@@ -18,7 +18,7 @@ internal fn pack(routines: [Routine], members: Set<u32>) -> Packed {
   bytes.grow_by(4 * (routines.size + 1), 0)
   for at, routine in routines {
     bytes.store_le32(4 * at, u32(bytes.size))
-    for token in routine.formula.tokens {
+    routine.each_token(token => {
       match token {
         :apply(op) => bytes.push(u8(Int(op)))
         :number(number) => {
@@ -30,7 +30,7 @@ internal fn pack(routines: [Routine], members: Set<u32>) -> Packed {
           leb128.put(edit bytes, u64(first_member_tag + position))
         }
       }
-    }
+    })
   }
 
   bytes.store_le32(4 * routines.size, u32(bytes.size))

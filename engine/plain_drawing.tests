@@ -30,6 +30,7 @@ pub type PlainDrawing {
   held_pins: List<u32> = [],
   steps: List<Step> = [],
   disturbed: List<Step> = [],
+  starts: List<F64> = [],  // The values just before the edit, or before the drag began.
 }
 
 pub fn PlainDrawing.new() -> PlainDrawing { PlainDrawing {} }
@@ -50,6 +51,7 @@ pub fn PlainDrawing.perform(edit self, action: Edit) -> List<Change> fails Refus
 
 fn PlainDrawing.attempt(edit self, action: Edit) -> List<Change> fails Refusal {
   last_grip = @grip.take()
+  before = @values
   match action {
     :relate(added) => for relationship in added {
       if @position_of(relationship.name) is not none {
@@ -89,6 +91,7 @@ fn PlainDrawing.attempt(edit self, action: Edit) -> List<Change> fails Refusal {
     }
   }
 
+  @starts = before
   changes = @disturb()
   changes + @run()
 }
@@ -184,9 +187,11 @@ fn PlainDrawing.in_order(self, steps: [Step]) -> List<Step> {
 fn PlainDrawing.run(edit self) -> List<Change> fails Refusal {
   var changes = List<Change>()
   for step in @disturbed {
+    // A routine that keeps its sign reads it from its own measurement.
+    last = replace(edit @values[step.output], @starts[step.output])
     value = evaluate(formula_for(@entries[step.relationship].relationship, step.output), @values)
     if not value.is_finite() { fail :impossible(@names[step.output].value) }
-    if value != @values[step.output] {
+    if value != last {
       changes.push(Change { measurement: measurement_at(step.output), value })
     }
 

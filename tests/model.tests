@@ -9,8 +9,11 @@ import ../engine/plain_planner { Shape, can_match, can_order, can_order_from_the
 const small = 6
 
 // What a rule's members come to. All but a sum can have no answer, by a division or a square root.
-// A triangle has no total, and its first member is the hypotenuse.
-type Law = sum | product | sum_of_squares | triangle
+// `signed_squares` is a sum of squares whose routines ask to keep their signs. A triangle has no
+// total, and its first member is the hypotenuse.
+type Law = sum | product | sum_of_squares | signed_squares | triangle
+
+fn Law.adds_squares(self) -> Bool { self is :sum_of_squares | :signed_squares }
 
 data Rule { name: Text, shape: Shape, law: Law, total: F64, strength: Strength }
 data Pin { at: u32, value: F64, strength: Strength }
@@ -112,7 +115,7 @@ fn Model.outcome(self) -> Outcome fails Deadlock {
 fn Rule.members(self) -> List<u32> { @shape.outputs + @shape.inputs }
 
 fn Rule.keeps_sign_of(self, output: u32) -> Bool {
-  @law == :triangle and output != @shape.outputs[0]
+  @law == :signed_squares or (@law == :triangle and output != @shape.outputs[0])
 }
 
 // What's left of the total for one member, given the others.
@@ -126,7 +129,7 @@ fn Rule.remainder(self, others: [F64]) -> F64 {
     }
   }
 
-  if @law == :sum_of_squares { rest.sqrt() } else { rest }
+  if @law.adds_squares() { rest.sqrt() } else { rest }
 }
 
 // An output that keeps its sign gets the one that it has in `signs`.
@@ -196,7 +199,7 @@ fn random_edit(edit rng: random.Rng, model: Model, laws: [Law], serial: Int) -> 
       size = if law == :triangle { 3 } else { [1, 2, 2, 3, 3, 3, 3, 4][rng.below(8)] }
       solvable = if law != :triangle and rng.below(4) == 0 { 1 + rng.below(size) } else { size }
       shape = Shape { outputs: copy members[..solvable], inputs: copy members[solvable..size] }
-      total = if law == :sum_of_squares { 3.0 * pin.value * pin.value } else { pin.value }
+      total = if law.adds_squares() { 3.0 * pin.value * pin.value } else { pin.value }
       :relate(Rule { name: "rule {serial}", shape, law, total, strength })
     }
     0 => :unrelate(model.rules[rng.below(model.rules.size)].name)
@@ -220,7 +223,8 @@ fn routines_of(rule: Rule, handles: [Measurement]) -> List<Routine> {
       }
     }
 
-    output.from(if rule.law == :sum_of_squares { rest.sqrt() } else { rest })
+    routine = output.from(if rule.law.adds_squares() { rest.sqrt() } else { rest })
+    if rule.law == :signed_squares { routine.keeping_sign() } else { routine }
   })
 }
 

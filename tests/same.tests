@@ -74,7 +74,7 @@ fn Pair.any_relationship(edit self, name: Str) -> Relationship {
       }
     }
 
-    target.from(rest)
+    if @rng.below(4) == 0 { target.from(rest).keeping_sign() } else { target.from(rest) }
   })
 
   Relationship(name, routines, @any_strength())
