@@ -54,6 +54,7 @@ demo/ has a whole road frame, and prints a drag's bytecode. Build it with
 | `drag(measurement, value, strength = :strong)` | Moves a measurement. The first call plans, and the next ones replay. |
 | `release()` | Ends a drag, as any edit but `measure` also does. |
 | `value(measurement)`, `name(measurement)` | Read a measurement. |
+| `pin_of(measurement)` | Reads its pin's `value` and `strength`, if it has one, whether that holds or has given way. |
 | `source(measurement)`, `yielded_pins()`, `yielded_relationships()`, `listing()` | Show what decides a value, what gave way, and the drag's bytecode. |
 
 An edit returns the measurements that changed, with their new values, each after those that it's

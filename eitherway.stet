@@ -13,7 +13,7 @@ import ./engine/names { Names }
 import ./engine/network { Network }
 import ./engine/obstacle { Obstacle }
 import ./engine/relationship as relationships
-import ./engine/setup { Amendment, Grip, Pin, Setup }
+import ./engine/setup { Amendment, Grip, Setup }
 
 part proofs/refusals
 
@@ -23,6 +23,7 @@ pub type Routine = formula.Routine
 pub type Relationship = relationships.Relationship
 pub type Strength = relationships.Strength
 pub type Flaw = relationships.Flaw
+pub type Pin = setup.Pin
 pub type Change = bytecode.Change
 
 // Import this by name to write formulas, as in `stack.over(seat_angle.tan())`.
@@ -257,6 +258,9 @@ pub fn Drawing.source(self, measurement: Measurement) -> Source {
 
   if @setup.pins[measurement.index] is none { :free } else { :pin }
 }
+
+// The measurement's pin, whether it holds or has given way. A drag isn't a pin.
+pub fn Drawing.pin_of(self, measurement: Measurement) -> Pin? { @setup.pins[measurement.index] }
 
 // The measurements whose pins have given way, oldest measurement first.
 pub fn Drawing.yielded_pins(self) -> List<Measurement> {

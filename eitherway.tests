@@ -260,6 +260,18 @@ test "a drawing says what decides each measurement, and what has given way" {
   expect drawing.yielded_pins() == [reach] and drawing.yielded_relationships() == ["square"]
 }
 
+test "a pin can be read whether it holds, has given way or is being dragged" {
+  var drawing = sketch()
+  _ = drawing.pin(reach, 380.0, :medium)
+  _ = drawing.pin(setback, 170.0, :strong)
+  expect drawing.drag(top_tube, 560.0) == [change(reach, 390.0)]
+  expect drawing.pin_of(setback) == Pin { value: 170.0, strength: :strong }
+  expect drawing.pin_of(reach) == Pin { value: 380.0, strength: :medium }
+  expect drawing.pin_of(top_tube) is none
+  _ = drawing.drag(reach, 400.0)
+  expect drawing.pin_of(reach) == Pin { value: 400.0, strength: :medium }
+}
+
 test "a drag's bytecode has only what the drag disturbs" {
   var drawing = sketch()
   doubled = drawing.measure("doubled", 0.0)

@@ -5,6 +5,7 @@ pub proof fn reads_as_it_did(drawing: Drawing, before: Drawing, measurement: Mea
   require drawing.is_as_it_was(before), measurement.index < before.values.size
 
   claim drawing.source(measurement) == before.source(measurement)
+  claim identical(drawing.pin_of(measurement), before.pin_of(measurement))
   claim drawing.yielded_pins() == before.yielded_pins()
   claim drawing.yielded_relationships() == before.yielded_relationships()
 }

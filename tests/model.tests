@@ -301,6 +301,13 @@ type Trial {
 
 fn Trial.values(self) -> List<F64> { @handles.map(handle => @drawing.value(handle)) }
 
+fn Trial.pins(self) -> List<Pin> {
+  @handles.filter_map(handle => {
+    pin = try @drawing.pin_of(handle)
+    Pin { at: handle.index, value: pin.value, strength: pin.strength }
+  })
+}
+
 // The values whose signs the edit has to keep.
 fn Trial.signs_for(self, action: Edit) -> List<F64> {
   is_next_move = action is :drag(move)
@@ -350,6 +357,7 @@ fn Trial.expect_right(edit self, action: Edit) {
     == @model.rules.filter(rule => not @held.rules.has(rule)).map(rule => rule.name)
   expect @drawing.yielded_pins().map(handle => handle.index)
     == @model.demands().filter(pin => not @held.pins.has(pin)).map(pin => pin.at).sorted()
+  expect @pins() == @model.pins.sorted_by(pin => pin.at)
   expect_no_pin_wronged(@model, values)
 
   // Even if its release would be refused, a drag can be ended by pinning it where it is.
