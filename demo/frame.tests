@@ -1,3 +1,4 @@
+import eitherway { Pin }
 import random
 import ../engine/plain_drawing { Edit, PlainDrawing }
 
@@ -116,4 +117,64 @@ test "a rise survives touching zero during a drag, but not being left there" {
   _ = drawing.release()
   _ = drawing.drag(frame.chainstay, 400.25)
   expect shown(drawing, [frame.drop]) == "20.00"
+}
+
+// The reach's pin gives way to the front center, and no drop would fit if it came back.
+fn in_a_long_drag(own: Pin? = none) -> (Drawing, Frame) {
+  var drawing = Drawing.new()
+  frame = draw(edit drawing)
+  _ = drawing.pin(frame.wheelbase, 987.0, :strong)
+  _ = drawing.pin(frame.chainstay, 410.0, :weak)
+  _ = drawing.pin(frame.reach, 385.0, :medium)
+  if own is some(pin) { _ = drawing.pin(frame.front, pin.value, pin.strength) }
+  _ = drawing.drag(frame.front, 605.0, :strong)
+  expect shown(drawing, [frame.reach, frame.drop]) == "430.09 148.92"
+  (drawing, frame)
+}
+
+const left_pin = Pin { value: 605.0, strength: :strong }
+
+test "a release that can't spring back leaves an ordinary pin, in place of any other" {
+  var (drawing, frame) = in_a_long_drag(each(none, Pin { value: 584.0, strength: :weak }))
+  expect drawing.release() == []
+  expect drawing.pin_of(frame.front) == left_pin and drawing.source(frame.front) == :pin
+  expect drawing.pin_of(frame.reach) == Pin { value: 385.0, strength: :medium }
+  expect drawing.yielded_pins() == [frame.reach]
+  expect drawing.pin_of(frame.stack) is none
+  expect drawing.unpin(frame.front) fails :impossible("drop")
+  expect drawing.unpin(frame.reach) == []
+  expect drawing.unpin(frame.front) == []
+}
+
+test "a pin elsewhere ends a drag that can't spring back" {
+  var (drawing, frame) = in_a_long_drag()
+  moved = drawing.pin(frame.seat_angle, 74.0, :medium).map(change => change.measurement)
+  expect moved == [frame.seat_angle, frame.setback, frame.top_tube]
+  expect shown(drawing, moved) == "74.00 162.62 592.71"
+  expect drawing.pin_of(frame.front) == left_pin
+}
+
+test "another drag ends a drag that can't spring back" {
+  var (drawing, frame) = in_a_long_drag()
+  for (angle, length) in [(74.0, "592.71"), (75.0, "582.05")] {
+    _ = drawing.drag(frame.seat_angle, angle)
+    expect shown(drawing, [frame.top_tube]) == length
+    expect drawing.pin_of(frame.front) == left_pin
+  }
+}
+
+test "an edit that's refused either way leaves no pin, and the drag in force" {
+  var (drawing, frame) = in_a_long_drag()
+  expect drawing.pin(frame.chainstay, -1.0, :required) fails :impossible("drop")
+  expect drawing.pin_of(frame.front) is none and drawing.source(frame.front) == :drag
+  _ = drawing.drag(frame.front, 583.0)
+  _ = drawing.release()
+  expect shown(drawing, [frame.reach, frame.front]) == "385.00 584.08"
+  expect drawing.pin_of(frame.front) is none
+}
+
+test "an edit that clears the way for springing back leaves no pin" {
+  var (drawing, frame) = in_a_long_drag()
+  expect drawing.unpin(frame.reach) == []
+  expect drawing.pin_of(frame.front) is none and drawing.source(frame.front) == :free
 }
