@@ -243,7 +243,7 @@ pub fn Drawing.drag(
 pub fn Drawing.release(edit self) -> List<Change> fails Refusal {
   claim if fails { @is_as_it_was(old self) }
   claim if succeeds { lists_the_changes(result, old @values, @values, none) }
-  claim if succeeds { @setup.grip is none }
+  claim succeeds and @setup.grip is none
 
   if @setup.grip is none { [] } else { @adopt(:release) }
 }

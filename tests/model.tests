@@ -181,10 +181,16 @@ fn Outcome.values_after(
   values
 }
 
+fn random_value(edit rng: random.Rng) -> F64 { F64(rng.below(19) - 9) }
+
+fn random_pin(edit rng: random.Rng, model: Model) -> Pin {
+  strength = Strength.all[rng.below(4)]
+  Pin { at: u32(rng.below(model.touched.size)), value: random_value(edit rng), strength }
+}
+
 fn random_edit(edit rng: random.Rng, model: Model, laws: [Law], serial: Int) -> Edit {
   count = model.touched.size
-  strength = Strength.all[rng.below(4)]
-  pin = Pin { at: u32(rng.below(count)), value: F64(rng.below(19) - 9), strength }
+  pin = random_pin(edit rng, model)
   if model.drag is some(drag) and rng.below(2) == 0 {
     return :drag(Pin { ..drag, value: pin.value })
   }
@@ -200,7 +206,7 @@ fn random_edit(edit rng: random.Rng, model: Model, laws: [Law], serial: Int) -> 
       solvable = if law != :triangle and rng.below(4) == 0 { 1 + rng.below(size) } else { size }
       shape = Shape { outputs: copy members[..solvable], inputs: copy members[solvable..size] }
       total = if law.adds_squares() { 3.0 * pin.value * pin.value } else { pin.value }
-      :relate(Rule { name: "rule {serial}", shape, law, total, strength })
+      :relate(Rule { name: "rule {serial}", shape, law, total, strength: pin.strength })
     }
     0 => :unrelate(model.rules[rng.below(model.rules.size)].name)
     1..=5 => :pin(pin)
@@ -329,6 +335,31 @@ fn Trial.expect_no_side_flipped(self, signs: [F64]) {
 
 // Makes the edit in the model, and returns the answer and the values that should come of it.
 fn Trial.predict(edit self, action: Edit) -> (Answer, List<F64>) {
+  first = @attempt(action)
+  if first.0 is not :impossible { return first }
+  drag = @stuck_drag() else return first
+  var released = Trial { ..self, model: Model { ..@model, drag: none } }
+  released.model.place(drag)
+  second = if action is :release {
+    (Answer.changes([]), @values())
+  } else {
+    released.attempt(action)
+  }
+
+  if second.0 is not :changes(_) { return first }
+  self = released
+  second
+}
+
+// The drag that's in force, if springing back from it is impossible.
+fn Trial.stuck_drag(self) -> Pin? {
+  drag = try @model.drag
+  outcome = Model { ..@model, drag: none }.outcome() catch _ { panic("less is asked than before") }
+  if outcome.values_after(@values(), @held.rules, none, @values()) is none { drag } else { none }
+}
+
+// The same as `predict`, if no pin is left.
+fn Trial.attempt(edit self, action: Edit) -> (Answer, List<F64>) {
   before = @values()
   next = @model.after(action) else return (:pinned, before)
   outcome = next.outcome() catch deadlock { return (:no_plan(deadlock), before) }
@@ -360,21 +391,41 @@ fn Trial.expect_right(edit self, action: Edit) {
   expect @pins() == @model.pins.sorted_by(pin => pin.at)
   expect_no_pin_wronged(@model, values)
 
-  // Even if its release would be refused, a drag can be ended by pinning it where it is.
+  // A drag can always be ended, by letting go or by pinning it where it is.
   if @model.drag is some(drag) {
-    var ended = copy @drawing
+    var ended = copy @drawing, released = copy @drawing
+    expect perform(edit released, @handles, :release) is :changes(_)
+    expect released.source(@handles[drag.at]) != :drag
     expect perform(edit ended, @handles, :pin(drag)) == :changes([])
   }
 }
 
-fn edit_at_random(seed: u64, count: Size, laws: [Law]) {
-  var rng = random.new(seed), drawing = Drawing.new()
+fn random_trial(edit rng: random.Rng, count: Size, laws: [Law]) -> Trial {
+  var drawing = Drawing.new()
   handles = List.filled_by(count, at => drawing.measure("m{at}", F64(at)))
   model = Model { touched: List.filled_by(count, at => u32(at)) }
   var trial = Trial { drawing, handles, model, held: Outcome { rules: [], pins: [] } }
   for serial in 0..10 * count {
     action = random_edit(edit rng, trial.model, laws, serial)
     trial.expect_right(action)
+  }
+
+  trial
+}
+
+fn edit_at_random(seed: u64, count: Size, laws: [Law]) {
+  var rng = random.new(seed)
+  _ = random_trial(edit rng, count, laws)
+}
+
+// Few random drags get stuck, so this looks for one.
+fn stuck_trial(edit rng: random.Rng) -> Trial {
+  loop {
+    var trial = random_trial(edit rng, 10, Law.all)
+    for _ in 0..60 {
+      trial.expect_right(:drag(random_pin(edit rng, trial.model)))
+      if trial.stuck_drag() is not none { return trial }
+    }
   }
 }
 
@@ -387,4 +438,22 @@ test "random edits follow the rules when values can be impossible" (seed: u64) {
 test "random edits to a larger drawing follow the rules" (seed: u64, is_linear: Bool) {
   laws = if is_linear { Law.all[..1] } else { Law.all[..] }
   edit_at_random(seed, small + 1 + Size(seed % 34), laws)
+}
+
+test "random edits follow the rules when a drag can't spring back" (seed: u64) {
+  var rng = random.new(seed)
+  stuck = stuck_trial(edit rng)
+  var trial = copy stuck
+  for serial in 1000..1080 {
+    if serial % 4 == 0 { trial = copy stuck }
+    action = random_edit(edit rng, trial.model, Law.all, serial)
+    trial.expect_right(action)
+
+    // The hand keeps moving, even if its drag was refused.
+    if action is :drag(drag) and drag.at != stuck.model.drag?.at {
+      for _ in 0..3 {
+        trial.expect_right(:drag(Pin { ..drag, value: random_value(edit rng) }))
+      }
+    }
+  }
 }
