@@ -1,8 +1,7 @@
 # Notes
 
 ## Open questions about the spec
-- **Should a release be refused when springing back is impossible?** Here it is, and edits to any
-  other part of the drawing are then refused too, since each would end the drag.
+None.
 
 ## What must always hold
 1. No plan writes a measurement twice, or reads it before it's been updated.
@@ -15,6 +14,8 @@
    pin that holds has its value, and every value is a finite number.
 7. Solving for a short side of a `right_triangle`, or by any routine that keeps its sign, never turns
    the measurement from negative to positive, or the other way.
+8. Letting go always ends the drag, and a pin that wasn't asked for is left only when springing back
+   has no answer.
 
 ## Other rules
 - A pin that isn't required gives way to a cycle. A weaker pin may hold meanwhile, even one inside
@@ -30,7 +31,7 @@
   numbers agree.
 - An edit runs only the relationships that it disturbs. One that's just turned around isn't run, so
   it can't move a value by rounding or by taking the other root.
-- Even `unpin`, `unrelate` and `release` are refused if what comes back has no finite answer. The
-  drag then stays in force, until an edit such as removing that pin is accepted.
+- Even `unpin` and `unrelate` are refused if what comes back has no finite answer. That includes
+  unpinning a pin that a drag left.
 - A conflict names all the relationships that compete for too few measurements, and no others.
 - A drawing's relationships have different names. Its measurements needn't.

@@ -52,7 +52,7 @@ demo/ has a whole road frame, and prints a drag's bytecode. Build it with
 | `relate(relationship)`, `relate_all(list)`, `unrelate(name)` | Add or remove relationships. `relate_all` adds all of them or none. |
 | `pin(measurement, value, strength)`, `unpin(measurement)` | Hold a value, or free it. |
 | `drag(measurement, value, strength = :strong)` | Moves a measurement. The first call plans, and the next ones replay. |
-| `release()` | Ends a drag, as any edit but `measure` also does. |
+| `release()` | Ends a drag, as any edit but `measure` also does. It's never refused. |
 | `value(measurement)`, `name(measurement)` | Read a measurement. |
 | `pin_of(measurement)` | Reads its pin's `value` and `strength`, if it has one, whether that holds or has given way. |
 | `source(measurement)`, `yielded_pins()`, `yielded_relationships()`, `listing()` | Show what decides a value, what gave way, and the drag's bytecode. |
@@ -84,13 +84,22 @@ That's the whole rule, and it has limits:
 - At equal strength, a drag beats a pin, a pin beats a relationship, and the newer beats the older.
 - A pin that isn't required also gives way if it would need a cycle, however strong it is. `pin`
   still succeeds, so look at `yielded_pins()`.
-- What gave way is kept, and comes back when it can. So releasing a drag may spring back, or be
-  refused if that's impossible. You can always end a drag by pinning its measurement where it is, at
-  the drag's strength.
+- What gave way is kept, with its value, and comes back when it can. Directions are chosen without
+  looking at values, so `unpin` and `unrelate` are refused if what comes back is impossible.
 - A drag never gives way. It's refused if something stronger is in its way. It takes its
   measurement's own pin along, unless that pin is stronger.
 - Unpinned measurements move only when they must. Those pinned or dragged most recently are the last
   to move, and otherwise those added later move first.
+
+## Letting go
+When a drag ends, what gave way to it springs back. If that has no finite answer, `release` moves
+nothing, and leaves the dragged measurement pinned where it is, at the drag's strength, in place of
+any pin that it had. That's an ordinary pin from then on, and `pin_of` shows it.
+
+Any other edit that ends a drag, including a different drag, is first tried with no such pin. If it's
+impossible, and a release would have left the pin, then the pin is left and the edit answers as it
+would just after that release. If it would be refused even then, it gets its first refusal, no pin is
+left, and the drag stays in force.
 
 ## Speed
 An edit repairs the last plan, and runs only the routines that it disturbs. If a repair would take

@@ -117,14 +117,22 @@ spec fn Drawing.is_as_it_was(self, before: Drawing) -> Bool {
     and @program.is_as_it_was(before.program)
 }
 
-spec fn Drawing.has_changed_one_pin(
-  self,
-  before: Drawing,
-  changed: Measurement,
-  pin: Pin?,
-) -> Bool {
+// The pins, with one in place of any drag.
+spec fn Drawing.pins_with_one_left(self) -> [Pin?] {
+  Grip { measurement, strength } = @setup.grip else return @setup.pins
+  value = @values.get(measurement) else return @setup.pins
+  @setup.pins_after(:pin(measurement, Pin { value, strength }))
+}
+
+// The pins that an edit starts from. One is left only if it found that springing back has no
+// answer.
+spec fn Drawing.pins_after_drag(self) -> [Pin?] {
+  if Drawing.can_spring_back returned false { @pins_with_one_left() } else { @setup.pins }
+}
+
+spec fn Drawing.has_changed_one_pin(self, before: [Pin?], changed: Measurement, pin: Pin?) -> Bool {
   every at, now in @setup.pins {
-    identical(now, if at == changed.index { pin } else { before.setup.pins.get(at) else none })
+    identical(now, if at == changed.index { pin } else { before.get(at) else none })
   }
 }
 
@@ -165,7 +173,7 @@ pub fn Drawing.relate_all(edit self, take added: List<Relationship>) -> List<Cha
   }
 
   if @repeated_name(added) is some(name) { fail :duplicate_relationship(name) }
-  @adopt(:relate(added))
+  @make(:relate(added))
 }
 
 pub fn Drawing.unrelate(edit self, name: Str) -> List<Change> fails Refusal {
@@ -177,7 +185,7 @@ pub fn Drawing.unrelate(edit self, name: Str) -> List<Change> fails Refusal {
   }
 
   at = @setup.names.position(name) else fail :unknown_relationship(name)
-  @adopt(:unrelate(u32(at)))
+  @make(:unrelate(u32(at)))
 }
 
 // Holds a measurement at a value, in place of any pin that it had. A pin that has to give way is
@@ -191,22 +199,24 @@ pub fn Drawing.pin(
   claim if fails { @is_as_it_was(old self) }
   claim if succeeds { lists_the_changes(result, old @values, @values, none) }
   claim if succeeds {
-    @has_changed_one_pin(old self, measurement, Pin { value, strength })
+    @has_changed_one_pin((old self).pins_after_drag(), measurement, Pin { value, strength })
   }
 
   claim if succeeds and strength == :required { @value(measurement) == value }
 
   if not value.is_finite() { fail :not_finite(@name(measurement)) }
-  @adopt(:pin(measurement.index, Pin { value, strength }))
+  @make(:pin(measurement.index, Pin { value, strength }))
 }
 
 // Frees a measurement, which stays where it is until something moves it.
 pub fn Drawing.unpin(edit self, measurement: Measurement) -> List<Change> fails Refusal {
   claim if fails { @is_as_it_was(old self) }
   claim if succeeds { lists_the_changes(result, old @values, @values, none) }
-  claim if succeeds { @has_changed_one_pin(old self, measurement, none) }
+  claim if succeeds {
+    @has_changed_one_pin((old self).pins_after_drag(), measurement, none)
+  }
 
-  @adopt(:unpin(measurement.index))
+  @make(:unpin(measurement.index))
 }
 
 // Moves a measurement, and returns all the others that changed. The first call plans, and further
@@ -228,7 +238,10 @@ pub fn Drawing.drag(
   claim if succeeds { identical(@value(measurement), value) }
   claim if succeeds {
     own = (old @setup.pins)[measurement.index]
-    @has_changed_one_pin(old self, measurement, own.map(pin => Pin { ..pin, value }))
+    @has_changed_one_pin((old self).pins_after_drag(), measurement, own.map(pin => Pin {
+      ..pin,
+      value,
+    }))
   }
 
   if not value.is_finite() { fail :not_finite(@name(measurement)) }
@@ -239,13 +252,20 @@ pub fn Drawing.drag(
   changes
 }
 
-// Ends a drag, so that whatever gave way to it comes back. Any other edit ends it too.
-pub fn Drawing.release(edit self) -> List<Change> fails Refusal {
-  claim if fails { @is_as_it_was(old self) }
-  claim if succeeds { lists_the_changes(result, old @values, @values, none) }
-  claim succeeds and @setup.grip is none
+// Ends a drag, so that whatever gave way to it comes back. If that has no finite answer, nothing
+// moves, and the measurement is left pinned where it is, at the drag's strength.
+//
+// Any other edit ends the drag too, and leaves that same pin if it's impossible without it.
+pub fn Drawing.release(edit self) -> List<Change> {
+  claim lists_the_changes(result, old @values, @values, none)
+  claim @setup.grip is none
 
-  if @setup.grip is none { [] } else { @adopt(:release) }
+  grip = @setup.grip else return []
+  {
+    @adopt(:release) catch :impossible(_) { @adopt_leaving_pin(grip, :release) }
+  } catch _ {
+    panic("a drag's own plan still holds once it ends")
+  }
 }
 
 pub fn Drawing.source(self, measurement: Measurement) -> Source {
@@ -324,7 +344,9 @@ fn Drawing.begin_drag(edit self, grip: Grip, value: F64) -> List<Change> fails R
     if @linker.program.impossible() is some(measurement) { fail :impossible(@name(measurement)) }
   }
 
-  @adopt(:drag(grip), value) catch refusal {
+  @make(:drag(grip), value) catch refusal {
+    // With another drag in force, the linker may no longer have the program that was impossible.
+    if refusal is :impossible(_) and @setup.grip is not none { fail refusal }
     spec grounds = Grounds {
       names: old @names,
       values: old @values,
@@ -347,6 +369,49 @@ fn Drawing.replay(edit self, value: F64) -> List<Change> fails Refusal {
   // This comes last, so that a move that's refused leaves the program alone.
   if @program.is_worth_batching() { @program.batch(edit @linker.program) }
   changes
+}
+
+// Makes any edit but a release. If a drag that can't spring back makes it impossible, it's tried
+// again as if that drag had been released. A refusal is always the first try's.
+fn Drawing.make(edit self, amendment: Amendment, input: F64 = 0.0) -> List<Change> fails Refusal {
+  proved require @setup.are_new_names(amendment.added()), @setup.allows(amendment.grip())
+
+  @adopt(amendment, input) catch refusal {
+    ended = @setup.grip else fail refusal
+
+    // An edit of the dragged measurement overrides the pin that would be left, so that can't help.
+    if refusal is not :impossible(_) or amendment.measurement() == ended.measurement {
+      fail refusal
+    }
+
+    if @can_spring_back() { fail refusal }
+    @adopt_leaving_pin(ended, amendment, input) catch _ { fail refusal }
+  }
+}
+
+// Whether a release would give every measurement a finite value, with no pin left.
+fn Drawing.can_spring_back(edit self) -> Bool {
+  spec before = @network
+  @network.propose(@setup, :release) catch _ { panic("all that's required had a plan before") }
+  @network.link(@setup, :release, @values, edit @linker)
+  @network.take_back(@setup, :release, proof_only(before))
+  @linker.program.run(0.0)
+  @linker.program.impossible() is none
+}
+
+// The pin takes over the drag's value, strength and age, so by itself it disturbs nothing.
+fn Drawing.adopt_leaving_pin(
+  edit self,
+  ended: Grip,
+  amendment: Amendment,
+  input: F64 = 0.0,
+) -> List<Change> fails Refusal {
+  Grip { measurement, strength } = ended
+  own = @setup.replace_pin(measurement, Pin { value: @values[measurement], strength })
+  @adopt(amendment, input) catch refusal {
+    _ = @setup.replace_pin(measurement, own)
+    fail refusal
+  }
 }
 
 // Every edit that needs a new plan ends here. Only the network is changed while the edit can still

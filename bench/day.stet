@@ -142,7 +142,7 @@ fn Desk.gesture(edit self, edit tally: Tally) {
   part = (@change_a_pin(at, edit tally) + 1 + @rng.below(count - 1)) % count
   target = @near(@bikes[at].drawn[part])
   @drag(@bikes[at].parts[part], target, edit tally)
-  tally.note(@drawing.release().size) catch _ { tally.refused_edits += 1 }
+  tally.note(@drawing.release().size)
   for yielded in @drawing.yielded_pins() { tally.note(yielded.index) }
   @moved.sort_by_int(measurement => measurement.index)
   for measurement in @moved {

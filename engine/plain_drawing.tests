@@ -1,6 +1,6 @@
 // The plain way to keep a drawing, which the real one is tested against. Each edit changes a copy,
 // plans all of it afresh, and works out the formulas one at a time.
-import ../eitherway { Change, Refusal, Source }
+import ../eitherway { Change, Pin, Refusal, Source }
 import ./formula { Measurement, measurement_at }
 import ./graph { Graph, Step }
 import ./obstacle { Obstacle }
@@ -16,7 +16,6 @@ pub type Edit =
   | drag(Measurement, F64, Strength)
   | release
 
-data Pin { value: F64, strength: Strength }
 data Grip { measurement: u32, strength: Strength }
 data Entry { relationship: Frozen<Relationship>, is_met: Bool = false }
 
@@ -24,7 +23,7 @@ pub type PlainDrawing {
   names: List<Frozen<Text>> = [],
   pub readonly values: List<F64> = [],
   entries: List<Entry> = [],
-  pins: List<Pin?> = [],
+  pub readonly pins: List<Pin?> = [],
   precedence: List<u32> = [],  // The measurement that's least willing to move is first.
   grip: Grip? = none,
   held_pins: List<u32> = [],
@@ -43,10 +42,39 @@ pub fn PlainDrawing.measure(edit self, take name: Text, value: F64) {
 }
 
 pub fn PlainDrawing.perform(edit self, action: Edit) -> List<Change> fails Refusal {
+  @perform_alone(action) catch refusal {
+    if refusal is not :impossible(_) { fail refusal }
+    var released = @released_with_a_pin() else fail refusal
+    changes: List<Change> = if action is :release {
+      []
+    } else {
+      released.attempt(action) catch _ { fail refusal }
+    }
+
+    self = released
+    changes
+  }
+}
+
+fn PlainDrawing.perform_alone(edit self, action: Edit) -> List<Change> fails Refusal {
   var next = self
   changes = next.attempt(action)
   self = next
   changes
+}
+
+// The drawing just after a release, if that can't spring back.
+fn PlainDrawing.released_with_a_pin(self) -> PlainDrawing? {
+  Grip { measurement, strength } = try @grip
+  var next = self
+  _ = next.perform_alone(:release) catch _ {
+    next.grip = none
+    next.pins[measurement] = Pin { value: @values[measurement], strength }
+    next.held_pins.push(measurement)
+    return next
+  }
+
+  none
 }
 
 fn PlainDrawing.attempt(edit self, action: Edit) -> List<Change> fails Refusal {

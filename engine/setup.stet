@@ -54,6 +54,11 @@ pub fn Setup.move_pin(edit self, measurement: u32, value: F64) {
   if edit @pins[measurement] is some(pin) { pin.value = value }
 }
 
+// Returns the pin that it had.
+pub fn Setup.replace_pin(edit self, measurement: u32, pin: Pin?) -> Pin? {
+  replace(edit @pins[measurement], pin)
+}
+
 // A drag never takes along a pin that's stronger than it is.
 pub spec fn Setup.allows(self, grip: Grip?) -> Bool {
   drag = grip else return true

@@ -6,6 +6,6 @@ mkdir -p tmp
 stet build bench/day.stet -o tmp/day
 tmp/day 1 > tmp/day.out
 diff - tmp/day.out <<END
-single: 18041583 changes, 0 wide drags, 759 drags and 145 edits refused, sum 1007797357714794385, digest 15537718550050566538
+single: 18003467 changes, 0 wide drags, 715 drags and 69 edits refused, sum 17676208893951684331, digest 12568793608921878852
 range: 20548201 changes, 131 wide drags, 9 drags and 1 edits refused, sum 8038620454220583666, digest 8799566222082584450
 END

@@ -400,33 +400,40 @@ fn Trial.expect_right(edit self, action: Edit) {
   }
 }
 
-fn random_trial(edit rng: random.Rng, count: Size, laws: [Law]) -> Trial {
+fn Trial.new(count: Size) -> Trial {
   var drawing = Drawing.new()
   handles = List.filled_by(count, at => drawing.measure("m{at}", F64(at)))
   model = Model { touched: List.filled_by(count, at => u32(at)) }
-  var trial = Trial { drawing, handles, model, held: Outcome { rules: [], pins: [] } }
+  Trial { drawing, handles, model, held: Outcome { rules: [], pins: [] } }
+}
+
+fn edit_at_random(seed: u64, count: Size, laws: [Law]) {
+  var rng = random.new(seed), trial = Trial(count)
   for serial in 0..10 * count {
     action = random_edit(edit rng, trial.model, laws, serial)
     trial.expect_right(action)
   }
-
-  trial
 }
 
-fn edit_at_random(seed: u64, count: Size, laws: [Law]) {
-  var rng = random.new(seed)
-  _ = random_trial(edit rng, count, laws)
-}
-
-// Few random drags get stuck, so this looks for one.
-fn stuck_trial(edit rng: random.Rng) -> Trial {
-  loop {
-    var trial = random_trial(edit rng, 10, Law.all)
-    for _ in 0..60 {
-      trial.expect_right(:drag(random_pin(edit rng, trial.model)))
-      if trial.stuck_drag() is not none { return trial }
+// Returns edits that end in a drag that can't spring back. Those are rare, and the model is too
+// slow to search for one, so this asks the drawing.
+fn edits_that_get_stuck(edit rng: random.Rng, count: Size) -> List<Edit> {
+  for _ in 0..10_000 {
+    var trial = Trial(count), edits = List<Edit>()
+    for serial in 0..10 * count {
+      action = random_edit(edit rng, trial.model, Law.all, serial)
+      if perform(edit trial.drawing, trial.handles, action) is not :changes(_) { continue }
+      trial.model = trial.model.after(action) else panic("the edit was allowed")
+      edits.push(action)
+      :drag(drag) = action else continue
+      var released = copy trial.drawing
+      dragged = trial.handles[drag.at]
+      _ = released.release()
+      if released.pin_of(dragged) != trial.drawing.pin_of(dragged) { return edits }
     }
   }
+
+  panic("no release left a pin")
 }
 
 test "random edits follow the rules" (seed: u64) { edit_at_random(seed, small, [:sum]) }
@@ -441,8 +448,9 @@ test "random edits to a larger drawing follow the rules" (seed: u64, is_linear: 
 }
 
 test "random edits follow the rules when a drag can't spring back" (seed: u64) {
-  var rng = random.new(seed)
-  stuck = stuck_trial(edit rng)
+  var rng = random.new(seed), stuck = Trial(10)
+  for action in edits_that_get_stuck(edit rng, 10) { stuck.expect_right(action) }
+  expect stuck.stuck_drag() is not none
   var trial = copy stuck
   for serial in 1000..1080 {
     if serial % 4 == 0 { trial = copy stuck }

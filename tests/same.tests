@@ -40,6 +40,7 @@ fn Pair.expect_same(edit self, action: Edit) {
   expect @handles.map(handle => @drawing.value(handle).bits())
     == @plain.values.map(value => value.bits())
   expect @handles.map(handle => @drawing.source(handle)) == @plain.sources()
+  expect @handles.map(handle => @drawing.pin_of(handle)) == @plain.pins
   expect @drawing.yielded_pins() == @plain.yielded_pins()
   expect @drawing.yielded_relationships() == @plain.yielded_relationships()
 }
@@ -178,6 +179,35 @@ test "a range of frames gives the plain answers" (seed: u64) {
     for _ in 0..3 {
       scale = [0.99, 1.0, 1.01, 0.1][pair.rng.below(4)]
       pair.expect_same(:drag(dragged, drawn[dragged.index] * scale, :strong))
+    }
+
+    pair.expect_same(:release)
+  }
+}
+
+test "a frame whose drag can't spring back gives the plain answers" (seed: u64) {
+  var stuck = Pair { rng: random.new(seed) }
+  bike = stuck.draw_range(1)[0]
+  stuck.expect_same(:pin(bike.wheelbase, 987.0, :strong))
+  stuck.expect_same(:pin(bike.chainstay, 410.0, :weak))
+  stuck.expect_same(:pin(bike.reach, 385.0, :medium))
+  names = frame.relationships(bike, "0 ").map(relationship => relationship.name)
+  for round in 0..12 {
+    var pair = Pair { ..stuck, rng: random.new(seed +% u64(round)) }
+    pair.expect_same(:drag(bike.front, 605.0, Strength.all[round % 3]))
+    (part, strength) = (pair.any_handle(), pair.any_strength())
+    start = pair.drawing.value(part)
+    for _ in 0..5 {
+      value = start * [1.0, 1.01, 0.1, -1.0, 1e300][pair.rng.below(5)]
+      action: Edit = match pair.rng.below(10) {
+        0 => :pin(part, value, strength)
+        1 => :unpin(part)
+        2 => :unrelate(names[pair.rng.below(names.size)])
+        3 => :relate([pair.any_relationship("added")])
+        else => :drag(part, value, strength)
+      }
+
+      pair.expect_same(action)
     }
 
     pair.expect_same(:release)
