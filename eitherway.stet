@@ -61,16 +61,23 @@ Refusal is Shown {
 pub type Source = drag | pin | relationship(Text) | free
 
 // A hand keeps moving after its drag is refused, so that's remembered until anything else is tried.
-// If a value was impossible, the linker still has the drag's program.
-type RefusedDrag { grip: Grip, refusal: Refusal, grounds: ProofOnly<Grounds> }
+// If a value was impossible, the linker still has the drag's program. The same goes for the spare
+// linker and `second_refusal`, which is from trying again with a pin left for another drag.
+type RefusedDrag {
+  grip: Grip,
+  refusal: Refusal,
+  second_refusal: Refusal?,
+  grounds: ProofOnly<Grounds>,
+}
 
-// The drawing that a drag was refused in, and the program that was linked for it.
+// The drawing that a drag was refused in, and the programs that were linked for it.
 spec data Grounds {
   names: Names,
   values: List<F64>,
   setup: Setup,
   network: Network,
   program: Program,
+  second_program: Program,
 }
 
 pub type Drawing {
@@ -80,6 +87,7 @@ pub type Drawing {
   network: Network = Network.new(),
   program: Program = Program.new(),  // The plan's bytecode, which a drag replays.
   linker: Linker = Linker.new(),
+  spare_linker: Linker = Linker.new(),
   refused: RefusedDrag? = none,
 }
   claim are_finite(@values)
@@ -100,12 +108,18 @@ spec fn Drawing.has_grounds_for(self, last: RefusedDrag) -> Bool {
     and identical(@values, last.grounds.values)
     and identical(@setup, last.grounds.setup)
     and @network.is_as_it_was(last.grounds.network)
-    and match last.refusal {
-      :cycle(_) | :conflict(_) => true
-      :impossible(_) => @linker.program.is_as_it_was(last.grounds.program)
-        and @linker.program.input == last.grip.measurement
-      else => false
+    and still_stands(last.refusal, last.grip, @linker.program, last.grounds.program)
+    and if last.second_refusal is some(second) {
+      still_stands(second, last.grip, @spare_linker.program, last.grounds.second_program)
     }
+}
+
+spec fn still_stands(refusal: Refusal, grip: Grip, program: Program, linked: Program) -> Bool {
+  match refusal {
+    :cycle(_) | :conflict(_) => true
+    :impossible(_) => program.is_as_it_was(linked) and program.input == grip.measurement
+    else => false
+  }
 }
 
 // The same in all but its scratch space.
@@ -328,11 +342,13 @@ fn Drawing.repeated_name(self, added: [Relationship]) -> Text? {
 
 fn Drawing.begin_drag(edit self, grip: Grip, value: F64) -> List<Change> fails Refusal {
   // Only the same drag is refused from memory, and an impossible one only if this value is too.
-  claim Drawing.adopt called
+  claim Drawing.make called
     or fails :pinned(_)
     or (old @refused is some(last)
       and last.grip == grip
-      and (last.refusal is not :impossible(_) or @linker.program.has_failed_on(value)))
+      and (last.refusal is not :impossible(_) or @linker.program.has_failed_on(value))
+      and (last.second_refusal is not some(:impossible(_))
+        or @spare_linker.program.has_failed_on(value)))
 
   if @setup.pins[grip.measurement] is some(pin) and pin.strength.is_stronger_than(grip.strength) {
     fail :pinned(@names.at(grip.measurement))
@@ -341,23 +357,14 @@ fn Drawing.begin_drag(edit self, grip: Grip, value: F64) -> List<Change> fails R
   if @refused is some(last) and last.grip == grip {
     if last.refusal is not :impossible(_) { fail last.refusal }
     @linker.program.run(value)
-    if @linker.program.impossible() is some(measurement) { fail :impossible(@name(measurement)) }
-  }
-
-  @make(:drag(grip), value) catch refusal {
-    // With another drag in force, the linker may no longer have the program that was impossible.
-    if refusal is :impossible(_) and @setup.grip is not none { fail refusal }
-    spec grounds = Grounds {
-      names: old @names,
-      values: old @values,
-      setup: old @setup,
-      network: old @network,
-      program: @linker.program,
+    if @linker.program.impossible() is some(measurement) {
+      is_possible_with_pin =
+        last.second_refusal is some(:impossible(_)) and @spare_linker.program.has_answer_for(value)
+      if not is_possible_with_pin { fail :impossible(@name(measurement)) }
     }
-
-    @refused = RefusedDrag { grip, refusal, grounds: proof_only(grounds) }
-    fail refusal
   }
+
+  @make(:drag(grip), value)
 }
 
 fn Drawing.replay(edit self, value: F64) -> List<Change> fails Refusal {
@@ -377,15 +384,37 @@ fn Drawing.make(edit self, amendment: Amendment, input: F64 = 0.0) -> List<Chang
   proved require @setup.are_new_names(amendment.added()), @setup.allows(amendment.grip())
 
   @adopt(amendment, input) catch refusal {
-    ended = @setup.grip else fail refusal
+    var second_refusal: Refusal? = none
 
     // An edit of the dragged measurement overrides the pin that would be left, so that can't help.
-    if refusal is not :impossible(_) or amendment.measurement() == ended.measurement {
-      fail refusal
+    if refusal is :impossible(_)
+        and @setup.grip is some(ended)
+        and amendment.measurement() != ended.measurement
+        and not @can_spring_back() {
+      swap(edit @linker, edit @spare_linker)
+      {
+        return @adopt_leaving_pin(ended, amendment, input)
+      } catch second {
+        second_refusal = second
+      }
+
+      swap(edit @linker, edit @spare_linker)
     }
 
-    if @can_spring_back() { fail refusal }
-    @adopt_leaving_pin(ended, amendment, input) catch _ { fail refusal }
+    if amendment is :drag(grip) {
+      spec grounds = Grounds {
+        names: old @names,
+        values: old @values,
+        setup: old @setup,
+        network: old @network,
+        program: @linker.program,
+        second_program: @spare_linker.program,
+      }
+
+      @refused = RefusedDrag { grip, refusal, second_refusal, grounds: proof_only(grounds) }
+    }
+
+    fail refusal
   }
 }
 
@@ -393,10 +422,9 @@ fn Drawing.make(edit self, amendment: Amendment, input: F64 = 0.0) -> List<Chang
 fn Drawing.can_spring_back(edit self) -> Bool {
   spec before = @network
   @network.propose(@setup, :release) catch _ { panic("all that's required had a plan before") }
-  @network.link(@setup, :release, @values, edit @linker)
+  @network.link(@setup, :release, @values, edit @spare_linker)
   @network.take_back(@setup, :release, proof_only(before))
-  @linker.program.run(0.0)
-  @linker.program.impossible() is none
+  @spare_linker.program.has_answer_for(0.0)
 }
 
 // The pin takes over the drag's value, strength and age, so by itself it disturbs nothing.

@@ -178,3 +178,14 @@ test "an edit that clears the way for springing back leaves no pin" {
   expect drawing.unpin(frame.reach) == []
   expect drawing.pin_of(frame.front) is none and drawing.source(frame.front) == :free
 }
+
+test "a drag that's refused either way gets through once its value fits with the pin" {
+  var (drawing, frame) = in_a_long_drag()
+  for _ in 0..2 {
+    expect drawing.drag(frame.wheelbase, 2000.0) fails :impossible("drop")
+  }
+
+  expect drawing.pin_of(frame.front) is none and drawing.source(frame.front) == :drag
+  expect drawing.drag(frame.wheelbase, 987.0) == []
+  expect drawing.pin_of(frame.front) == left_pin
+}

@@ -237,6 +237,12 @@ pub fn Program.impossible(self) -> Measurement? {
   measurement_at(store.measurement)
 }
 
+// Runs the program, and returns whether each measurement got a finite value.
+pub fn Program.has_answer_for(edit self, input: F64) -> Bool {
+  @run(input)
+  @impossible() is none
+}
+
 pub spec fn are_finite(values: [F64]) -> Bool {
   every value in values { value.is_finite() }
 }
