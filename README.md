@@ -133,14 +133,19 @@ that are tied together. Each changes a pin, and drags through 200 moves. Build i
 ## How sure it is
 **Proved**
 - A refused edit leaves every value and pin as it was, and which pin is the newer. The same goes for
-  each relationship's name, formulas, members, strength and direction. `source` and the `yielded_`
-  calls say what they did, and a drag that's in force gives the same answer at its next move.
+  each relationship's name, formulas, members, strength and direction. `source`, `pin_of` and the
+  `yielded_` calls say what they did, and a drag that's in force gives the same answer at its next move.
 - An edit returns the measurements that changed, once each, with their new values, and no others. A
   drag leaves out the one that's dragged, which gets the value that you gave.
-- `pin`, `unpin` and `drag` change just their own measurement's pin. `relate` and `unrelate` add or
-  remove just the relationships that you name, and `release` ends the drag.
+- `relate` and `unrelate` add or remove just the relationships that you name.
+- `release` is never refused, and ends the drag. It would panic if even the pin that it leaves had no
+  answer, so that's checked on every call.
+- No edit changes a pin but the one that you name, or the one that a drag leaves. That has the drag's
+  value and strength, and is left only after the bytecode for springing back was run and gave no
+  finite answer.
 - A drag is only refused from memory if the same drag was refused, and no value, pin or relationship
-  has changed since. If that was for an impossible value, the same program has to fail on the new one.
+  has changed since. If that was for an impossible value, each program that was tried has to fail on
+  the new one.
 - Every value is always a finite number.
 
 **Checked at each edit and at the start of each drag.** The planner isn't proved, and if it broke one
@@ -166,9 +171,13 @@ and for each later move of the drag.
 - In a larger drawing, a weaker pin gives way before a stronger one. The check would take too long
   there, so a test runs it after each edit of some long ladders.
 - A drag that isn't `:required` is refused just when it should be, and so is an impossible value. A
-  refusal names the right relationships, and a drag can always be ended. The right unpinned
-  measurements move, and the values satisfy each relationship that holds. Random edits of up to 40
-  measurements, with nonlinear relationships and impossible values, are compared with a model.
+  refusal names the right relationships. The right unpinned measurements move, and the values satisfy
+  each relationship that holds. Random edits of up to 40 measurements, with nonlinear relationships
+  and impossible values, are compared with a model.
+- Solving for a side never flips its sign. The instruction that applies a sign is proved, but not that
+  it's given the right one.
+- A release that leaves a pin moves nothing, and another edit leaves one just when it should. Such
+  drags are rare, so a test seeks them out and compares the edits that follow with the model.
 - A repaired plan gives the same answers as one that's made afresh. The planner's working state isn't
   among what a refusal is proved to leave alone, so it's only tested that later edits answer as they
   would have, and that planning again would agree with a remembered refusal.

@@ -110,7 +110,8 @@ spec fn Drawing.has_grounds_for(self, last: RefusedDrag) -> Bool {
     and @network.is_as_it_was(last.grounds.network)
     and still_stands(last.refusal, last.grip, @linker.program, last.grounds.program)
     and if last.second_refusal is some(second) {
-      still_stands(second, last.grip, @spare_linker.program, last.grounds.second_program)
+      last.refusal is :impossible(_)
+        and still_stands(second, last.grip, @spare_linker.program, last.grounds.second_program)
     }
 }
 
@@ -150,6 +151,14 @@ spec fn Drawing.has_changed_one_pin(self, before: [Pin?], changed: Measurement, 
   }
 }
 
+// What's true after any accepted edit, apart from its pins.
+spec fn Drawing.has_made(self, amendment: Amendment, before: Drawing, changes: [Change]) -> Bool {
+  lists_the_changes(changes, before.values, @values, amendment.grip()?.measurement)
+    and @setup.grip == amendment.grip()
+    and @network.has_amended_relationships(amendment, before.network)
+    and @network.runs_what_is_new(amendment, before.network, @program)
+}
+
 pub fn Drawing.new() -> Drawing { Drawing {} }
 
 // Adds a measurement. When there's a choice of what to move, later ones move before earlier ones.
@@ -171,6 +180,7 @@ pub fn Drawing.name(self, measurement: Measurement) -> Str { @names.at(measureme
 pub fn Drawing.relate(edit self, take relationship: Relationship) -> List<Change> fails Refusal {
   claim if fails { @is_as_it_was(old self) }
   claim if succeeds { lists_the_changes(result, old @values, @values, none) }
+  claim if succeeds { identical(@setup.pins, (old self).pins_after_drag()) }
   claim if succeeds {
     @network.has_amended_relationships(:relate([relationship]), old @network)
   }
@@ -182,6 +192,7 @@ pub fn Drawing.relate(edit self, take relationship: Relationship) -> List<Change
 pub fn Drawing.relate_all(edit self, take added: List<Relationship>) -> List<Change> fails Refusal {
   claim if fails { @is_as_it_was(old self) }
   claim if succeeds { lists_the_changes(result, old @values, @values, none) }
+  claim if succeeds { identical(@setup.pins, (old self).pins_after_drag()) }
   claim if succeeds {
     @network.has_amended_relationships(:relate(added), old @network)
   }
@@ -193,6 +204,7 @@ pub fn Drawing.relate_all(edit self, take added: List<Relationship>) -> List<Cha
 pub fn Drawing.unrelate(edit self, name: Str) -> List<Change> fails Refusal {
   claim if fails { @is_as_it_was(old self) }
   claim if succeeds { lists_the_changes(result, old @values, @values, none) }
+  claim if succeeds { identical(@setup.pins, (old self).pins_after_drag()) }
   claim if succeeds {
     (old @setup).names.position(name) is some(was)
       and @network.has_amended_relationships(:unrelate(u32(was)), old @network)
@@ -274,6 +286,13 @@ pub fn Drawing.release(edit self) -> List<Change> {
   claim lists_the_changes(result, old @values, @values, none)
   claim @setup.grip is none
 
+  // A pin is left just when springing back was tried and found impossible.
+  claim if Drawing.adopt failed :impossible(_) {
+    identical(@setup.pins, (old self).pins_with_one_left())
+  } else {
+    identical(@setup.pins, old @setup.pins)
+  }
+
   grip = @setup.grip else return []
   {
     @adopt(:release) catch :impossible(_) { @adopt_leaving_pin(grip, :release) }
@@ -341,6 +360,10 @@ fn Drawing.repeated_name(self, added: [Relationship]) -> Text? {
 }
 
 fn Drawing.begin_drag(edit self, grip: Grip, value: F64) -> List<Change> fails Refusal {
+  claim if fails { @is_as_it_was(old self) }
+  claim if succeeds { @has_made(:drag(grip), old self, result) }
+  claim if succeeds { identical(@setup.pins, (old self).pins_after_drag()) }
+
   // Only the same drag is refused from memory, and an impossible one only if this value is too.
   claim Drawing.make called
     or fails :pinned(_)
@@ -382,6 +405,13 @@ fn Drawing.replay(edit self, value: F64) -> List<Change> fails Refusal {
 // again as if that drag had been released. A refusal is always the first try's.
 fn Drawing.make(edit self, amendment: Amendment, input: F64 = 0.0) -> List<Change> fails Refusal {
   proved require @setup.are_new_names(amendment.added()), @setup.allows(amendment.grip())
+  claim if fails { @is_as_it_was(old self) }
+  claim if succeeds { @has_made(amendment, old self, result) }
+  claim if succeeds {
+    identical(@setup.pins, amendment.pins_after((old self).pins_after_drag()))
+  }
+
+  claim if fails :impossible(_) { @linker.program.has_failed_on(input) }
 
   @adopt(amendment, input) catch refusal {
     var second_refusal: Refusal? = none
@@ -420,6 +450,10 @@ fn Drawing.make(edit self, amendment: Amendment, input: F64 = 0.0) -> List<Chang
 
 // Whether a release would give every measurement a finite value, with no pin left.
 fn Drawing.can_spring_back(edit self) -> Bool {
+  proved require @refused is none
+  claim @is_as_it_was(old self)
+  claim result == not @spare_linker.program.has_failed_on(0.0)
+
   spec before = @network
   @network.propose(@setup, :release) catch _ { panic("all that's required had a plan before") }
   @network.link(@setup, :release, @values, edit @spare_linker)
@@ -434,6 +468,15 @@ fn Drawing.adopt_leaving_pin(
   amendment: Amendment,
   input: F64 = 0.0,
 ) -> List<Change> fails Refusal {
+  proved require @setup.grip == ended, @refused is none
+  proved require amendment.measurement() != ended.measurement
+  proved require @setup.are_new_names(amendment.added()), @setup.allows(amendment.grip())
+  claim if fails { @is_as_it_was(old self) }
+  claim if succeeds { @has_made(amendment, old self, result) }
+  claim if succeeds {
+    identical(@setup.pins, amendment.pins_after((old self).pins_with_one_left()))
+  }
+
   Grip { measurement, strength } = ended
   own = @setup.replace_pin(measurement, Pin { value: @values[measurement], strength })
   @adopt(amendment, input) catch refusal {
@@ -447,14 +490,8 @@ fn Drawing.adopt_leaving_pin(
 fn Drawing.adopt(edit self, amendment: Amendment, input: F64 = 0.0) -> List<Change> fails Refusal {
   proved require @setup.are_new_names(amendment.added()), @setup.allows(amendment.grip())
   claim if fails { @is_as_it_was(old self) }
-  claim if succeeds {
-    lists_the_changes(result, old @values, @values, amendment.grip()?.measurement)
-  }
-
+  claim if succeeds { @has_made(amendment, old self, result) }
   claim if succeeds { identical(@setup.pins, (old @setup).pins_after(amendment)) }
-  claim if succeeds { @setup.grip == amendment.grip() }
-  claim if succeeds { @network.has_amended_relationships(amendment, old @network) }
-  claim if succeeds { @network.runs_what_is_new(amendment, old @network, @program) }
   claim if fails :impossible(_) { @linker.program.has_failed_on(input) }
 
   @refused = none

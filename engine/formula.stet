@@ -58,6 +58,9 @@ pub inline fn compute(op: Op, left: F64, right: F64) -> F64 {
 
 // Unlike `copysign`, this counts −0 as positive, and never returns it.
 inline fn with_sign(size: F64, sign: F64) -> F64 {
+  claim if sign < 0.0 { not (result > 0.0) } else { not (result < 0.0) }
+  claim if size.is_nan() { result.is_nan() } else { result.abs() == size.abs() }
+
   if sign < 0.0 { 0.0 - size.abs() } else { size.abs() }
 }
 

@@ -37,6 +37,14 @@ pub spec fn Amendment.added(self) -> [Relationship] {
   if self is :relate(added) { added } else { [] }
 }
 
+pub spec fn Amendment.pins_after(self, pins: [Pin?]) -> [Pin?] {
+  match self {
+    :pin(at, pin) if at < pins.size => pins.with_item_at(at, pin)
+    :unpin(at) if at < pins.size => pins.with_item_at(at, none)
+    else => pins
+  }
+}
+
 // Relationships are numbered from the oldest. Their members and strengths are kept in the Network.
 pub type Setup {
   pub readonly pins: List<Pin?> = [],  // By measurement.
@@ -66,13 +74,7 @@ pub spec fn Setup.allows(self, grip: Grip?) -> Bool {
   not pin.strength.is_stronger_than(drag.strength)
 }
 
-pub spec fn Setup.pins_after(self, amendment: Amendment) -> [Pin?] {
-  match amendment {
-    :pin(at, pin) if at < @pins.size => @pins.with_item_at(at, pin)
-    :unpin(at) if at < @pins.size => @pins.with_item_at(at, none)
-    else => @pins
-  }
-}
+pub spec fn Setup.pins_after(self, amendment: Amendment) -> [Pin?] { amendment.pins_after(@pins) }
 
 // This and the next three say what there would be after the amendment.
 pub fn Setup.pin(self, amendment: Amendment, measurement: u32) -> Pin? {
