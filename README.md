@@ -106,6 +106,7 @@ An edit repairs the last plan, and runs only the routines that it disturbs. If a
 too long, the drawing is planned afresh, which is quadratic at worst. `unrelate`, the two `yielded_`
 calls and a refusal for a cycle or a conflict each go through the whole drawing. An edit that adds or
 turns a relationship may search all that's upstream for a cycle, which takes about 1.2 ms for 100,000.
+An edit that ends a drag and is impossible is planned up to three times, to see whether a pin is left.
 
 The checks below add 10 to 30% to most edits, and nothing to a move. Two kinds of edit pay more. One
 that turns a relationship around visits all that's downstream, even if none of it moves, which takes

@@ -2,6 +2,7 @@
 // would run out of stack here, and one that searched the chain for each link would take minutes.
 import eitherway { Drawing, Measurement, Relationship, Term }
 import random
+import ../demo/frame
 
 const size = 100_000
 
@@ -59,7 +60,41 @@ fn check_one_link_at_a_time() {
   if drawing.value(last) != F64(size) { panic("the last link is wrong") }
 }
 
+// The whole chain follows a frame's front center, with every other link negative, and the drag of
+// that can't spring back. The refused moves would take about a minute if each one planned.
+fn check_a_stuck_drag() {
+  var drawing = Drawing.new()
+  bike = frame.draw(edit drawing)
+  signs = List.filled_by(size, at => if at % 2 == 0 { 1.0 } else { -1.0 })
+  links = signs.map(sign => drawing.measure("link", sign))
+  _ = drawing.relate_all(List.filled_by(size, at => {
+    last = if at == 0 { bike.front } else { links[at - 1] }
+    Relationship("r{at}", [links[at].from(last).keeping_sign()])
+  }))
+
+  _ = drawing.pin(bike.wheelbase, 987.0, :strong)
+  _ = drawing.pin(bike.chainstay, 410.0, :weak)
+  _ = drawing.pin(bike.reach, 385.0, :medium)
+  for value in [600.0, 602.0, 605.0] { _ = drawing.drag(bike.front, value) }
+
+  deadline = Clock.monotonic() + 20s
+  for move in 0..3000 {
+    if Clock.monotonic() > deadline { panic("only {move} moves were refused in 20 s") }
+    _ = drawing.drag(bike.wheelbase, 2000.0 + F64(move)) catch :impossible(_) { continue }
+    panic("no drop fits that wheelbase")
+  }
+
+  var edited = copy drawing
+  if edited.pin(bike.seat_angle, 74.0, :medium).size != 3 { panic("just the seat tube moves") }
+  if not drawing.release().is_empty() { panic("the release should move nothing") }
+  if drawing.source(bike.front) != :pin { panic("the release should leave a pin") }
+  for at, link in links {
+    if drawing.value(link) != 605.0 * signs[at] { panic("link {at} is wrong") }
+  }
+}
+
 fn main() {
+  check_a_stuck_drag()
   check_shared_hashes()
   check_one_link_at_a_time()
 
