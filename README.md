@@ -139,11 +139,11 @@ that are tied together. Each changes a pin, and drags through 200 moves. Build i
 - An edit returns the measurements that changed, once each, with their new values, and no others. A
   drag leaves out the one that's dragged, which gets the value that you gave.
 - `relate` and `unrelate` add or remove just the relationships that you name.
-- `release` is never refused, and ends the drag. It would panic if even the pin that it leaves had no
-  answer, so that's checked on every call.
+- `release` is never refused, and ends the drag. That it always finds an answer is checked on every
+  call, and it would panic otherwise.
 - No edit changes a pin but the one that you name, or the one that a drag leaves. That has the drag's
-  value and strength, and is left only after the bytecode for springing back was run and gave no
-  finite answer.
+  value and strength, and is left only after a trial of springing back gave no finite answer. That the
+  trial runs the right routines is only tested.
 - A drag is only refused from memory if the same drag was refused, and no value, pin or relationship
   has changed since. If that was for an impossible value, each program that was tried has to fail on
   the new one.

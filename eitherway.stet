@@ -87,7 +87,7 @@ pub type Drawing {
   network: Network = Network.new(),
   program: Program = Program.new(),  // The plan's bytecode, which a drag replays.
   linker: Linker = Linker.new(),
-  spare_linker: Linker = Linker.new(),
+  spare_linker: Linker = Linker.new(),  // For what's tried after an edit turns out impossible.
   refused: RefusedDrag? = none,
 }
   claim are_finite(@values)
