@@ -1,7 +1,9 @@
 # Notes
 
 ## Open questions about the spec
-None.
+- Does a goal "pass its target between" two values if it crosses and then crosses back? It's taken to
+  mean that the goal is above its target at one of them and below it at the other, since no search
+  could promise more. A seek does look for the other kind too.
 
 ## What must always hold
 1. No plan writes a measurement twice, or reads it before it's been updated.
@@ -16,6 +18,12 @@ None.
    the measurement from negative to positive, or the other way.
 8. Letting go always ends the drag, and a pin that wasn't asked for is left only when springing back
    has no answer.
+9. After an accepted seek, every goal is within 0.000001 of its target, and every adjusted measurement
+   is in its range, held there by a pin.
+10. The values that a seek only tried leave no trace, and the same calls always give the same answer.
+11. A seek keeps the present values if they're in range and would meet the goals. With one goal, it
+    succeeds if the goal passes its target between two of the range's ends and the present value, with
+    no jump or impossible value on the way, unless no number is precise enough. It always ends.
 
 ## Other rules
 - A pin that isn't required gives way to a cycle. A weaker pin may hold meanwhile, even one inside
@@ -31,6 +39,16 @@ None.
   numbers agree.
 - An edit runs only the relationships that it disturbs. One that's just turned around isn't run, so
   it can't move a value by rounding or by taking the other root.
+- So an adjusted measurement that a seek leaves at its present value disturbs nothing either. During a
+  drag, the present values are those of its last accepted move.
+- A value that a seek tries is impossible if any measurement would have no finite answer, even one that
+  no goal depends on.
+- A measurement that's added after a seek moves before that seek's goals do.
+- A seek with several faults gets the first of these: no goals, more than four, unequal counts, a
+  measurement named twice, a number that isn't finite, a backward range, a stronger pin. For each, the
+  goals are looked at before the adjusted measurements.
+- If a seek's pins aren't required and can't all hold, the cycle or conflict is that of the newest one
+  that can't hold along with those that are newer.
 - Even `unpin` and `unrelate` are refused if what comes back has no finite answer. That includes
   unpinning a pin that a drag left.
 - A conflict names all the relationships that compete for too few measurements, and no others.
