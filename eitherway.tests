@@ -393,3 +393,35 @@ fn Drawing.pin_or_move(edit self, is_pin: Bool, grip: Grip, value: F64) -> Move 
   measurement = formula.measurement_at(grip.measurement)
   Move.changes(@pin(measurement, value, grip.strength)) catch refusal { Move.refused(refusal) }
 }
+
+fn repin(changed: [(Measurement, Pin?)]) -> Amendment {
+  :repin(Map.of(changed, ((measurement, pin)) => (measurement.index, pin)))
+}
+
+test "several pins are placed as one edit, and all of them have to hold" {
+  var drawing = sketch()
+  pin = Pin { value: 100.0, strength: each(Strength.all) }
+  before = drawing
+  expect drawing.adopt(repin([(reach, pin), (setback, pin), (top_tube, pin)])) fails :conflict([
+    "top tube",
+  ])
+  expect drawing.state() == before.state()
+  expect drawing.adopt(repin([(top_tube, pin), (reach, pin)]))
+    == [change(reach, 100.0), change(top_tube, 100.0), change(setback, 0.0)]
+}
+
+test "a measurement that's freed along with them counts as just added" {
+  var drawing = sketch()
+  (first, last) = each((reach, setback), (setback, reach))
+  for freed in [first, last] { _ = drawing.pin(freed, drawing.value(freed), :required) }
+  pin = Pin { value: 560.0, strength: :weak }
+  moved = drawing.adopt(repin([(first, none), (last, none), (top_tube, pin)]))
+  expect moved.map(change => change.measurement) == [top_tube, last]
+  expect drawing.pin_of(first) is none and drawing.pin_of(last) is none
+
+  // One that's really added later moves sooner still.
+  gap = drawing.measure("gap", 0.0)
+  _ = drawing.unpin(top_tube)
+  expect drawing.relate(Relationship("gap", equal(gap, first)))
+    == [change(gap, drawing.value(first))]
+}

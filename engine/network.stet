@@ -8,7 +8,7 @@ import ./obstacle { Obstacle }
 import ./plan { Plan }
 import ./rank {
   Rank, Stamp, first_stamp, is_pinned, is_relationship_rank, measurement_rank, relationship_rank,
-  required_rank, stamp_of, untouched_stamp, withdrawn_rank,
+  required_rank, stamp_of, withdrawn_rank,
 }
 import ./relationship { Relationship, Strength }
 import ./settled { Demands, Revision, Settled, has_no_plan }
@@ -21,8 +21,10 @@ pub type Network {
   plan: Plan = Plan.new(),
   pub readonly settled: Settled = Settled.new(),
   last_stamp: Stamp = first_stamp,
+  lowest_stamp: Stamp = first_stamp,
 
-  replaced_rank: Rank = withdrawn_rank,  // That of whatever the latest amendment is about.
+  replaced_rank: Rank = withdrawn_rank,    // That of whatever the latest amendment is about.
+  replaced_ranks: Map<u32, Rank> = Map(),  // The same for a `repin`, by measurement.
 
   // These are only kept to reuse their memory.
   moved: List<u32> = [],
@@ -34,13 +36,14 @@ pub type Network {
 pub fn Network.new() -> Network { Network {} }
 
 pub fn Network.add_measurement(edit self) {
-  @plan.add_measurement(untouched_stamp(u32(@graph.measurement_count())))
+  @lowest_stamp -= 1
+  @plan.add_measurement(@lowest_stamp)
   @graph.add_measurement()
   @settled.add_measurement()
   @is_used.push(false)
 }
 
-// Fails if the drag or anything that's required can't hold.
+// Fails if anything that's insisted on or required can't hold.
 pub fn Network.propose(edit self, setup: Setup, amendment: Amendment) fails Obstacle {
   proved require @is_in_step(setup)
   claim @proposes(amendment, setup, old self)
@@ -50,7 +53,7 @@ pub fn Network.propose(edit self, setup: Setup, amendment: Amendment) fails Obst
 
   @amend(setup, amendment)
   if @repair() and @grants(setup, amendment) { return }
-  @plan.start_afresh(@graph, amendment.grip()?.measurement) catch obstacle {
+  @plan.start_afresh(@graph, amendment.insisted()) catch obstacle {
     if amendment.insists_only_on_required() and not has_no_plan(@graph, @required_demands()) {
       panic("the edit has a plan, and shouldn't be refused")
     }
@@ -72,6 +75,7 @@ fn Network.amend(edit self, setup: Setup, amendment: Amendment) {
     :unrelate(at) => @replaced_rank = @plan.set_relationship_rank(@graph, at, withdrawn_rank)
     :pin(measurement, pin) => @rerank(measurement, pin.strength, is_touched: true)
     :unpin(measurement) => @rerank(measurement, none)
+    :repin(changed) => @rerank_all(changed)
     :drag(grip) => @rerank(grip.measurement, grip.strength, is_touched: true)
     :release => {}
   }
@@ -162,6 +166,7 @@ pub fn Network.take_back(
     :unrelate(at) => _ = @plan.set_relationship_rank(@graph, at, @replaced_rank)
     :pin(measurement, _) | :unpin(measurement) | :drag(Grip { measurement, .. }) =>
       @plan.set_rank(@graph, measurement, @replaced_rank)
+    :repin(_) => for at, rank in @replaced_ranks { @plan.set_rank(@graph, at, rank) }
     :relate(_) | :release => {}
   }
 
@@ -170,7 +175,7 @@ pub fn Network.take_back(
   }
 
   if not @repair() {
-    @plan.start_afresh(@graph, none) catch _ { panic("these offers had a plan before") }
+    @plan.start_afresh(@graph, []) catch _ { panic("these offers had a plan before") }
   }
 
   @plan.truncate(setup.names.size)
@@ -182,6 +187,16 @@ fn Network.rerank(edit self, measurement: u32, strength: Strength?, is_touched: 
   @last_stamp += 1
   stamp = if is_touched { @last_stamp } else { stamp_of(@replaced_rank) }
   @plan.set_rank(@graph, measurement, measurement_rank(strength, stamp))
+}
+
+fn Network.rerank_all(edit self, changed: Map<u32, Pin?>) {
+  @replaced_ranks.clear()
+  for measurement, pin in changed {
+    @replaced_ranks[measurement] = @plan.rank(measurement)
+    if pin is none { @lowest_stamp -= 1 } else { @last_stamp += 1 }
+    stamp = if pin is none { @lowest_stamp } else { @last_stamp }
+    @plan.set_rank(@graph, measurement, measurement_rank(pin?.strength, stamp))
+  }
 }
 
 // Gives up after about as long as it would take to plan afresh.
@@ -202,6 +217,7 @@ fn Network.grants(self, setup: Setup, amendment: Amendment) -> Bool {
       true
     }
     :pin(measurement, pin) => pin.strength != :required or @plan.writer(measurement) is none
+    :repin(changed) => changed.all((at, pin) => pin is none or @plan.writer(at) is none)
     :drag(grip) => @plan.writer(grip.measurement) is none
     :unrelate(_) | :unpin(_) | :release => true
   }

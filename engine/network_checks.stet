@@ -71,10 +71,9 @@ fn Network.check_required(
     and (every added in setup.names.size..@settled.outputs.size {
       @spares_required(setup, amendment, u32(added))
     })
-    and match amendment.measurement() {
-      some(at) => @settled.writers[at] is none or not setup.insists_on(amendment, at)
-      none => true
-    }
+    and amendment.all_measurements(at => {
+      @settled.writers[at] is none or not setup.insists_on(amendment, at)
+    })
 }
 
 fn Network.spares_required(self, setup: Setup, amendment: Amendment, relationship: u32) -> Bool {
@@ -101,9 +100,9 @@ fn Network.check_pins(
     pin = @held_pin(setup, amendment, store.measurement) else return true
     program.is_preset(store.register, pin.value)
   })
-    and [setup.grip?.measurement, amendment.measurement()].all(touched => {
-      @gets_its_value(setup, amendment, program, values, touched else return true)
-    })
+    and (setup.grip is not some(ended)
+      or @gets_its_value(setup, amendment, program, values, ended.measurement))
+    and amendment.all_measurements(at => @gets_its_value(setup, amendment, program, values, at))
     and @revision.turns.all(turn => {
       @graph.solvable(turn.relationship)
         .all(at => @gets_its_value(setup, amendment, program, values, at))

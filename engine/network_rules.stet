@@ -22,7 +22,7 @@ pub spec fn Network.is_in_step(self, setup: Setup) -> Bool {
     and @graph.relationship_count() == setup.names.size
     and @plan.relationship_ranks.size == setup.names.size
     and @settled.is_ordered(@graph)
-    and @last_stamp >= first_stamp
+    and @lowest_stamp <= first_stamp <= @last_stamp
     and every at, rank in @plan.measurement_ranks {
       0 <= stamp_of(rank) <= @last_stamp
         and ((setup.grip is some(grip) and grip.measurement == at)
@@ -102,6 +102,7 @@ pub spec fn Network.runs_what_is_new(
 pub spec fn Network.proposes(self, amendment: Amendment, setup: Setup, before: Network) -> Bool {
   identical(@settled, before.settled)
     and @last_stamp >= before.last_stamp
+    and @lowest_stamp <= before.lowest_stamp
     and @proposes_relationships(amendment, before)
     and @proposes_pins(amendment, setup, before)
 }
@@ -147,10 +148,13 @@ spec fn Network.ends_with(self, added: [Relationship], start: Int) -> Bool {
 }
 
 // Each measurement has its pin's or drag's strength. One that's just been pinned or dragged is the
-// newest, and the others keep their ages.
+// newest, one that a `repin` frees is the oldest, and the others keep their ages.
 spec fn Network.proposes_pins(self, amendment: Amendment, setup: Setup, before: Network) -> Bool {
   @plan.measurement_ranks.size == setup.pins.size
     and before.plan.measurement_ranks.size == setup.pins.size
+    and (if amendment is :repin(changed) {
+      every at: u32 { @replaced_ranks.has(at) == changed.has(at) }
+    })
     and every at, was in before.plan.measurement_ranks {
       rank = @plan.measurement_ranks[at]
       undragged = measurement_rank(setup.pins[at]?.strength, stamp_of(was))
@@ -160,8 +164,22 @@ spec fn Network.proposes_pins(self, amendment: Amendment, setup: Setup, before: 
             rank == measurement_rank(strength, @last_stamp) and @last_stamp > before.last_stamp
           else => rank == measurement_rank(none, stamp_of(was))
         }
+      } else if amendment is :repin(changed)
+          and u32.of(at) is some(key)
+          and changed.get(key) is some(pin) {
+        @replaced_ranks.get(key) == undragged and @is_fresh_rank(rank, pin, before)
       } else {
         rank == undragged
       }
+    }
+}
+
+spec fn Network.is_fresh_rank(self, rank: Rank, pin: Pin?, before: Network) -> Bool {
+  rank >= 0
+    and rank == measurement_rank(pin?.strength, stamp_of(rank))
+    and if pin is none {
+      stamp_of(rank) < before.lowest_stamp
+    } else {
+      before.last_stamp < stamp_of(rank) <= @last_stamp
     }
 }

@@ -1,10 +1,10 @@
 import random
-import ./rank { first_stamp, measurement_rank, relationship_rank, untouched_stamp }
+import ./rank { first_stamp, measurement_rank, relationship_rank }
 import ./relationship { Strength }
 
 fn plan_for(count: Size) -> Plan {
   var plan = Plan.new()
-  for at in 0..count { plan.add_measurement(untouched_stamp(u32(at))) }
+  for at in 0..count { plan.add_measurement(first_stamp - 1 - at) }
   plan
 }
 
@@ -82,7 +82,7 @@ fn expect_repairs_to_match(seed: u64) {
     _ = plan.repair(graph, rng.below(20))
     if rng.below(4) == 0 { continue }
     var fresh = plan
-    fresh.start_afresh(graph, none)
+    fresh.start_afresh(graph, [])
     expect plan.repair(graph, 100_000)
     expect plan.summary() == fresh.summary()
     if rng.below(20) == 0 { plan = fresh }

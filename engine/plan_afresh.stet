@@ -1,8 +1,9 @@
 // Plans from nothing, when a repair would take too long, or to say why an edit is refused.
 part of plan
 
-// Fails, and changes nothing, if the dragged measurement or anything that's required can't hold.
-internal fn Plan.start_afresh(edit self, graph: Graph, dragged: u32?) fails Obstacle {
+// Fails, and changes nothing, if a measurement that's insisted on or anything that's required can't
+// hold. `insisted` has the highest rank first.
+internal fn Plan.start_afresh(edit self, graph: Graph, insisted: [u32]) fails Obstacle {
   var required = List<u32>(), required_pins = List<u32>(), offers = List<Offer>()
   for at, rank in reverse @measurement_ranks {
     if rank >= required_rank { required_pins.push(u32(at)) } else { offers.push(:hold(u32(at))) }
@@ -18,8 +19,9 @@ internal fn Plan.start_afresh(edit self, graph: Graph, dragged: u32?) fails Obst
 
   var planner = Planner.new(graph, required, required_pins)
 
-  // Those that come after the drag don't have to be sorted if it's refused.
-  if dragged is some(measurement) and @rank(measurement) < required_rank {
+  // Those that rank lower don't have to be sorted if the edit is refused.
+  for measurement in insisted {
+    if @rank(measurement) >= required_rank { continue }
     @offer_all(edit planner, offers.filter(offer => @rank_of(offer) > @rank(measurement)))
     planner.insist_on_pin(measurement)
     offers.retain(offer => @rank_of(offer) < @rank(measurement))

@@ -44,8 +44,6 @@ internal fn measurement_rank(pin: Strength?, stamp: Stamp) -> Rank {
 internal fn is_pinned(measurement: Rank) -> Bool { measurement >= band }
 internal fn stamp_of(rank: Rank) -> Int { rank % band }
 
-// Stamps count up from here. Measurements that have never been touched count down, so that those
-// added later move first.
-internal const first_stamp = 1 << 32
-
-internal fn untouched_stamp(measurement: u32) -> Int { first_stamp - 1 - Int(measurement) }
+// Stamps count up from here. Those of measurements that have just been added count down, so that
+// those added later move first.
+internal const first_stamp = band / 2

@@ -13,6 +13,9 @@ pub type Amendment =
   | unrelate(u32)
   | pin(u32, Pin)
   | unpin(u32)
+  // Several at once, the oldest first. Each pin has to hold, as a drag does. A measurement with
+  // none is freed, and counts as just added.
+  | repin(Map<u32, Pin?>)
   | drag(Grip)
   | release
 
@@ -20,17 +23,39 @@ pub fn Amendment.grip(self) -> Grip? {
   if self is :drag(grip) { grip } else { none }
 }
 
-// The measurement whose pin or drag it's about.
+// The measurement whose pin or drag it's about, if there's just one.
 pub fn Amendment.measurement(self) -> u32? {
   match self {
     :pin(measurement, _) | :unpin(measurement) | :drag(Grip { measurement, .. }) => measurement
-    :relate(_) | :unrelate(_) | :release => none
+    :relate(_) | :unrelate(_) | :repin(_) | :release => none
   }
 }
 
-// A drag is insisted on whatever its strength.
+pub fn Amendment.is_about(self, measurement: u32) -> Bool {
+  if self is :repin(changed) { changed.has(measurement) } else { @measurement() == measurement }
+}
+
+// Whether each measurement that it's about passes.
+pub inline fn Amendment.all_measurements(self, passes: fn(u32) -> Bool) -> Bool {
+  if self is :repin(changed) { return changed.all((at, _) => passes(at)) }
+  passes(@measurement() else return true)
+}
+
+// The measurements that have to hold whatever their strength, the newest first.
+pub fn Amendment.insisted(self) -> List<u32> {
+  match self {
+    :drag(grip) => [grip.measurement]
+    :repin(changed) => changed.filter((_, pin) => pin is not none).keys().reversed()
+    else => []
+  }
+}
+
 pub fn Amendment.insists_only_on_required(self) -> Bool {
-  if self is :drag(grip) { grip.strength == :required } else { true }
+  match self {
+    :drag(grip) => grip.strength == :required
+    :repin(changed) => changed.all((_, pin) => pin is none or pin?.strength == :required)
+    else => true
+  }
 }
 
 pub spec fn Amendment.added(self) -> [Relationship] {
@@ -41,8 +66,13 @@ pub spec fn Amendment.pins_after(self, pins: [Pin?]) -> [Pin?] {
   match self {
     :pin(at, pin) if at < pins.size => pins.with_item_at(at, pin)
     :unpin(at) if at < pins.size => pins.with_item_at(at, none)
+    :repin(changed) => range_list(0, pins.size).map(at => repinned(changed, at, pins))
     else => pins
   }
+}
+
+spec fn repinned(changed: Map<u32, Pin?>, at: Int, pins: [Pin?]) -> Pin? {
+  if u32.of(at) is some(key) and changed.get(key) is some(pin) { pin } else { try pins.get(at) }
 }
 
 // Relationships are numbered from the oldest. Their members and strengths are kept in the Network.
@@ -81,6 +111,7 @@ pub fn Setup.pin(self, amendment: Amendment, measurement: u32) -> Pin? {
   match amendment {
     :pin(at, pin) if at == measurement => pin
     :unpin(at) if at == measurement => none
+    :repin(changed) => changed.get(measurement) else @pins[measurement]
     else => @pins[measurement]
   }
 }
@@ -133,6 +164,7 @@ pub fn Setup.amend(edit self, amendment: Amendment) {
     :unrelate(relationship) => @remove(relationship)
     :pin(measurement, pin) => @pins[measurement] = pin
     :unpin(measurement) => @pins[measurement] = none
+    :repin(changed) => for measurement, pin in changed { @pins[measurement] = pin }
     :drag(_) | :release => {}
   }
 }
