@@ -146,6 +146,10 @@ internal fn Program.add_constant(edit self, value: F64) -> u32 {
   register
 }
 
+internal fn Program.set_constant(edit self, register: u32, value: F64) {
+  @registers[register] = value
+}
+
 // Returns a new register that will hold the result.
 internal fn Program.add_instruction(edit self, op: Op, left: u32, right: u32) -> u32 {
   require left < @registers.size, right < @registers.size, @batches.is_empty()

@@ -33,6 +33,28 @@ internal fn Linker.set(edit self, measurement: u32, value: F64) {
   @store(measurement, :constant(value))
 }
 
+// The same, but nothing that reads it is worked out ahead, so `adjust` can give it another value.
+internal fn Linker.set_adjustable(edit self, measurement: u32, value: F64) {
+  register = @program.add_constant(value)
+  @store(measurement, :register(register))
+}
+
+internal fn Linker.adjust(edit self, measurement: u32, value: F64) {
+  require @program.updates(measurement)
+
+  :register(register) = @operands[measurement] else panic("it was set as adjustable")
+  @program.set_constant(register, value)
+}
+
+// What the measurement would be if the last run were committed to `values`.
+internal fn Linker.value_after(self, measurement: u32, values: [F64]) -> F64 {
+  if not @program.updates(measurement) { return values[measurement] }
+  match @operands[measurement] {
+    :constant(value) => value
+    :register(register) => @program.registers[register]
+  }
+}
+
 // A member that the program doesn't update is taken to keep what it has in `values`.
 internal fn Linker.solve(edit self, output: u32, formulas: Packed, members: [u32], values: [F64]) {
   each_token(formulas, members, output, token => {

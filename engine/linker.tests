@@ -47,6 +47,21 @@ test "a commit returns only the values that differ" {
   expect values == [1.0, 2.0, 3.0, 10.0]
 }
 
+test "an adjustable value can be changed between runs, and an equal constant stays as it was" {
+  values = [1.0, 2.0, 3.0, 4.0]
+  var linker = Linker.new()
+  linker.start(4, none)
+  linker.set_adjustable(0, 2.0)
+  linker.add(2, a.times(b), values)
+  linker.add(3, b.squared(), values)
+  for value in [2.0, 5.0] {
+    linker.adjust(0, value)
+    linker.program.run(0.0)
+    expect List.filled_by(4, at => linker.value_after(u32(at), values))
+      == [value, 2.0, 2.0 * value, 4.0]
+  }
+}
+
 test "the first impossible value is found, and doesn't spoil the next run" {
   values = [1.0, 1.0, 1.0, 1.0]
   var linker = started()
