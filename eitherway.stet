@@ -13,6 +13,8 @@ import ./engine/names { Names }
 import ./engine/network { Network }
 import ./engine/obstacle { Obstacle }
 import ./engine/relationship as relationships
+import ./engine/search { Point, max_goals, tolerance }
+import ./engine/seek as seeks { Seek }
 import ./engine/setup { Amendment, Grip, Setup }
 
 part proofs/refusals
@@ -25,6 +27,8 @@ pub type Strength = relationships.Strength
 pub type Flaw = relationships.Flaw
 pub type Pin = setup.Pin
 pub type Change = bytecode.Change
+pub type Goal = seeks.Goal
+pub type Adjustment = seeks.Adjustment
 
 // Import this by name to write formulas, as in `stack.over(seat_angle.tan())`.
 pub trait Term = formula.Term
@@ -34,7 +38,7 @@ pub type Refusal =
   | cycle(List<Text>)
   // These relationships can't give way, and have too few measurements left to solve for.
   | conflict(List<Text>)
-  // This measurement's own pin is stronger than the drag.
+  // This measurement's own pin is stronger than the drag or the seek.
   | pinned(Text)
   // This measurement's routine has no finite answer, as when a triangle can't close.
   | impossible(Text)
@@ -42,6 +46,14 @@ pub type Refusal =
   | not_finite(Text)
   | duplicate_relationship(Text)
   | unknown_relationship(Text)
+  // A seek is malformed in one of these five ways, or by a number that's `not_finite`.
+  | no_goals
+  | too_many_goals
+  | unequal_counts
+  | named_twice(Text)
+  | backward_range(Text)
+  // A seek found no values that meet these goals.
+  | no_answer(List<Text>)
 
 Refusal is Shown {
   fn text(self) -> Text {
@@ -53,6 +65,12 @@ Refusal is Shown {
       :not_finite(name) => "{name} has to be a finite number"
       :duplicate_relationship(name) => "there's already a relationship called {name}"
       :unknown_relationship(name) => "there's no relationship called {name}"
+      :no_goals => "a seek needs a goal"
+      :too_many_goals => "a seek can't have more than {max_goals} goals"
+      :unequal_counts => "a seek needs as many measurements to adjust as it has goals"
+      :named_twice(name) => "{name} is named twice in the seek"
+      :backward_range(name) => "the range for {name} runs backward"
+      :no_answer(names) => "no answer was found for: {names.join(", ")}"
     }
   }
 }
@@ -301,6 +319,24 @@ pub fn Drawing.release(edit self) -> List<Change> {
   }
 }
 
+// Adjusts some measurements, each within its range, until every goal is within 0.000001 of its
+// target. There can be one to four goals, and as many measurements to adjust.
+//
+// Then, as one edit, each adjusted measurement is pinned at the value found, and each goal loses
+// any pin that it had and counts as just added. The new pins have to hold, as a drag does.
+pub fn Drawing.seek(
+  edit self,
+  goals: [Goal],
+  adjusted: [Adjustment],
+  strength: Strength = :strong,
+) -> List<Change> fails Refusal {
+  request = Seek { goals, adjusted, strength }
+  @check_form(request)
+  for measurement in request.measurements() { @check_own_pin(measurement.index, strength) }
+
+  @adopt_answer(request)
+}
+
 pub fn Drawing.source(self, measurement: Measurement) -> Source {
   require measurement.index < @values.size
 
@@ -359,6 +395,12 @@ fn Drawing.repeated_name(self, added: [Relationship]) -> Text? {
   none
 }
 
+fn Drawing.check_own_pin(self, measurement: u32, strength: Strength) fails Refusal {
+  if @setup.pins[measurement] is some(pin) and pin.strength.is_stronger_than(strength) {
+    fail :pinned(@names.at(measurement))
+  }
+}
+
 fn Drawing.begin_drag(edit self, grip: Grip, value: F64) -> List<Change> fails Refusal {
   claim if fails { @is_as_it_was(old self) }
   claim if succeeds { @has_made(:drag(grip), old self, result) }
@@ -373,10 +415,7 @@ fn Drawing.begin_drag(edit self, grip: Grip, value: F64) -> List<Change> fails R
       and (last.second_refusal is not some(:impossible(_))
         or @spare_linker.program.has_failed_on(value)))
 
-  if @setup.pins[grip.measurement] is some(pin) and pin.strength.is_stronger_than(grip.strength) {
-    fail :pinned(@names.at(grip.measurement))
-  }
-
+  @check_own_pin(grip.measurement, grip.strength)
   if @refused is some(last) and last.grip == grip {
     if last.refusal is not :impossible(_) { fail last.refusal }
     @linker.program.run(value)
@@ -483,6 +522,51 @@ fn Drawing.adopt_leaving_pin(
     _ = @setup.replace_pin(measurement, own)
     fail refusal
   }
+}
+
+fn Drawing.check_form(self, request: Seek) fails Refusal {
+  Seek { goals, adjusted, .. } = request
+  if goals.is_empty() { fail :no_goals }
+  if goals.size > max_goals { fail :too_many_goals }
+  if goals.size != adjusted.size { fail :unequal_counts }
+  named = request.measurements()
+  for at, measurement in named {
+    if named[at + 1..].has(measurement) { fail :named_twice(@name(measurement)) }
+  }
+
+  for Goal { measurement, target } in goals {
+    if not target.is_finite() { fail :not_finite(@name(measurement)) }
+  }
+
+  for Adjustment { measurement, low, high } in adjusted {
+    if not (low.is_finite() and high.is_finite()) { fail :not_finite(@name(measurement)) }
+  }
+
+  for Adjustment { measurement, low, high } in adjusted {
+    if low > high { fail :backward_range(@name(measurement)) }
+  }
+}
+
+fn Drawing.adopt_answer(edit self, request: Seek) -> List<Change> fails Refusal {
+  answer = @find_answer(request)
+  @adopt(request.amendment(answer))
+}
+
+// Plans the seek, tries values, and takes the plan back.
+fn Drawing.find_answer(edit self, request: Seek) -> Point fails Refusal {
+  claim @is_as_it_was(old self)
+
+  @refused = none
+  amendment = request.amendment(request.present(@values))
+  spec before = @network
+  @network.propose(@setup, amendment) catch obstacle {
+    @network.take_back(@setup, amendment, proof_only(before))
+    fail refusal_for(obstacle, @setup, amendment)
+  }
+
+  answer = request.search(edit @network, @setup, @values, edit @linker)
+  @network.take_back(@setup, amendment, proof_only(before))
+  answer else fail :no_answer(request.goals.map(goal => copy @name(goal.measurement)))
 }
 
 // Every edit that needs a new plan ends here. Only the network is changed while the edit can still

@@ -284,6 +284,7 @@ test "a drag's bytecode has only what the drag disturbs" {
 test "a refusal reads as a sentence" {
   expect "{Refusal.conflict(["top tube", "gap"])}" == "too much is fixed to satisfy: top tube, gap"
   expect "{Refusal.pinned("reach")}" == "reach is pinned more strongly than it's being dragged"
+  expect "{Refusal.no_answer(["reach", "gap"])}" == "no answer was found for: reach, gap"
   expect "{Flaw.reads_its_target(reach)}" == "a routine reads the measurement that it solves for"
 }
 
@@ -424,4 +425,93 @@ test "a measurement that's freed along with them counts as just added" {
   _ = drawing.unpin(top_tube)
   expect drawing.relate(Relationship("gap", equal(gap, first)))
     == [change(gap, drawing.value(first))]
+}
+
+// y is worked out from x, by the one routine.
+fn curve(start: F64, shape: fn(Measurement) -> Formula) -> (Drawing, Measurement, Measurement) {
+  var drawing = Drawing.new()
+  (x, y) = (drawing.measure("x", start), drawing.measure("y", 0.0))
+  _ = drawing.relate(Relationship("curve", [y.from(shape(x))]))
+  (drawing, x, y)
+}
+
+test "a seek doesn't take a jump for an answer" {
+  var (drawing, x, y) = curve(1.0, x => 1.0.over(x))
+  before = drawing
+  expect drawing.seek([Goal(y, 0.0)], [Adjustment(x, -1.0, 2.0)]) fails :no_answer(["y"])
+  expect drawing.state() == before.state()
+  _ = drawing.seek([Goal(y, 4.0)], [Adjustment(x, 0.1, 2.0)])
+  expect drawing.value(x).to_fixed(2) == "0.25"
+}
+
+test "a seek keeps the root that it's at, unless the range leaves that out" {
+  var (drawing, x, y) = curve(-3.0, x => x.squared())
+  expect drawing.seek([Goal(y, 9.0)], [Adjustment(x, -5.0, 5.0)]) == []
+  expect drawing.pin_of(x) == Pin { value: -3.0, strength: :strong }
+  _ = drawing.seek([Goal(y, 9.0)], [Adjustment(x, 0.0, 5.0)])
+  expect drawing.value(x).to_fixed(2) == "3.00"
+}
+
+test "a measurement that a seek leaves where it is disturbs nothing" {
+  var drawing = Drawing.new()
+  (x, area) = (drawing.measure("x", -3.0), drawing.measure("area", 9.0))
+  _ = drawing.relate(Relationship("square", [area.from(x.squared()), x.from(area.sqrt())]))
+  expect drawing.seek([Goal(x, -3.0)], [Adjustment(area, 0.0, 20.0)]) == []
+
+  // Running the routine would give the other root, so that takes an area that's not quite 9.
+  expect drawing.seek([Goal(x, 3.0)], [Adjustment(area, 9.0, 9.0)]) fails :no_answer(["x"])
+  _ = drawing.seek([Goal(x, 3.0)], [Adjustment(area, 9.0, 20.0)])
+  expect (drawing.value(x) - 3.0).abs() <= 0.000001
+}
+
+test "a seek avoids a value that's impossible for a measurement that isn't a goal" {
+  var (drawing, x, y) = curve(2.0, x => x.squared())
+  root = drawing.measure("root", 0.0)
+  _ = drawing.relate(Relationship("root", [root.from(x.sqrt())]))
+  expect drawing.seek([Goal(y, 9.0)], [Adjustment(x, -5.0, 2.0)]) fails :no_answer(["y"])
+  _ = drawing.seek([Goal(y, 9.0)], [Adjustment(x, -5.0, 5.0)])
+  expect drawing.value(x).to_fixed(2) == "3.00"
+}
+
+test "a seek's refusals come in order, and say what's wrong" {
+  var drawing = sketch()
+  stack = drawing.measure("stack", 565.0)
+  for fixed in [reach, top_tube] { _ = drawing.pin(fixed, drawing.value(fixed), :required) }
+  before = drawing
+  bad = each(F64.nan(), F64.infinity(), -F64.infinity())
+  (goal, range) = (Goal(reach, bad), Adjustment(top_tube, 1.0, 0.0))
+  other = Goal(stack, 1.0)
+  expect drawing.seek([], []) fails :no_goals
+  expect drawing.seek([], [range]) fails :no_goals
+  expect drawing.seek([goal; 5], [range]) fails :too_many_goals
+  expect drawing.seek([goal; 4], [range]) fails :unequal_counts
+  expect drawing.seek([goal], [range; 5]) fails :unequal_counts
+  expect drawing.seek([goal; 4], [range; 4]) fails :named_twice("reach")
+  expect drawing.seek([goal, other], [range; 2]) fails :named_twice("top tube")
+  expect drawing.seek([Goal(top_tube, bad)], [range]) fails :named_twice("top tube")
+  expect drawing.seek([goal], [range]) fails :not_finite("reach")
+  expect drawing.seek([other], [Adjustment { ..range, low: bad }]) fails :not_finite("top tube")
+  expect drawing.seek([other], [Adjustment { ..range, high: bad }]) fails :not_finite("top tube")
+  expect drawing.seek([other], [range]) fails :backward_range("top tube")
+
+  forward = Adjustment(top_tube, 0.0, 1.0)
+  expect drawing.seek([Goal(reach, 1.0)], [forward]) fails :pinned("reach")
+  expect drawing.seek([other], [forward]) fails :pinned("top tube")
+  expect drawing.seek([other], [Adjustment(setback, 0.0, 1.0)]) fails :conflict(["top tube"])
+  expect drawing.seek([other], [forward], :required) fails :no_answer(["stack"])
+  expect drawing.state() == before.state()
+}
+
+test "a seek whose pin would need a cycle is refused" {
+  var drawing = sketch()
+  (gap, stack) = (drawing.measure("gap", 210.0), drawing.measure("stack", 565.0))
+  _ = drawing.relate(Relationship("gap", sum(reach, setback, gap)))
+  _ = drawing.pin(top_tube, 550.0, :required)
+  before = drawing
+  expect drawing.seek(
+    [Goal(stack, 565.0)],
+    [Adjustment(gap, 0.0, 300.0)],
+    each(Strength.all),
+  ) fails :cycle(["top tube", "gap"])
+  expect drawing.state() == before.state()
 }

@@ -1,4 +1,4 @@
-import eitherway { Pin }
+import eitherway { Adjustment, Change, Goal, Pin }
 import random
 import ../engine/plain_drawing { Edit, PlainDrawing }
 
@@ -188,4 +188,102 @@ test "a drag that's refused either way gets through once its value fits with the
   expect drawing.pin_of(frame.front) is none and drawing.source(frame.front) == :drag
   expect drawing.drag(frame.wheelbase, 987.0) == []
   expect drawing.pin_of(frame.front) == left_pin
+}
+
+fn pin_all(edit drawing: Drawing, pins: [(Measurement, F64)]) {
+  for (part, value) in pins { _ = drawing.pin(part, value, :required) }
+}
+
+fn with_the_parts(has_drop: Bool = true) -> (Drawing, Frame) {
+  var drawing = Drawing.new()
+  frame = draw(edit drawing)
+  pin_all(edit drawing, [(frame.fork, 370.0), (frame.rake, 45.0), (frame.wheel_radius, 340.0)])
+  if has_drop { pin_all(edit drawing, [(frame.drop, 70.0)]) }
+  pin_all(edit drawing, [(frame.chainstay, 410.0)])
+  (drawing, frame)
+}
+
+fn with_the_rider() -> (Drawing, Frame) {
+  var (drawing, frame) = with_the_parts()
+  pin_all(edit drawing, [(frame.reach, 385.0), (frame.stack, 565.0), (frame.seat_angle, 73.5)])
+  (drawing, frame)
+}
+
+fn with_cut_tubes(has_drop: Bool) -> (Drawing, Frame) {
+  var (drawing, frame) = with_the_parts(has_drop)
+  pin_all(edit drawing, [
+    (frame.head_tube, 150.0),
+    (frame.top_tube, 550.0),
+    (frame.seat_angle, 74.0),
+  ])
+  (drawing, frame)
+}
+
+fn head_angles(frame: Frame) -> Adjustment { Adjustment(frame.head_angle, 68.0, 76.0) }
+fn seat_angles(frame: Frame) -> Adjustment { Adjustment(frame.seat_angle, 70.0, 78.0) }
+
+fn listed(drawing: Drawing, changes: [Change]) -> List<Text> {
+  changes.map(change => "{drawing.name(change.measurement)} {change.value.to_fixed(2)}")
+}
+
+test "a seek finds the head angle that clears the toes" {
+  var (drawing, frame) = with_the_rider()
+  expect drawing.pin(frame.front, 595.0, :required) fails :conflict(_)
+  changes = drawing.seek([Goal(frame.front, 595.0)], [head_angles(frame)])
+  expect listed(drawing, changes) == [
+    "head angle 71.81",
+    "head tube 165.82",
+    "front center 595.00",
+    "down tube 597.32",
+    "trail 64.34",
+    "wheelbase 998.98",
+  ]
+  expect_frame_closes(drawing, frame)
+  found = Pin { value: drawing.value(frame.head_angle), strength: :strong }
+  expect drawing.pin_of(frame.head_angle) == found and drawing.pin_of(frame.front) is none
+  expect drawing.seek([Goal(frame.front, 595.0)], [head_angles(frame)]) == []
+
+  before = frame.all().map(part => (drawing.value(part), drawing.pin_of(part)))
+  expect drawing.seek([Goal(frame.front, 700.0)], [head_angles(frame)]) fails :no_answer([
+    "front center",
+  ])
+  expect frame.all().map(part => (drawing.value(part), drawing.pin_of(part))) == before
+}
+
+test "a seek finds the head angle that joins tubes that are already cut" {
+  var (drawing, frame) = with_cut_tubes(has_drop: true)
+  expect drawing.pin(frame.down_tube, 600.0, :required) fails :cycle(_)
+  _ = drawing.seek([Goal(frame.down_tube, 600.0)], [head_angles(frame)])
+  expect shown(drawing, [frame.head_angle, frame.reach, frame.stack]) == "70.42 393.77 544.84"
+  expect_frame_closes(drawing, frame)
+}
+
+test "a seek's pin gives way and displaces others as any pin does" {
+  var (drawing, frame) = with_the_rider()
+  _ = drawing.pin(frame.trail, 59.0, :medium)
+  _ = drawing.pin(frame.front, 600.0, :weak)
+  goals = [Goal(frame.front, 595.0)]
+  expect drawing.seek(goals, [head_angles(frame)], :weak) fails :conflict(_)
+  expect drawing.pin_of(frame.front) == Pin { value: 600.0, strength: :weak }
+  expect drawing.seek(goals, [Adjustment(frame.stack, 500.0, 600.0)]) fails :pinned("stack")
+  _ = drawing.seek(goals, [head_angles(frame)])
+  expect shown(drawing, [frame.head_angle]) == "71.81"
+  expect drawing.yielded_pins() == [frame.trail] and drawing.pin_of(frame.front) is none
+  _ = drawing.unpin(frame.head_angle)
+  expect shown(drawing, [frame.head_angle, frame.trail, frame.front]) == "72.66 59.00 586.67"
+}
+
+test "a rise stays a rise in a seek whose range is mostly impossible" {
+  var (drawing, frame) = with_a_rise()
+  _ = drawing.seek([Goal(frame.head_tube, 300.0)], [Adjustment(frame.chainstay, 300.0, 450.0)])
+  expect shown(drawing, [frame.chainstay, frame.drop]) == "404.62 -62.57"
+}
+
+test "a goal moves even if it would have stayed still" {
+  var drawing = Drawing.new()
+  frame = draw(edit drawing)
+  _ = drawing.pin(frame.top_tube, 550.0, :weak)
+  _ = drawing.unpin(frame.top_tube)
+  changes = drawing.seek([Goal(frame.top_tube, 560.0)], [seat_angles(frame)])
+  expect listed(drawing, changes) == ["seat angle 72.79", "setback 175.00", "top tube 560.00"]
 }

@@ -244,7 +244,8 @@ pub fn Network.link(
 
   @moved.sort_by_int(at => -@plan.rank(at))
   for at in @moved {
-    linker.set(at, setup.pin(amendment, at)?.value else panic("it has a pin"))
+    value = setup.pin(amendment, at)?.value else panic("it has a pin")
+    if amendment is :repin(_) { linker.set_adjustable(at, value) } else { linker.set(at, value) }
   }
 
   @order(dragged)
