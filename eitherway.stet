@@ -334,7 +334,18 @@ pub fn Drawing.seek(
   @check_form(request)
   for measurement in request.measurements() { @check_own_pin(measurement.index, strength) }
 
-  @adopt_answer(request)
+  // As in `make`, with finding no answer in place of an impossible value.
+  @adopt_answer(request) catch refusal {
+    if refusal is :no_answer(_)
+        and @setup.grip is some(ended)
+        and not request.measurements().any(named => named.index == ended.measurement)
+        and not @can_spring_back() {
+      own = @leave_pin(ended)
+      { return @adopt_answer(request) } catch _ { _ = @setup.replace_pin(ended.measurement, own) }
+    }
+
+    fail refusal
+  }
 }
 
 pub fn Drawing.source(self, measurement: Measurement) -> Source {
@@ -500,7 +511,15 @@ fn Drawing.can_spring_back(edit self) -> Bool {
   @spare_linker.program.has_answer_for(0.0)
 }
 
-// The pin takes over the drag's value, strength and age, so by itself it disturbs nothing.
+// The pin takes over the drag's value, strength and age, so by itself it disturbs nothing. Returns
+// the one that it replaces.
+fn Drawing.leave_pin(edit self, ended: Grip) -> Pin? {
+  proved require @setup.grip == ended, @refused is none
+
+  Grip { measurement, strength } = ended
+  @setup.replace_pin(measurement, Pin { value: @values[measurement], strength })
+}
+
 fn Drawing.adopt_leaving_pin(
   edit self,
   ended: Grip,
@@ -516,10 +535,9 @@ fn Drawing.adopt_leaving_pin(
     identical(@setup.pins, amendment.pins_after((old self).pins_with_one_left()))
   }
 
-  Grip { measurement, strength } = ended
-  own = @setup.replace_pin(measurement, Pin { value: @values[measurement], strength })
+  own = @leave_pin(ended)
   @adopt(amendment, input) catch refusal {
-    _ = @setup.replace_pin(measurement, own)
+    _ = @setup.replace_pin(ended.measurement, own)
     fail refusal
   }
 }

@@ -287,3 +287,34 @@ test "a goal moves even if it would have stayed still" {
   changes = drawing.seek([Goal(frame.top_tube, 560.0)], [seat_angles(frame)])
   expect listed(drawing, changes) == ["seat angle 72.79", "setback 175.00", "top tube 560.00"]
 }
+
+test "a seek ends a drag that can't spring back, unless it finds no answer either way" {
+  var (drawing, frame) = in_a_long_drag()
+  expect drawing.seek([Goal(frame.top_tube, 100.0)], [seat_angles(frame)]) fails :no_answer([
+    "top tube",
+  ])
+  expect drawing.pin_of(frame.front) is none and drawing.source(frame.front) == :drag
+  changes = drawing.seek([Goal(frame.top_tube, 590.0)], [seat_angles(frame)])
+  expect listed(drawing, changes) == ["seat angle 74.25", "setback 159.91", "top tube 590.00"]
+  expect drawing.pin_of(frame.front) == left_pin
+}
+
+test "a seek that clears the way for springing back leaves no pin" {
+  var (drawing, frame) = in_a_long_drag()
+  _ = drawing.seek([Goal(frame.drop, 80.0)], [Adjustment(frame.reach, 380.0, 440.0)])
+  expect drawing.pin_of(frame.front) is none
+  expect_frame_closes(drawing, frame)
+}
+
+test "a seek leaves no pin if the drag can spring back, even one that would give it an answer" {
+  var (drawing, frame) = with_the_parts()
+  _ = drawing.pin(frame.stack, 565.0, :required)
+  _ = drawing.pin(frame.reach, 385.0, :medium)
+  _ = drawing.pin(frame.head_angle, 73.0, :required)
+  _ = drawing.drag(frame.front, 620.0)
+  (goals, narrow) = ([Goal(frame.top_tube, 588.0)], [Adjustment(frame.seat_angle, 73.0, 74.0)])
+  expect drawing.seek(goals, narrow) fails :no_answer(["top tube"])
+  expect drawing.pin_of(frame.front) is none and drawing.source(frame.front) == :drag
+  _ = drawing.pin(frame.front, 620.0, :strong)
+  expect drawing.seek(goals, narrow) succeeds
+}
