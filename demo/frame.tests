@@ -195,9 +195,7 @@ fn pin_all(edit drawing: Drawing, pins: [(Measurement, F64)]) {
 }
 
 fn with_the_parts(has_drop: Bool = true) -> (Drawing, Frame) {
-  var drawing = Drawing.new()
-  frame = draw(edit drawing)
-  pin_all(edit drawing, [(frame.fork, 370.0), (frame.rake, 45.0), (frame.wheel_radius, 340.0)])
+  var (drawing, frame) = with_the_fork_and_wheel()
   if has_drop { pin_all(edit drawing, [(frame.drop, 70.0)]) }
   pin_all(edit drawing, [(frame.chainstay, 410.0)])
   (drawing, frame)
@@ -255,6 +253,20 @@ test "a seek finds the head angle that joins tubes that are already cut" {
   expect drawing.pin(frame.down_tube, 600.0, :required) fails :cycle(_)
   _ = drawing.seek([Goal(frame.down_tube, 600.0)], [head_angles(frame)])
   expect shown(drawing, [frame.head_angle, frame.reach, frame.stack]) == "70.42 393.77 544.84"
+  expect_frame_closes(drawing, frame)
+}
+
+test "a seek copies a frame by adjusting two measurements" {
+  var (drawing, frame) = with_cut_tubes(has_drop: false)
+  goals = [Goal(frame.down_tube, 600.0), Goal(frame.wheelbase, 990.0)]
+  expect drawing.seek(goals, [head_angles(frame)]) fails :unequal_counts
+  expect drawing.seek(goals, [
+    head_angles(frame),
+    Adjustment(frame.wheelbase, 900.0, 1100.0),
+  ]) fails :named_twice("wheelbase")
+  _ = drawing.seek(goals, [head_angles(frame), Adjustment(frame.drop, 40.0, 100.0)])
+  expect shown(drawing, [frame.head_angle, frame.drop, frame.reach, frame.stack])
+    == "72.84 73.51 390.25 557.10"
   expect_frame_closes(drawing, frame)
 }
 
@@ -317,4 +329,70 @@ test "a seek leaves no pin if the drag can spring back, even one that would give
   expect drawing.pin_of(frame.front) is none and drawing.source(frame.front) == :drag
   _ = drawing.pin(frame.front, 620.0, :strong)
   expect drawing.seek(goals, narrow) succeeds
+}
+
+fn with_the_fork_and_wheel() -> (Drawing, Frame) {
+  var drawing = Drawing.new()
+  frame = draw(edit drawing)
+  pin_all(edit drawing, [(frame.fork, 370.0), (frame.rake, 45.0), (frame.wheel_radius, 340.0)])
+  (drawing, frame)
+}
+
+fn any_ordinary_frame(edit rng: random.Rng) -> Drawing {
+  var (drawing, frame) = with_the_fork_and_wheel()
+  for (part, low, high) in [
+    (frame.reach, 340.0, 480.0),
+    (frame.stack, 490.0, 660.0),
+    (frame.head_angle, 64.0, 76.0),
+    (frame.seat_angle, 70.0, 78.0),
+    (frame.drop, 30.0, 100.0),
+    (frame.chainstay, 395.0, 460.0),
+  ] {
+    _ = drawing.pin(part, low + (high - low) * rng.float(), :required)
+  }
+
+  drawing
+}
+
+// Takes six of the usual twelve from some other frame, pins a few, and seeks the rest by adjusting
+// as many others. Returns whether the seek found an answer, or none if there may not be one.
+fn copy_a_frame(edit rng: random.Rng, goal_count: Size) -> Bool? {
+  original = any_ordinary_frame(edit rng)
+  var (drawing, frame) = with_the_fork_and_wheel()
+  unusual = [frame.fork, frame.rake, frame.wheel_radius, frame.setback, frame.rear]
+  var parts = frame.all().filter(part => not unusual.has(part))
+  rng.shuffle(edit parts)
+  goals = parts[..goal_count].map(part => Goal(part, original.value(part)))
+  adjusted = parts[6..6 + goal_count].map(part => {
+    width = if part == frame.head_angle or part == frame.seat_angle { 8.0 } else { 80.0 }
+    (value, below) = (original.value(part), width * rng.float())
+    Adjustment(part, value - below, value + (width - below))
+  })
+
+  pins = parts[goal_count..6].map(part => (part, original.value(part)))
+  pin_all(edit drawing, pins) catch _ { return none }
+
+  // The original's own values are an answer, unless that would take another root or another sign.
+  var told = copy drawing
+  exact = parts[6..6 + goal_count].map(
+    part => Adjustment(part, original.value(part), original.value(part))
+  )
+  _ = told.seek(goals, exact) catch _ { return none }
+
+  _ = drawing.seek(goals, adjusted) catch :no_answer(_) { return false }
+  expect goals.all(goal => (drawing.value(goal.measurement) - goal.target).abs() <= 0.000001)
+  expect adjusted.all(range => range.low <= drawing.value(range.measurement) <= range.high)
+  expect_frame_closes(drawing, frame)
+  true
+}
+
+// The seed is fixed, since the search is allowed to miss now and then.
+test "a seek copies ordinary frames from any six knowns" {
+  var rng = random.new(0), copied = 0
+  goal_count = each(1..=4)
+  while copied < 500 {
+    is_found = copy_a_frame(edit rng, goal_count) else continue
+    expect is_found
+    copied += 1
+  }
 }

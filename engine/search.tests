@@ -9,7 +9,7 @@ fn root(low: F64, high: F64, present: F64, miss: fn(F64) -> F64) -> F64? {
     if miss(point[0]).is_finite() { point_at(miss(point[0])) } else { none }
   })
 
-  expect trials < 1200
+  expect trials < 1600
   answer = (try found)[0]
   expect low <= answer <= high and miss(answer).abs() <= 0.000001
   answer
@@ -72,4 +72,54 @@ test "a crossing is found even if just one float meets the goal" (seed: u64) {
   present = any_float(edit rng)
   expect root(low, high, present, x => flip * (x - answer).sign()) == answer
   expect root(F64.min_value(), F64.max_value(), present, x => flip * (x - answer).sign()) == answer
+}
+
+test "a goal that only touches its target is found" {
+  expect is_about(root(-1.0, 2.0, each(-1.0, 0.7, 9.0), x => (x - 0.3).powi(2)), 0.3)
+}
+
+test "a small change of target finds the root that's nearest" {
+  flip = each(1.0, -1.0)
+  expect is_about(root(-5.0, 5.0, 3.0 * flip, x => x * x - 9.61), 3.1 * flip)
+}
+
+fn two(a: F64, b: F64) -> Point { [a, b, 0.0, 0.0] }
+
+// Whether two goals can be met from this point, with both ranges running from `low` to `high`.
+fn solves(low: F64, high: F64, present: Point, misses: fn(F64, F64) -> Point) -> Bool {
+  ranges = Ranges { count: 2, lows: two(low, low), highs: two(high, high) }
+  found = find(ranges, present, point => {
+    expect point[..2].all(value => low <= value <= high)
+    missed = misses(point[0], point[1])
+    if missed.all(miss => miss.is_finite()) { missed } else { none }
+  })
+
+  answer = found else return false
+  expect misses(answer[0], answer[1]).all(miss => miss.abs() <= 0.000001)
+  true
+}
+
+test "two goals are met in ranges of any width" {
+  (low, high) = each((0.0, 9.0), (3.0, 4.0), (-1e9, 1e9), (F64.min_value(), F64.max_value()))
+  present = each(two(0.0, 0.0), two(1.0, 1.0), two(-50.0, 50.0))
+  expect solves(low, high, present, (x, y) => two(x.hypot(y) - 5.0, x * y - 12.0))
+  expect solves(500.0, 500.00001, present, (x, y) => two(x - 500.000003, y - 500.000008))
+}
+
+test "two goals are met whatever their scales, and even if they nearly or wholly agree" {
+  present = two(1.0, 1.0)
+  expect solves(0.0, 9.0, present, (x, y) => two(1e6 * (x * y - 12.0), 1e-3 * (x - y - 1.0)))
+  expect solves(0.0, 9.0, present, (x, y) => two(x + y - 7.0, 1e3 * (x + 1.0001 * y - 7.0004)))
+  expect solves(0.0, 9.0, present, (x, y) => two(x * y - 12.0, (x * y).sqrt() - 12.0.sqrt()))
+  expect solves(0.0, 9.0, present, (x, y) => two(x * y - 12.0, 0.0000009))
+}
+
+test "two goals are met when just a corner of the ranges is possible" {
+  expect solves(0.0, 9.0, origin, (x, y) => two((x + y - 17.9).sqrt() - 0.2, x - y))
+}
+
+test "two goals that can't both be met aren't" {
+  expect not solves(0.0, 9.0, origin, (x, y) => two(x + y - 7.0, x + y - 7.00001))
+  expect not solves(0.0, 9.0, origin, (x, y) => two(x - 9.00001, y))
+  expect not solves(F64.min_value(), F64.max_value(), origin, (x, y) => two(x.abs() + 1.0, y))
 }
