@@ -1,6 +1,8 @@
 // Makes random edits to a drawing, as a user of the package would, and judges each by the rules in
 // NOTES.md. It shares no code with the planner or the bytecode.
-import eitherway { Drawing, Formula, Measurement, Relationship, Routine, Strength, Term }
+import eitherway {
+  Adjustment, Drawing, Formula, Goal, Measurement, Relationship, Routine, Strength, Term,
+}
 import random
 import eitherway/common { right_triangle }
 import ../engine/plain_planner { Shape, can_match, can_order, can_order_from_the_end }
@@ -18,9 +20,22 @@ fn Law.adds_squares(self) -> Bool { self is :sum_of_squares | :signed_squares }
 data Rule { name: Text, shape: Shape, law: Law, total: F64, strength: Strength }
 data Pin { at: u32, value: F64, strength: Strength }
 
-type Edit = relate(Rule) | unrelate(Text) | pin(Pin) | unpin(u32) | drag(Pin) | release
+data Range { at: u32, low: F64, high: F64 }
 
-// The model expects `no_plan`, where the drawing has to name a cycle or a conflict.
+// The model doesn't search. It tries the present values, and then any `hint`, which is for the
+// second try only if `is_hint_for_retry`.
+data Seek {
+  goals: List<(u32, F64)>,
+  ranges: List<Range>,
+  strength: Strength,
+  hint: List<F64>? = none,
+  is_hint_for_retry: Bool = false,
+}
+
+type Edit = relate(Rule) | unrelate(Text) | pin(Pin) | unpin(u32) | drag(Pin) | release | seek(Seek)
+
+// The model expects `no_plan`, where the drawing has to name a cycle or a conflict. A seek that
+// finds no answer counts as `impossible`.
 type Answer =
   | changes(List<(u32, F64)>)
   | pinned
@@ -63,6 +78,23 @@ fn Model.after(self, action: Edit) -> Model? {
       }
     }
     :release => {}
+    :seek(_) => panic("a seek has to be given its values")
+  }
+
+  next
+}
+
+fn Model.after_seek(self, seek: Seek, found: [F64]) -> Model? {
+  named = seek.goals.map(goal => goal.0) + seek.ranges.map(range => range.at)
+  if @pins.any(pin => named.has(pin.at) and Int(pin.strength) < Int(seek.strength)) { return none }
+  var next = Model { ..self, drag: none }
+  for at, range in seek.ranges {
+    next.place(Pin { at: range.at, value: found[at], strength: seek.strength })
+  }
+
+  for (goal, _) in seek.goals {
+    next.pins.retain(pin => pin.at != goal)
+    next.touched = next.touched.filter(other => other != goal) + [goal]
   }
 
   next
@@ -81,14 +113,14 @@ fn Model.demands(self) -> List<Pin> {
   [drag] + @pins.filter(pin => pin.at != drag.at)
 }
 
-// Fails if the edit should be refused.
-fn Model.outcome(self) -> Outcome fails Deadlock {
+// Fails if the edit should be refused. A seek insists on the measurements that it has adjusted.
+fn Model.outcome(self, adjusted: [u32] = []) -> Outcome fails Deadlock {
   var held = Outcome { rules: [], pins: [] }
   for strength in Strength.all {
     for pin in @demands().filter(pin => pin.strength == strength) {
       if @can_hold(held.rules, held.pins + [pin]) {
         held.pins.push(pin)
-      } else if strength == :required or @drag == pin {
+      } else if strength == :required or @drag == pin or adjusted.has(pin.at) {
         fail Deadlock { rules: held.rules, pins: held.pins + [pin] }
       }
     }
@@ -248,13 +280,20 @@ fn perform(edit drawing: Drawing, handles: [Measurement], action: Edit) -> Answe
       :unpin(at) => drawing.unpin(handles[at])
       :drag(pin) => drawing.drag(handles[pin.at], pin.value, pin.strength)
       :release => drawing.release()
+      :seek(seek) => drawing.seek(
+        seek.goals.map(((at, target)) => Goal(handles[at], target)),
+        seek.ranges.map(range => Adjustment(handles[range.at], range.low, range.high)),
+        seek.strength,
+      )
     }
   } catch refusal {
     return match refusal {
       :pinned(_) => :pinned
       :cycle(names) => :cycle(names)
       :conflict(names) => :conflict(names)
-      :impossible(_) => :impossible
+      :impossible(_) if action is not :seek(_) => :impossible
+      :no_answer(names) if action is :seek(seek) and names == seek.goals.map(goal => "m{goal.0}") =>
+        :impossible
       else => panic("the edit's names and numbers are good")
     }
   }
@@ -360,10 +399,45 @@ fn Trial.stuck_drag(self) -> Pin? {
 
 // The same as `predict`, if no pin is left.
 fn Trial.attempt(edit self, action: Edit) -> (Answer, List<F64>) {
+  if action is :seek(seek) { return @attempt_seek(seek) }
+  @move_to(@model.after(action), @signs_for(action))
+}
+
+fn Trial.attempt_seek(edit self, seek: Seek) -> (Answer, List<F64>) {
   before = @values()
-  next = @model.after(action) else return (:pinned, before)
-  outcome = next.outcome() catch deadlock { return (:no_plan(deadlock), before) }
-  signs = @signs_for(action)
+  var candidates = [seek.ranges.map(range => before[range.at])].list()
+  if seek.hint is some(hint) and (@model.drag is none or not seek.is_hint_for_retry) {
+    candidates.push(hint)
+  }
+
+  for found in candidates {
+    var next = copy self
+    (answer, values) = next.try_values(seek, found)
+    if answer is :pinned | :no_plan(_) { return (answer, before) }
+    if answer is :changes(_)
+        and seek.goals.all(((at, target)) => (values[at] - target).abs() <= 0.000001)
+        and seek.ranges.all(range => range.low <= values[range.at] <= range.high) {
+      self = next
+      return (answer, values)
+    }
+  }
+
+  (:impossible, before)
+}
+
+fn Trial.try_values(edit self, seek: Seek, found: [F64]) -> (Answer, List<F64>) {
+  @move_to(@model.after_seek(seek, found), @values(), seek.ranges.map(range => range.at))
+}
+
+fn Trial.move_to(
+  edit self,
+  asked: Model?,
+  signs: [F64],
+  adjusted: [u32] = [],
+) -> (Answer, List<F64>) {
+  before = @values()
+  next = asked else return (:pinned, before)
+  outcome = next.outcome(adjusted) catch deadlock { return (:no_plan(deadlock), before) }
   values = outcome.values_after(before, @held.rules, next.drag?.at, signs)
     else return (:impossible, before)
   moved = next.touched.filter(at => values[at] != before[at] and next.drag?.at != at)
@@ -407,11 +481,58 @@ fn Trial.new(count: Size) -> Trial {
   Trial { drawing, handles, model, held: Outcome { rules: [], pins: [] } }
 }
 
+// Mostly has targets that some values in the ranges would meet. If the drawing finds an answer,
+// that's the hint. If not, those values are, wherever the seek was promised to succeed.
+fn Trial.random_seek(self, edit rng: random.Rng) -> Edit {
+  var order = List.filled_by(@handles.size, at => u32(at))
+  rng.shuffle(edit order)
+  if not @model.rules.is_empty() {
+    order = Set.of(@model.rules[rng.below(@model.rules.size)].members() + order).into_list()
+  }
+
+  count = min([1, 1, 1, 2, 2, 3, 4][rng.below(7)], order.size / 2)
+  before = @values()
+  var seek = Seek { goals: [], ranges: [], strength: Strength.all[rng.below(4)] }
+  var meant = List<F64>()
+  for pair in order[..2 * count].chunks(2) {
+    value = if rng.below(4) == 0 { before[pair[1]] } else { random_value(edit rng) }
+    meant.push(value)
+    seek.goals.push((pair[0], random_value(edit rng)))
+    seek.ranges.push(Range {
+      at: pair[1],
+      low: value - F64(rng.below(9)),
+      high: value + F64(rng.below(9)),
+    })
+  }
+
+  var tried = copy self
+  if rng.below(2) == 0 and @stuck_drag() is some(drag) { tried.model.place(drag) }
+  (answer, values) = tried.try_values(seek, meant)
+  if answer is :changes(_) and rng.below(8) != 0 {
+    for edit goal in seek.goals { goal.1 = values[goal.0] }
+    if count == 1 and @model.rules.all(rule => rule.law == :sum) { seek.hint = meant }
+  }
+
+  var asked = copy @drawing
+  if perform(edit asked, @handles, :seek(seek)) is :changes(_) {
+    seek.hint = seek.ranges.map(range => asked.value(@handles[range.at]))
+    seek.is_hint_for_retry = @model.drag is some(drag)
+      and not order[..2 * count].has(drag.at)
+      and asked.pin_of(@handles[drag.at]) != @drawing.pin_of(@handles[drag.at])
+  }
+
+  :seek(seek)
+}
+
 fn edit_at_random(seed: u64, count: Size, laws: [Law]) {
   var rng = random.new(seed), trial = Trial(count)
   for serial in 0..10 * count {
     action = random_edit(edit rng, trial.model, laws, serial)
     trial.expect_right(action)
+    if rng.below(6) == 0 {
+      seek = trial.random_seek(edit rng)
+      trial.expect_right(seek)
+    }
   }
 }
 
@@ -453,7 +574,12 @@ test "random edits follow the rules when a drag can't spring back" (seed: u64) {
   expect stuck.stuck_drag() is not none
   var trial = copy stuck
   for serial in 1000..1080 {
-    if serial % 4 == 0 { trial = copy stuck }
+    if serial % 4 == 0 {
+      var seeking = copy stuck
+      seeking.expect_right(stuck.random_seek(edit rng))
+      trial = copy stuck
+    }
+
     action = random_edit(edit rng, trial.model, Law.all, serial)
     trial.expect_right(action)
 
