@@ -1,12 +1,14 @@
 // The plain way to keep a drawing, which the real one is tested against. Each edit changes a copy,
 // plans all of it afresh, and works out the formulas one at a time.
-import ../eitherway { Change, Pin, Refusal, Source }
+import arrays
+import ../eitherway { Adjustment, Change, Goal, Pin, Refusal, Source }
 import ./formula { Measurement, measurement_at }
 import ./graph { Graph, Step }
 import ./obstacle { Obstacle }
 import ./plain { evaluate, formula_for }
 import ./planner { Planner }
 import ./relationship { Relationship, Strength }
+import ./search { Point, Ranges, find }
 
 pub type Edit =
   | relate(List<Relationship>)
@@ -15,6 +17,7 @@ pub type Edit =
   | unpin(Measurement)
   | drag(Measurement, F64, Strength)
   | release
+  | seek(List<Goal>, List<Adjustment>, Strength)
 
 data Grip { measurement: u32, strength: Strength }
 data Entry { relationship: Frozen<Relationship>, is_met: Bool = false }
@@ -43,7 +46,7 @@ pub fn PlainDrawing.measure(edit self, take name: Text, value: F64) {
 
 pub fn PlainDrawing.perform(edit self, action: Edit) -> List<Change> fails Refusal {
   @perform_alone(action) catch refusal {
-    if refusal is not :impossible(_) { fail refusal }
+    if refusal is not (:impossible(_) | :no_answer(_)) { fail refusal }
     var released = @released_with_a_pin() else fail refusal
     changes: List<Change> = if action is :release {
       []
@@ -110,18 +113,66 @@ fn PlainDrawing.attempt(edit self, action: Edit) -> List<Change> fails Refusal {
       @touch(at)
     }
     :release => {}
+    :seek(goals, adjusted, strength) => return @seek(goals, adjusted, strength)
   }
 
-  @plan() catch obstacle {
+  @plan_or_refuse([])
+  @starts = before
+  changes = @disturb()
+  changes + @run()
+}
+
+// This has the real search, and makes the whole edit to a copy for each value that it tries.
+fn PlainDrawing.seek(
+  edit self,
+  goals: [Goal],
+  adjusted: [Adjustment],
+  strength: Strength,
+) -> List<Change> fails Refusal {
+  freed = goals.map(goal => goal.measurement.index)
+  pinned = adjusted.map(adjustment => adjustment.measurement.index)
+  for at in freed + pinned {
+    if @pins[at] is some(pin) and pin.strength.is_stronger_than(strength) {
+      fail :pinned(@names[at].value)
+    }
+  }
+
+  for at in freed { @pins[at] = none }
+  for at in pinned { @pins[at] = Pin { value: 0.0, strength } }
+  @precedence = pinned.reversed() + @precedence.filter(at => not (freed + pinned).has(at)) + freed
+  @plan_or_refuse(pinned)
+  @starts = @values
+  ranges = Ranges {
+    count: adjusted.size,
+    lows: padded(adjusted.map(adjustment => adjustment.low)),
+    highs: padded(adjusted.map(adjustment => adjustment.high)),
+  }
+
+  answer = find(ranges, padded(pinned.map(at => @values[at])), point => {
+    var tried = copy self
+    _ = tried.pin_at(pinned, point, strength) catch _ { return none }
+    padded(goals.map(goal => tried.values[goal.measurement.index] - goal.target))
+  })
+
+  @pin_at(pinned, answer else fail :no_answer(freed.map(at => @names[at].value)), strength)
+}
+
+fn padded(numbers: [F64]) -> Point { arrays.map([0, 1, 2, 3], at => numbers.get(at) else 0.0) }
+
+fn PlainDrawing.pin_at(edit self, pinned: [u32], point: Point, strength: Strength) -> List<Change>
+    fails Refusal {
+  for at, measurement in pinned { @pins[measurement] = Pin { value: point[at], strength } }
+  changes = @disturb()
+  changes + @run()
+}
+
+fn PlainDrawing.plan_or_refuse(edit self, insisted: [u32]) fails Refusal {
+  @plan(insisted) catch obstacle {
     match obstacle {
       :cycle(found) => fail :cycle(found.map(at => @entries[at].relationship.name))
       :conflict(found) => fail :conflict(found.map(at => @entries[at].relationship.name))
     }
   }
-
-  @starts = before
-  changes = @disturb()
-  changes + @run()
 }
 
 fn PlainDrawing.position_of(self, name: Str) -> Int? {
@@ -133,7 +184,7 @@ fn PlainDrawing.touch(edit self, measurement: u32) {
   @precedence.insert(0, measurement)
 }
 
-fn PlainDrawing.plan(edit self) fails Obstacle {
+fn PlainDrawing.plan(edit self, insisted: [u32]) fails Obstacle {
   var graph = Graph.new(@pins.size)
   for entry in @entries {
     graph.add(entry.relationship.members, entry.relationship.target_count)
@@ -146,6 +197,12 @@ fn PlainDrawing.plan(edit self) fails Obstacle {
   for strength in [Strength.strong, :medium, :weak] {
     if @grip is some(grip) and grip.strength == strength { planner.insist_on_pin(grip.measurement) }
     for pin in @pins_of(strength) {
+      if insisted.has(pin) {
+        planner.insist_on_pin(pin)
+        @held_pins.push(pin)
+        continue
+      }
+
       if planner.offer_pin(pin) { @held_pins.push(pin) }
     }
 

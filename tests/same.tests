@@ -1,6 +1,8 @@
 // Makes the same edits to a drawing and to the plain one. Every answer has to be the same, down to
 // the bits of each value, the order of the changes and the names in a refusal.
-import eitherway { Change, Drawing, Formula, Measurement, Refusal, Relationship, Strength, Term }
+import eitherway {
+  Adjustment, Change, Drawing, Formula, Goal, Measurement, Refusal, Relationship, Strength, Term,
+}
 import random
 import eitherway/common { equal }
 import ../demo/frame
@@ -24,6 +26,7 @@ fn perform(edit drawing: Drawing, action: Edit) -> List<Change> {
     :unpin(measurement) => drawing.unpin(measurement)
     :drag(measurement, value, strength) => drawing.drag(measurement, value, strength)
     :release => drawing.release()
+    :seek(goals, adjusted, strength) => drawing.seek(goals, adjusted, strength)
   }
 }
 
@@ -81,6 +84,20 @@ fn Pair.any_relationship(edit self, name: Str) -> Relationship {
   Relationship(name, routines, @any_strength())
 }
 
+// Seeks among these measurements, with targets and ranges that are near their present values.
+fn Pair.seek_at_random(edit self, take near: List<Measurement>) {
+  @rng.shuffle(edit near)
+  count = min([1, 1, 1, 2, 2, 3, 4][@rng.below(7)], near.size / 2)
+  goals = near[..count].map(goal => Goal(goal, @drawing.value(goal) * [1.0, 0.99][@rng.below(2)]))
+  adjusted = near[count..2 * count].map(part => {
+    ends = List.filled_by(2, _ => @drawing.value(part) * [1.0, 0.9, 0.0, -0.5][@rng.below(4)])
+    Adjustment(part, min(ends[0], ends[1]), max(ends[0], ends[1]) + [0.0, 90.0][@rng.below(2)])
+  })
+
+  strength = @any_strength()
+  @expect_same(:seek(goals, adjusted, strength))
+}
+
 // `size` is how many names there are for relationships.
 fn Pair.edit_at_random(edit self, edits: Int, size: Int) {
   for _ in 0..edits {
@@ -117,6 +134,18 @@ test "generated drawings give the plain answers" (seed: u64) {
   size = 4 + pair.rng.below(20)
   for _ in 0..size { pair.measure() }
   pair.edit_at_random(150, size)
+}
+
+test "seeks in generated drawings give the plain answers, and so do the edits that follow" (
+  seed: u64,
+) {
+  var pair = Pair { rng: random.new(seed) }
+  size = 4 + pair.rng.below(8)
+  for _ in 0..size { pair.measure() }
+  for _ in 0..12 {
+    pair.edit_at_random(4, size)
+    pair.seek_at_random(pair.handles)
+  }
 }
 
 // Each link that's taken changes the price of all that were taken before it, so the repair gives
@@ -212,6 +241,19 @@ test "a frame whose drag can't spring back gives the plain answers" (seed: u64) 
 
     pair.expect_same(:release)
   }
+}
+
+test "seeks in a range of frames give the plain answers, even during a drag that's stuck" (
+  seed: u64,
+) {
+  var pair = Pair { rng: random.new(seed) }
+  bikes = pair.draw_range(2)
+  pair.expect_same(:pin(bikes[0].wheelbase, 987.0, :strong))
+  pair.expect_same(:pin(bikes[0].chainstay, 410.0, :weak))
+  pair.expect_same(:pin(bikes[0].reach, 385.0, :medium))
+  pair.expect_same(:drag(bikes[0].front, 605.0, :strong))
+  for round in 0..6 { pair.seek_at_random(bikes[round / 4].all()) }
+  pair.expect_same(:release)
 }
 
 test "drags that are long enough to be batched give the plain answers" {
