@@ -46,7 +46,7 @@ pub type Refusal =
   | not_finite(Text)
   | duplicate_relationship(Text)
   | unknown_relationship(Text)
-  // A seek is malformed in one of these five ways, or by a number that's `not_finite`.
+  // These five say how a seek is malformed, as `not_finite` may too.
   | no_goals
   | too_many_goals
   | unequal_counts
@@ -166,6 +166,30 @@ spec fn Drawing.pins_after_drag(self) -> [Pin?] {
 spec fn Drawing.has_changed_one_pin(self, before: [Pin?], changed: Measurement, pin: Pin?) -> Bool {
   every at, now in @setup.pins {
     identical(now, if at == changed.index { pin } else { before.get(at) else none })
+  }
+}
+
+// Each goal is met and has no pin. Each adjusted measurement is in its range, and is pinned there.
+spec fn Drawing.has_answered(self, request: Seek) -> Bool {
+  (every goal in request.goals {
+    at = goal.measurement.index
+    @values.get(at) is some(value)
+      and (value - goal.target).abs() <= 0.000001
+      and @setup.pins.get(at) is some(none)
+  })
+    and every adjustment in request.adjusted {
+      at = adjustment.measurement.index
+      @values.get(at) is some(value)
+        and adjustment.low <= value <= adjustment.high
+        and @setup.pins.get(at) is some(some(pin))
+        and pin == Pin { value, strength: request.strength }
+        and not @network.settled.writes(at)
+    }
+}
+
+spec fn Drawing.has_kept_other_pins(self, request: Seek, before: [Pin?]) -> Bool {
+  every at, now in @setup.pins {
+    request.names(at) or identical(now, before.get(at) else none)
   }
 }
 
@@ -330,6 +354,12 @@ pub fn Drawing.seek(
   adjusted: [Adjustment],
   strength: Strength = :strong,
 ) -> List<Change> fails Refusal {
+  spec asked = Seek { goals, adjusted, strength }
+  claim if fails { @is_as_it_was(old self) }
+  claim if succeeds { lists_the_changes(result, old @values, @values, none) }
+  claim if succeeds { @has_answered(asked) and @setup.grip is none }
+  claim if succeeds { @has_kept_other_pins(asked, (old self).pins_after_drag()) }
+
   request = Seek { goals, adjusted, strength }
   @check_form(request)
   for measurement in request.measurements() { @check_own_pin(measurement.index, strength) }
@@ -338,7 +368,7 @@ pub fn Drawing.seek(
   @adopt_answer(request) catch refusal {
     if refusal is :no_answer(_)
         and @setup.grip is some(ended)
-        and not request.measurements().any(named => named.index == ended.measurement)
+        and not request.names(ended.measurement)
         and not @can_spring_back() {
       own = @leave_pin(ended)
       { return @adopt_answer(request) } catch _ { _ = @setup.replace_pin(ended.measurement, own) }
@@ -469,7 +499,7 @@ fn Drawing.make(edit self, amendment: Amendment, input: F64 = 0.0) -> List<Chang
     // An edit of the dragged measurement overrides the pin that would be left, so that can't help.
     if refusal is :impossible(_)
         and @setup.grip is some(ended)
-        and amendment.measurement() != ended.measurement
+        and not amendment.is_about(ended.measurement)
         and not @can_spring_back() {
       swap(edit @linker, edit @spare_linker)
       {
@@ -527,7 +557,7 @@ fn Drawing.adopt_leaving_pin(
   input: F64 = 0.0,
 ) -> List<Change> fails Refusal {
   proved require @setup.grip == ended, @refused is none
-  proved require amendment.measurement() != ended.measurement
+  proved require not amendment.is_about(ended.measurement)
   proved require @setup.are_new_names(amendment.added()), @setup.allows(amendment.grip())
   claim if fails { @is_as_it_was(old self) }
   claim if succeeds { @has_made(amendment, old self, result) }
@@ -566,8 +596,31 @@ fn Drawing.check_form(self, request: Seek) fails Refusal {
 }
 
 fn Drawing.adopt_answer(edit self, request: Seek) -> List<Change> fails Refusal {
+  claim if fails { @is_as_it_was(old self) }
+  claim if succeeds { lists_the_changes(result, old @values, @values, none) }
+  claim if succeeds { @has_answered(request) and @setup.grip is none }
+  claim if succeeds { @has_kept_other_pins(request, old @setup.pins) }
+
   answer = @find_answer(request)
-  @adopt(request.amendment(answer))
+  changes = @adopt(request.amendment(answer))
+  if not @check_answer(request) { panic("the edit didn't come out as its trial did") }
+  changes
+}
+
+// The search isn't proved, so this goes by the drawing that came of it.
+fn Drawing.check_answer(self, request: Seek) -> Bool {
+  claim if result { @has_answered(request) }
+
+  request.goals.all(goal => {
+    (@value(goal.measurement) - goal.target).abs() <= tolerance
+      and @pin_of(goal.measurement) is none
+  })
+    and request.adjusted.all(adjustment => {
+      Adjustment { measurement, low, high } = adjustment
+      low <= @value(measurement) <= high
+        and @pin_of(measurement) == Pin { value: @value(measurement), strength: request.strength }
+        and @network.settled.writers[measurement.index] is none
+    })
 }
 
 // Plans the seek, tries values, and takes the plan back.

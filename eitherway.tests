@@ -515,3 +515,24 @@ test "a seek whose pin would need a cycle is refused" {
   ) fails :cycle(["top tube", "gap"])
   expect drawing.state() == before.state()
 }
+
+test "a seek's trials don't spoil a drag that was refused" {
+  var (drawing, x, _) = curve(4.0, x => x.negated().plus(5.0).sqrt())
+  (long, root) = (drawing.measure("long", 1.0), drawing.measure("root", 1.0))
+  _ = drawing.relate(Relationship("root", [root.from(long.sqrt())]))
+  expect drawing.drag(x, 9.0) fails :impossible("y")
+  expect drawing.seek([Goal(root, 1.0)], [Adjustment(long, -2.0, -1.0)]) fails :no_answer(_)
+  expect drawing.drag(x, 1.0) succeeds
+}
+
+test "the check catches a goal that's missed, or a measurement that's out of range or isn't held" {
+  var (drawing, x, y) = curve(3.0, x => x.squared())
+  (goals, adjusted) = ([Goal(y, 9.0)], [Adjustment(x, 0.0, 5.0)])
+  request = Seek { goals, adjusted, strength: :strong }
+  expect not drawing.check_answer(request)
+  _ = drawing.seek(goals, adjusted)
+  expect drawing.check_answer(request)
+  expect not drawing.check_answer(Seek { ..request, goals: [Goal(y, 9.000002)] })
+  expect not drawing.check_answer(Seek { ..request, adjusted: [Adjustment(x, 0.0, 2.9)] })
+  expect not drawing.check_answer(Seek { ..request, strength: :weak })
+}

@@ -12,7 +12,7 @@ import ./rank {
 }
 import ./relationship { Relationship, Strength }
 import ./settled { Demands, Revision, Settled, has_no_plan }
-import ./setup { Amendment, Grip, Pin, Setup }
+import ./setup { Amendment, Grip, Pin, Setup, entry_at }
 
 part network_checks, network_priorities, network_rules
 
@@ -166,7 +166,7 @@ pub fn Network.take_back(
     :unrelate(at) => _ = @plan.set_relationship_rank(@graph, at, @replaced_rank)
     :pin(measurement, _) | :unpin(measurement) | :drag(Grip { measurement, .. }) =>
       @plan.set_rank(@graph, measurement, @replaced_rank)
-    :repin(_) => for at, rank in @replaced_ranks { @plan.set_rank(@graph, at, rank) }
+    :repin(_) => @restore_ranks()
     :relate(_) | :release => {}
   }
 
@@ -190,12 +190,42 @@ fn Network.rerank(edit self, measurement: u32, strength: Strength?, is_touched: 
 }
 
 fn Network.rerank_all(edit self, changed: Map<u32, Pin?>) {
+  spec before = old self
+  claim @last_stamp >= before.last_stamp and @lowest_stamp <= before.lowest_stamp
+  claim @plan.measurement_ranks.size == before.plan.measurement_ranks.size
+  claim every at: Int { @has_reranked(at, entry_at(changed, at), before) }
+
   @replaced_ranks.clear()
   for measurement, pin in changed {
+    invariant @last_stamp >= before.last_stamp and @lowest_stamp <= before.lowest_stamp
+    invariant @plan.measurement_ranks.size == before.plan.measurement_ranks.size
+    invariant every at: Int {
+      is_due = u32.of(at) is some(key) and _rest.has(key)
+      @has_reranked(at, if is_due { none } else { entry_at(changed, at) }, before)
+    }
+
     @replaced_ranks[measurement] = @plan.rank(measurement)
     if pin is none { @lowest_stamp -= 1 } else { @last_stamp += 1 }
     stamp = if pin is none { @lowest_stamp } else { @last_stamp }
     @plan.set_rank(@graph, measurement, measurement_rank(pin?.strength, stamp))
+  }
+}
+
+fn Network.restore_ranks(edit self) {
+  spec before = old @plan.measurement_ranks
+  claim @plan.measurement_ranks.size == before.size
+  claim every at, rank in @plan.measurement_ranks {
+    rank == (entry_at(@replaced_ranks, at) else before[at])
+  }
+
+  for measurement, replaced in @replaced_ranks {
+    invariant @plan.measurement_ranks.size == before.size
+    invariant every at, rank in @plan.measurement_ranks {
+      is_due = u32.of(at) is some(key) and _rest.has(key)
+      rank == if is_due { before[at] } else { entry_at(@replaced_ranks, at) else before[at] }
+    }
+
+    @plan.set_rank(@graph, measurement, replaced)
   }
 }
 

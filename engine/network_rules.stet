@@ -152,9 +152,6 @@ spec fn Network.ends_with(self, added: [Relationship], start: Int) -> Bool {
 spec fn Network.proposes_pins(self, amendment: Amendment, setup: Setup, before: Network) -> Bool {
   @plan.measurement_ranks.size == setup.pins.size
     and before.plan.measurement_ranks.size == setup.pins.size
-    and (if amendment is :repin(changed) {
-      every at: u32 { @replaced_ranks.has(at) == changed.has(at) }
-    })
     and every at, was in before.plan.measurement_ranks {
       rank = @plan.measurement_ranks[at]
       undragged = measurement_rank(setup.pins[at]?.strength, stamp_of(was))
@@ -164,14 +161,19 @@ spec fn Network.proposes_pins(self, amendment: Amendment, setup: Setup, before: 
             rank == measurement_rank(strength, @last_stamp) and @last_stamp > before.last_stamp
           else => rank == measurement_rank(none, stamp_of(was))
         }
-      } else if amendment is :repin(changed)
-          and u32.of(at) is some(key)
-          and changed.get(key) is some(pin) {
-        @replaced_ranks.get(key) == undragged and @is_fresh_rank(rank, pin, before)
+      } else if amendment is :repin(changed) and entry_at(changed, at) is some(pin) {
+        entry_at(@replaced_ranks, at) == undragged and @is_fresh_rank(rank, pin, before)
       } else {
-        rank == undragged
+        rank == undragged and (amendment is not :repin(_) or entry_at(@replaced_ranks, at) is none)
       }
     }
+}
+
+// `change` is what a `repin` has for the measurement, if anything.
+spec fn Network.has_reranked(self, at: Int, change: (Pin?)?, before: Network) -> Bool {
+  (was, now) = (before.plan.measurement_ranks.get(at), @plan.measurement_ranks.get(at))
+  pin = change else return now == was and entry_at(@replaced_ranks, at) is none
+  entry_at(@replaced_ranks, at) == was and now is some(rank) and @is_fresh_rank(rank, pin, before)
 }
 
 spec fn Network.is_fresh_rank(self, rank: Rank, pin: Pin?, before: Network) -> Bool {

@@ -26,6 +26,11 @@ pub fn Seek.measurements(self) -> List<Measurement> {
   @goals.map(goal => goal.measurement) + @adjusted.map(adjustment => adjustment.measurement)
 }
 
+pub fn Seek.names(self, at: Int) -> Bool {
+  @goals.any(goal => goal.measurement.index == at)
+    or @adjusted.any(adjustment => adjustment.measurement.index == at)
+}
+
 pub fn Seek.present(self, values: [F64]) -> Point {
   var point = [0.0; max_goals]
   for at, adjustment in @adjusted { point[at] = values[adjustment.measurement.index] }
@@ -34,6 +39,8 @@ pub fn Seek.present(self, values: [F64]) -> Point {
 
 // The edit that the seek comes to, if this is its answer.
 pub fn Seek.amendment(self, point: Point) -> Amendment {
+  claim result is :repin(repinned) and every at: u32 { @names(at) or not repinned.has(at) }
+
   var changed = Map<u32, Pin?>()
   for goal in @goals { changed[goal.measurement.index] = none }
   for at, adjustment in @adjusted {

@@ -66,14 +66,13 @@ pub spec fn Amendment.pins_after(self, pins: [Pin?]) -> [Pin?] {
   match self {
     :pin(at, pin) if at < pins.size => pins.with_item_at(at, pin)
     :unpin(at) if at < pins.size => pins.with_item_at(at, none)
-    :repin(changed) => range_list(0, pins.size).map(at => repinned(changed, at, pins))
+    :repin(changed) =>
+      range_list(0, pins.size).map(at => entry_at(changed, at) else (pins.get(at) else none))
     else => pins
   }
 }
 
-spec fn repinned(changed: Map<u32, Pin?>, at: Int, pins: [Pin?]) -> Pin? {
-  if u32.of(at) is some(key) and changed.get(key) is some(pin) { pin } else { try pins.get(at) }
-}
+pub spec fn entry_at<V: Copy>(entries: Map<u32, V>, at: Int) -> V? { entries.get(try u32.of(at)) }
 
 // Relationships are numbered from the oldest. Their members and strengths are kept in the Network.
 pub type Setup {
