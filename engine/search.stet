@@ -17,7 +17,7 @@ const origin: Point = [0.0; max_goals]
 pub data Ranges { count: Size, lows: Point, highs: Point }
 
 // After this many trials, no new place is tried. That keeps a frame's seek within a millisecond.
-const max_trials = 1000
+const max_trials = 700
 
 type Search { ranges: Ranges, trials: Int = 0 }
 

@@ -64,8 +64,10 @@ fn Search.step_from(
 ) -> Place? {
   weights = slopes.weights()
   errors = weighed(here.misses, weights)
+  var tried = origin
   for distinction in distinctions {
     var move = @ranges.move_from(here.point, slopes, errors, weights, distinction) else continue
+    if replace(edit tried, move) == move { continue }
     for _ in 0..max_shortenings {
       point = @ranges.nearest_to(point_of(at => here.point[at] + move[at]))
       move = point_of(at => move[at] / 2.0)
@@ -93,10 +95,12 @@ fn Ranges.move_from(
   // One that would go past the end of its range is held there, and the others make up for it.
   for at in 0..@count {
     end = if excess[at] > 0.0 { @lows[at] } else { @highs[at] }
-    if point[at] == end and excess[at] != 0.0 { columns[at] = origin }
+    if point[at] == end and excess[at] != 0.0 {
+      columns[at] = origin
+      excess = product(least_squares(columns, errors, distinction), slopes.nudges)
+    }
   }
 
-  excess = product(least_squares(columns, errors, distinction), slopes.nudges)
   if excess == origin or not excess.all(amount => amount.is_finite()) { return none }
   var fraction = 1.0
   for at in 0..@count {
@@ -126,6 +130,7 @@ fn weighed(misses: Point, weights: Point) -> Point {
 fn least_squares(columns: [Point; max_goals], total: Point, distinction: F64) -> Point {
   var distinct = [origin; max_goals]  // The part of each column that's square to those before it.
   for at, column in columns {
+    if column == origin { continue }
     var rest = column
     for earlier in distinct[..at] { rest = less(rest, share_of(earlier, rest), earlier) }
     if dot(rest, rest) > distinction * distinction * dot(column, column) { distinct[at] = rest }
