@@ -1,5 +1,5 @@
-// Times drags and plans, on the demo's frame and on drawings far larger than any bicycle.
-import eitherway { Drawing, Measurement, Relationship, Term }
+// Times drags, plans and seeks, on the demo's frame and on drawings far larger than any bicycle.
+import eitherway { Adjustment, Drawing, Goal, Measurement, Relationship, Term }
 import random
 import eitherway/common { equal, sum }
 import ../demo/frame
@@ -32,6 +32,10 @@ fn time_frame() {
     round => drawing.drag(bike.head_angle, 70.0 + F64(round % 4)).size,
   )
   time("frame: pin", 100_000, round => drawing.pin(bike.reach, 380.0 + F64(round % 16), :weak).size)
+  head_angles = [Adjustment(bike.head_angle, 68.0, 76.0)]
+  time("frame: seek", 100_000, round => {
+    drawing.seek([Goal(bike.front, 590.0 + F64(round % 16))], head_angles).size
+  })
 }
 
 fn measure_all(edit drawing: Drawing, count: Size) -> List<Measurement> {
@@ -62,6 +66,21 @@ fn time_chain() {
   links = measure_all(edit drawing, size + 1)
   relationships = List.filled_by(size, at => Relationship("r{at}", equal(links[at], links[at + 1])))
   time_large("chain", drawing, relationships, [links[0], links[size]])
+}
+
+// Each link is 1 more than the last, so every trial runs them all.
+fn time_long_seek() {
+  var drawing = Drawing.new()
+  links = measure_all(edit drawing, size + 1)
+  _ = drawing.relate_all(List.filled_by(size, at => {
+    Relationship("r{at}", [links[at + 1].from(links[at].plus(1.0))])
+  }))
+
+  range = [Adjustment(links[0], 0.0, 1e6)]
+  time("long: seek", 1, _ => drawing.seek([Goal(links[size], 2e5)], range).size)
+  time("long: seek in vain", 1, _ => {
+    drawing.seek([Goal(links[size], 0.0)], range).size catch :no_answer(_) { 0 }
+  })
 }
 
 // Each position is the last one plus a length.
@@ -119,4 +138,5 @@ fn main() {
   time_stackup("stack-up", false)
   time_stackup("shuffled stack-up", true)
   time_one_way()
+  time_long_seek()
 }

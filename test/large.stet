@@ -1,6 +1,6 @@
 // Plans and drags chains of 100,000 relationships, and checks every value. A planner that recursed
 // would run out of stack here, and one that searched the chain for each link would take minutes.
-import eitherway { Drawing, Measurement, Relationship, Term }
+import eitherway { Adjustment, Drawing, Goal, Measurement, Relationship, Term }
 import random
 import ../demo/frame
 
@@ -24,6 +24,20 @@ fn check_drags(edit drawing: Drawing, links: [Measurement], dragged: Size) {
       if drawing.value(link) != value + F64(dragged - at) { panic("link {at} is wrong") }
     }
   }
+}
+
+// Each trial runs the whole chain, which the first seek has to turn around.
+fn check_seeks(edit drawing: Drawing, links: [Measurement]) {
+  range = Adjustment(links[0], 0.0, 1e6)
+  if drawing.seek([Goal(links[size], 7.25)], [range]).size != size + 1 { panic("all should move") }
+  _ = drawing.seek([Goal(links[size], 1e6)], [range]) catch :no_answer(_) {}
+  for at, link in links {
+    if (drawing.value(link) - 7.25 - F64(size - at)).abs() > 0.000001 {
+      panic("link {at} is wrong")
+    }
+  }
+
+  _ = drawing.unpin(links[0])
 }
 
 // With this many different constants and instructions, some have the same hash in the linker.
@@ -101,6 +115,7 @@ fn main() {
   var two_way = Drawing.new(), one_way = Drawing.new()
   links = chain(edit two_way, true)
   for dragged in [0, size / 2, size] { check_drags(edit two_way, links, dragged) }
+  check_seeks(edit two_way, links)
   check_drags(edit one_way, chain(edit one_way, false), size)
 
   // Joining the ends makes one long cycle.
