@@ -42,7 +42,7 @@ fn main() {
 }
 ```
 
-demo/ has a whole road frame, and prints a drag's bytecode. Build it with
+demo/ has a whole road frame. It prints a drag's bytecode, and ends with a seek. Build it with
 `stet build demo/main.stet -o tmp/demo`, and run `tmp/demo`.
 
 ## Calls
@@ -52,6 +52,7 @@ demo/ has a whole road frame, and prints a drag's bytecode. Build it with
 | `relate(relationship)`, `relate_all(list)`, `unrelate(name)` | Add or remove relationships. `relate_all` adds all of them or none. |
 | `pin(measurement, value, strength)`, `unpin(measurement)` | Hold a value, or free it. |
 | `drag(measurement, value, strength = :strong)` | Moves a measurement. The first call plans, and the next ones replay. |
+| `seek(goals, adjusted, strength = :strong)` | Adjusts some measurements until others come right, and pins them there. |
 | `release()` | Ends a drag, as any edit but `measure` also does. It's never refused. |
 | `value(measurement)`, `name(measurement)` | Read a measurement. |
 | `pin_of(measurement)` | Reads its pin's `value` and `strength`, if it has one, whether that holds or has given way. |
@@ -66,6 +67,51 @@ Formulas are made of measurements and floats, by `plus`, `minus`, `times`, `over
 `atan2`, `to_radians` and `to_degrees`. Import `Term` to get those. The module `common` has the
 routines for `equal`, `sum`, `product` and `right_triangle`. Nothing checks that your own routines
 are rearrangements of the same equation.
+
+## Seeking
+Some knowns determine a frame but can't all be pinned, since that would need a cycle. Pin what you
+can, and seek the rest. Here the demo's frame has its fork, rake, wheel radius, drop and chainstay
+pinned, and `Goal` and `Adjustment` are imported from eitherway.
+
+```stet
+_ = drawing.pin(bike.head_tube, 150.0, :required)
+_ = drawing.pin(bike.top_tube, 550.0, :required)
+_ = drawing.pin(bike.seat_angle, 74.0, :required)
+
+// Pinning the down tube too would be refused, so find the head angle that makes it fit.
+_ = drawing.seek([Goal(bike.down_tube, 600.0)], [Adjustment(bike.head_angle, 68.0, 76.0)])
+Console.print("head angle {drawing.value(bike.head_angle).to_fixed(2)}")  // head angle 70.42
+```
+
+Give one to four goals, and as many measurements to adjust. A range includes its ends, and a goal is
+met within 0.000001 of its target. Once values are found, this happens as one edit:
+- Each adjusted measurement is pinned there, at the seek's strength, in place of any pin that it had.
+  These are ordinary pins, and later in the list is newer.
+- Each goal loses any pin that it had, and counts as just added, in the order given. So goals are the
+  first to move, and nothing holds them afterward.
+
+A seek is refused for the first of these that applies:
+1. It's malformed: `:no_goals`, `:too_many_goals`, `:unequal_counts`, `:named_twice`, `:not_finite` or
+   `:backward_range`.
+2. A goal or an adjusted measurement is `:pinned` more strongly than the seek.
+3. The new pins can't all hold, which is a `:cycle` or a `:conflict`, as for a drag.
+4. It finds `:no_answer`. That names the goals.
+
+If the present values are in range and would meet the goals, they're the answer. Otherwise the search
+starts from them, so it tends to find an answer that's near. The same calls always give the same one,
+and you can narrow a range to choose another. With one goal, it also looks at the range's ends. If the
+goal is above its target at one of those three values and below it at another, with no jump or
+impossible value between, the seek succeeds, unless no number is precise enough.
+
+Beyond that, it gives up after about 700 trials, so `:no_answer` doesn't show that there's none. With
+two to four goals, it missed about 1 in 10,000 random frames that had an answer. It can miss:
+- an answer in a narrow spike or dip, or in a small patch of possible values among impossible ones
+- with several goals, an answer on the very edge of what's possible, or goals that have jumps, flat
+  stretches or many ups and downs
+- with several goals, an answer that's far from the present values, in ranges that are far too wide
+
+Narrower ranges help with all of these. A seek never changes a side's sign, or takes a root that a
+routine doesn't give.
 
 ## Signs
 When `right_triangle` solves for a short side, that side keeps the sign that it had just before the
@@ -86,10 +132,11 @@ That's the whole rule, and it has limits:
   still succeeds, so look at `yielded_pins()`.
 - What gave way is kept, with its value, and comes back when it can. Directions are chosen without
   looking at values, so `unpin` and `unrelate` are refused if what comes back is impossible.
+- A seek's pins have to hold when they're placed, or it's refused. Later they give way like any others.
 - A drag never gives way. It's refused if something stronger is in its way. It takes its
   measurement's own pin along, unless that pin is stronger.
 - Unpinned measurements move only when they must. Those pinned or dragged most recently are the last
-  to move, and otherwise those added later move first.
+  to move, and otherwise those added later move first. A seek's goals count as just added.
 
 ## Letting go
 When a drag ends, what gave way to it springs back. If that has no finite answer, `release` moves
@@ -99,7 +146,7 @@ any pin that it had. That's an ordinary pin from then on, and `pin_of` shows it.
 Any other edit that ends a drag, including a different drag, is first tried with no such pin. If it's
 impossible, and a release would have left the pin, then the pin is left and the edit answers as it
 would just after that release. If it would be refused even then, it gets its first refusal, no pin is
-left, and the drag stays in force.
+left, and the drag stays in force. A seek that finds no answer counts as impossible.
 
 ## Speed
 An edit repairs the last plan, and runs only the routines that it disturbs. If a repair would take
@@ -107,6 +154,12 @@ too long, the drawing is planned afresh, which is quadratic at worst. `unrelate`
 calls and a refusal for a cycle or a conflict each go through the whole drawing. An edit that adds or
 turns a relationship may search all that's upstream for a cycle, which takes about 1.2 ms for 100,000.
 An edit that ends a drag and is impossible is planned up to three times, to see whether a pin is left.
+
+A seek plans once to try values, which replays bytecode as a drag does, and again to make the edit. On
+the demo's frame it takes 4 to 30 µs, or 0.15 to 0.3 ms if it finds no answer, and twice that if it's
+then tried again with a pin left. Among 200 unconnected frames it takes about the same, though a cycle
+or a conflict then takes 0.1 ms. If each trial runs 100,000 relationships, it takes about 35 ms, or 0.3 s
+to find no answer.
 
 The checks below add 10 to 30% to most edits, and nothing to a move. Two kinds of edit pay more. One
 that turns a relationship around visits all that's downstream, even if none of it moves, which takes
@@ -141,7 +194,7 @@ that are tied together. Each changes a pin, and drags through 200 moves. Build i
 - `relate` and `unrelate` add or remove just the relationships that you name.
 - `release` is never refused, and ends the drag. That it always finds an answer is checked on every
   call, and it would panic otherwise.
-- No edit changes a pin but the one that you name, or the one that a drag leaves. That has the drag's
+- No edit changes a pin but those that you name, or the one that a drag leaves. That has the drag's
   value and strength, and is left only after a trial of springing back gave no finite answer. That the
   trial runs the right routines is only tested.
 - A drag is only refused from memory if the same drag was refused, and no value, pin or relationship
@@ -156,6 +209,8 @@ and for each later move of the drag.
 - Every required relationship and pin holds, and so does the drag. So no edit is accepted if those
   can't be ordered.
 - Each pin that holds has its value.
+- After an accepted seek, each goal is met and has no pin. Each adjusted measurement is in its range,
+  and is held there by a pin of the seek's strength. The search isn't proved either.
 - When the bytecode updates a measurement, it goes on to update each one that's worked out from it.
   It also updates the output of each relationship that has just come to hold.
 - No step that's run writes a measurement that's dragged, that the plan holds still, or that an
@@ -163,7 +218,7 @@ and for each later move of the drag.
 - The bytecode stores no measurement twice, and no instruction writes a register that an earlier one
   wrote or read.
 - An edit is only refused for a cycle or a conflict if no choice of directions keeps all that's
-  required. This leaves out drags that aren't `:required`.
+  required. This leaves out drags and seeks that aren't `:required`.
 - **In a drawing of up to 100 measurements and relationships in all,** which is about four frames, a
   pin or a relationship only gives way if no plan keeps it along with all that holds and beats it.
   That the newer of two equally strong relationships ranks higher is only tested.
@@ -175,6 +230,10 @@ and for each later move of the drag.
   refusal names the right relationships. The right unpinned measurements move, and the values satisfy
   each relationship that holds. Random edits of up to 40 measurements, with nonlinear relationships
   and impossible values, are compared with a model.
+- A seek ends, keeps present values that would do, finds what it's promised to, and is refused in the
+  right order. Its pins and goals take the right ages, and the rest is as for pinning. Random seeks are
+  compared with the model, and with a drawing that makes each trial as a whole edit. Others copy 2,000
+  random frames from six knowns each.
 - Solving for a side never flips its sign. The instruction that applies a sign is proved, but not that
   it's given the right one.
 - A release that leaves a pin moves nothing, and another edit leaves one just when it should. Such

@@ -1,5 +1,5 @@
 // A frame builder's afternoon: first from a rider's fit, and then from a tube that's already cut.
-import eitherway { Change, Drawing }
+import eitherway { Adjustment, Change, Drawing, Goal }
 import ./frame
 
 fn show(drawing: Drawing, title: Str, changes: [Change]) {
@@ -56,4 +56,7 @@ fn main() {
       Console.print("  Refused {drawing.name(fixed)}: {refusal}.")
     }
   }
+
+  changes = drawing.seek([Goal(bike.down_tube, 600.0)], [Adjustment(bike.head_angle, 68.0, 76.0)])
+  show(drawing, "\nSeeking the head angle that fits a down tube of 600 instead.", changes)
 }
