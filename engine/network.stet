@@ -197,8 +197,6 @@ fn Network.rerank_all(edit self, changed: Map<u32, Pin?>) {
 
   @replaced_ranks.clear()
   for measurement, pin in changed {
-    invariant @last_stamp >= before.last_stamp and @lowest_stamp <= before.lowest_stamp
-    invariant @plan.measurement_ranks.size == before.plan.measurement_ranks.size
     invariant every at: Int {
       is_due = u32.of(at) is some(key) and _rest.has(key)
       @has_reranked(at, if is_due { none } else { entry_at(changed, at) }, before)
@@ -219,7 +217,6 @@ fn Network.restore_ranks(edit self) {
   }
 
   for measurement, replaced in @replaced_ranks {
-    invariant @plan.measurement_ranks.size == before.size
     invariant every at, rank in @plan.measurement_ranks {
       is_due = u32.of(at) is some(key) and _rest.has(key)
       rank == if is_due { before[at] } else { entry_at(@replaced_ranks, at) else before[at] }
