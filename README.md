@@ -110,8 +110,8 @@ two to four goals, it missed about 1 in 10,000 random frames that had an answer.
   stretches or many ups and downs
 - with several goals, an answer that's far from the present values, in ranges that are far too wide
 
-Narrower ranges help with all of these. A seek never changes a side's sign, or takes a root that a
-routine doesn't give.
+Narrower ranges help with all of these. A side that's solved for keeps its sign in every trial, so an
+answer that needs the other sign isn't found.
 
 ## Signs
 When `right_triangle` solves for a short side, that side keeps the sign that it had just before the
