@@ -1,6 +1,5 @@
 // The plain way to keep a drawing, which the real one is tested against. Each edit changes a copy,
 // plans all of it afresh, and works out the formulas one at a time.
-import arrays
 import ../eitherway { Adjustment, Change, Goal, Pin, Refusal, Source }
 import ./formula { Measurement, measurement_at }
 import ./graph { Graph, Step }
@@ -157,7 +156,11 @@ fn PlainDrawing.seek(
   @pin_at(pinned, answer else fail :no_answer(freed.map(at => @names[at].value)), strength)
 }
 
-fn padded(numbers: [F64]) -> Point { arrays.map([0, 1, 2, 3], at => numbers.get(at) else 0.0) }
+fn padded(numbers: [F64]) -> Point {
+  var point = [0.0; 4]
+  for at, number in numbers { point[at] = number }
+  point
+}
 
 fn PlainDrawing.pin_at(edit self, pinned: [u32], point: Point, strength: Strength) -> List<Change>
     fails Refusal {

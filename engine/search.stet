@@ -2,8 +2,6 @@
 //
 // Its caller supplies `misses_at`, which says how far each goal is above its target at a point, or
 // returns none if the point is impossible.
-import arrays
-
 part search_bisect, search_descend
 
 pub const max_goals = 4

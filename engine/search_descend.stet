@@ -89,7 +89,8 @@ fn Ranges.move_from(
   weights: Point,
   distinction: F64,
 ) -> Point? {
-  var columns = arrays.map(slopes.responses, response => product(response, weights))
+  var columns = slopes.responses
+  for edit column in columns { column = product(column, weights) }
   var excess = product(least_squares(columns, errors, distinction), slopes.nudges)
 
   // One that would go past the end of its range is held there, and the others make up for it.
