@@ -3,8 +3,9 @@
 // A program works in its own registers, and only `commit` touches the drawing's values. So a run
 // that goes wrong has nothing to undo.
 import ./formula { Measurement, Op, compute, measurement_at }
+import ./limits { Limits, limits_at }
 
-part batches
+part batches, watch
 
 // A measurement whose value is no longer what it was, and its new value.
 pub data Change { measurement: Measurement, value: F64 }
@@ -28,6 +29,10 @@ pub type Program {
   // was.
   batches: List<Batch> = [],
   first_places: List<u32> = [],
+
+  // The stores whose measurements have limits, which are listed when they're first needed.
+  limited: List<Store> = [],
+  has_listed_limits: Bool = false,
 }
   // Instructions write ever higher registers and read only lower ones. So no register is written
   // twice, or read before it's written.
@@ -89,6 +94,7 @@ internal fn Program.reset(edit self, measurement_count: Size, input: u32?) {
   @code.clear()
   @batches.clear()
   @first_places.clear()
+  @has_listed_limits = false
   @registers.truncate(1)
   @input = input
 }

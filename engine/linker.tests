@@ -1,5 +1,6 @@
 import ./bytecode { Change }
 import ./formula { Formula, Term, Token, measurement_at }
+import ./limits { Limits }
 import ./plain { evaluate }
 import ./relationship { Relationship }
 
@@ -74,6 +75,32 @@ test "the first impossible value is found, and doesn't spoil the next run" {
   expect program.impossible() == c
   program.run(4.0)
   expect program.impossible() is none
+}
+
+test "the oldest measurement that's outside its limits is found, and it may be the input" {
+  values = [0.0; 4]
+  var linker = started()
+  linker.add(3, a.times(4.0), values)
+  linker.add(1, d.over(2.0), values)
+  linker.add(2, b.plus(1.0), values)
+  var program = take linker.program
+  var limits = [Limits { highest: 10.0 }; 4]
+  limits[2] = Limits {}
+  program.run(2.5)
+  expect program.first_outside(limits) is none
+  for (input, expected) in [
+    (5.0, Change { measurement: d, value: 20.0 }),
+    (6.0, Change { measurement: b, value: 12.0 }),
+    (11.0, Change { measurement: a, value: 11.0 }),
+  ] {
+    program.run(input)
+    expect program.first_outside(limits) == expected
+  }
+
+  program.run(5.0)
+  limits[2].highest = 10.0
+  program.forget_limits()
+  expect program.first_outside(limits) == Change { measurement: c, value: 11.0 }
 }
 
 type Part = read(u8) | number(F64) | apply(Op)
