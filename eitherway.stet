@@ -8,6 +8,7 @@ pub module
 
 import ./engine/bytecode { Program, are_finite, lists_the_changes }
 import ./engine/formula
+import ./engine/limits as limiting { limits_at }
 import ./engine/linker { Linker }
 import ./engine/names { Names }
 import ./engine/network { Network }
@@ -26,12 +27,20 @@ pub type Relationship = relationships.Relationship
 pub type Strength = relationships.Strength
 pub type Flaw = relationships.Flaw
 pub type Pin = setup.Pin
+pub type Limits = limiting.Limits
 pub type Change = bytecode.Change
 pub type Goal = seeks.Goal
 pub type Adjustment = seeks.Adjustment
 
 // Import this by name to write formulas, as in `stack.over(seat_angle.tan())`.
 pub trait Term = formula.Term
+
+// A value of a measurement, and the limit that it's beyond.
+pub data Breach { measurement: Measurement, name: Text, value: F64, limit: F64 }
+
+fn Breach.position(self) -> Text {
+  "{@value}, {if @value < @limit { "below" } else { "above" }} its limit of {@limit}"
+}
 
 pub type Refusal =
   // These relationships can't give way, and each would have to wait for another's answer.
@@ -42,11 +51,16 @@ pub type Refusal =
   | pinned(Text)
   // This measurement's routine has no finite answer, as when a triangle can't close.
   | impossible(Text)
-  // The value that was given for this measurement is infinite or not a number.
+  // A measurement would be outside its limits. If several would, it's the one that was added first.
+  | outside_limits(Breach)
+  // The measurement's present value is outside the limits that were asked for.
+  | already_outside(Breach)
+  // A number that was given for this measurement is infinite or not a number.
   | not_finite(Text)
   | duplicate_relationship(Text)
   | unknown_relationship(Text)
-  // These five say how a seek is malformed, as `not_finite` may too.
+  // These five say how a seek is malformed, as `not_finite` may too. Limits can be a
+  // `backward_range` as well.
   | no_goals
   | too_many_goals
   | unequal_counts
@@ -62,6 +76,8 @@ Refusal is Shown {
       :conflict(names) => "too much is fixed to satisfy: {names.join(", ")}"
       :pinned(name) => "{name} is pinned more strongly than it's being dragged"
       :impossible(name) => "no {name} fits those values"
+      :outside_limits(breach) => "{breach.name} would be {breach.position()}"
+      :already_outside(breach) => "{breach.name} is already {breach.position()}"
       :not_finite(name) => "{name} has to be a finite number"
       :duplicate_relationship(name) => "there's already a relationship called {name}"
       :unknown_relationship(name) => "there's no relationship called {name}"
@@ -75,11 +91,14 @@ Refusal is Shown {
   }
 }
 
+// Whether the edit had a plan, and was refused for the values that came of it.
+fn Refusal.is_for_values(self) -> Bool { self is :impossible(_) | :outside_limits(_) }
+
 // What decides a measurement's value in the current plan. A free one just stays where it is.
 pub type Source = drag | pin | relationship(Text) | free
 
 // A hand keeps moving after its drag is refused, so that's remembered until anything else is tried.
-// If a value was impossible, the linker still has the drag's program. The same goes for the spare
+// If it was for its values, the linker still has the drag's program. The same goes for the spare
 // linker and `second_refusal`, which is from trying again with a pin left for another drag.
 type RefusedDrag {
   grip: Grip,
@@ -105,7 +124,7 @@ pub type Drawing {
   network: Network = Network.new(),
   program: Program = Program.new(),  // The plan's bytecode, which a drag replays.
   linker: Linker = Linker.new(),
-  spare_linker: Linker = Linker.new(),  // For what's tried after an edit turns out impossible.
+  spare_linker: Linker = Linker.new(),  // For what's tried after an edit's values are refused.
   refused: RefusedDrag? = none,
 }
   claim are_finite(@values)
@@ -320,10 +339,10 @@ pub fn Drawing.drag(
   changes
 }
 
-// Ends a drag, so that whatever gave way to it comes back. If that has no finite answer, nothing
-// moves, and the measurement is left pinned where it is, at the drag's strength.
+// Ends a drag, so that whatever gave way to it comes back. If that has no finite answer or breaks a
+// limit, nothing moves, and the measurement is left pinned where it is, at the drag's strength.
 //
-// Any other edit ends the drag too, and leaves that same pin if it's impossible without it.
+// Any other edit ends the drag too, and leaves that same pin if its values are refused without it.
 pub fn Drawing.release(edit self) -> List<Change> {
   claim lists_the_changes(result, old @values, @values, none)
   claim @setup.grip is none
@@ -337,7 +356,10 @@ pub fn Drawing.release(edit self) -> List<Change> {
 
   grip = @setup.grip else return []
   {
-    @adopt(:release) catch :impossible(_) { @adopt_leaving_pin(grip, :release) }
+    @adopt(:release) catch refusal {
+      if not refusal.is_for_values() { fail refusal }
+      @adopt_leaving_pin(grip, :release)
+    }
   } catch _ {
     panic("a drag's own plan still holds once it ends")
   }
@@ -376,6 +398,39 @@ pub fn Drawing.seek(
 
     fail refusal
   }
+}
+
+// Keeps a measurement between these values, ends included, in place of any limits that it had. Any
+// edit that would take it outside them is refused. This moves nothing, and doesn't end a drag.
+pub fn Drawing.set_limits(
+  edit self,
+  measurement: Measurement,
+  lowest: F64? = none,
+  highest: F64? = none,
+) fails Refusal {
+  for end in [lowest, highest] {
+    if end is some(number) and not number.is_finite() { fail :not_finite(@name(measurement)) }
+  }
+
+  if lowest is some(low) and highest is some(high) and low > high {
+    fail :backward_range(@name(measurement))
+  }
+
+  (limits, value) = (Limits { lowest, highest }, @value(measurement))
+  if limits.broken_by(value) is some(limit) {
+    fail :already_outside(Breach { measurement, name: @name(measurement), value, limit })
+  }
+
+  @replace_limits(measurement, limits)
+}
+
+pub fn Drawing.remove_limits(edit self, measurement: Measurement) {
+  @replace_limits(measurement, Limits {})
+}
+
+// Both ends are none if the measurement has no limits.
+pub fn Drawing.limits_of(self, measurement: Measurement) -> Limits {
+  limits_at(@setup.limits, measurement.index)
 }
 
 pub fn Drawing.source(self, measurement: Measurement) -> Source {
@@ -436,6 +491,14 @@ fn Drawing.repeated_name(self, added: [Relationship]) -> Text? {
   none
 }
 
+fn Drawing.replace_limits(edit self, measurement: Measurement, limits: Limits) {
+  require measurement.index < @values.size
+
+  @refused = none
+  @program.forget_limits()
+  @setup.set_limits(measurement.index, limits)
+}
+
 fn Drawing.check_own_pin(self, measurement: u32, strength: Strength) fails Refusal {
   if @setup.pins[measurement] is some(pin) and pin.strength.is_stronger_than(strength) {
     fail :pinned(@names.at(measurement))
@@ -458,12 +521,12 @@ fn Drawing.begin_drag(edit self, grip: Grip, value: F64) -> List<Change> fails R
 
   @check_own_pin(grip.measurement, grip.strength)
   if @refused is some(last) and last.grip == grip {
-    if last.refusal is not :impossible(_) { fail last.refusal }
-    @linker.program.run(value)
-    if @linker.program.impossible() is some(measurement) {
-      is_possible_with_pin =
-        last.second_refusal is some(:impossible(_)) and @spare_linker.program.has_answer_for(value)
-      if not is_possible_with_pin { fail :impossible(@name(measurement)) }
+    if not last.refusal.is_for_values() { fail last.refusal }
+    try_out(edit @linker.program, value, @setup.limits, @names) catch refusal {
+      is_possible_with_pin = last.second_refusal is some(second)
+        and second.is_for_values()
+        and @spare_linker.program.has_answer_for(value, @setup.limits)
+      if not is_possible_with_pin { fail refusal }
     }
   }
 
@@ -472,8 +535,7 @@ fn Drawing.begin_drag(edit self, grip: Grip, value: F64) -> List<Change> fails R
 
 fn Drawing.replay(edit self, value: F64) -> List<Change> fails Refusal {
   if @refused is not none { @refused = none }
-  @program.run(value)
-  if @program.impossible() is some(measurement) { fail :impossible(@name(measurement)) }
+  try_out(edit @program, value, @setup.limits, @names)
   changes = @program.commit(edit @values)
 
   // This comes last, so that a move that's refused leaves the program alone.
@@ -481,8 +543,8 @@ fn Drawing.replay(edit self, value: F64) -> List<Change> fails Refusal {
   changes
 }
 
-// Makes any edit but a release. If a drag that can't spring back makes it impossible, it's tried
-// again as if that drag had been released. A refusal is always the first try's.
+// Makes any edit but a release. If it's refused for its values and ends a drag that can't spring
+// back, it's tried again as if that drag had been released. A refusal is always the first try's.
 fn Drawing.make(edit self, amendment: Amendment, input: F64 = 0.0) -> List<Change> fails Refusal {
   proved require @setup.are_new_names(amendment.added()), @setup.allows(amendment.grip())
   claim if fails { @is_as_it_was(old self) }
@@ -497,7 +559,7 @@ fn Drawing.make(edit self, amendment: Amendment, input: F64 = 0.0) -> List<Chang
     var second_refusal: Refusal? = none
 
     // An edit of the dragged measurement overrides the pin that would be left, so that can't help.
-    if refusal is :impossible(_)
+    if refusal.is_for_values()
         and @setup.grip is some(ended)
         and not amendment.is_about(ended.measurement)
         and not @can_spring_back() {
@@ -528,7 +590,8 @@ fn Drawing.make(edit self, amendment: Amendment, input: F64 = 0.0) -> List<Chang
   }
 }
 
-// Whether a release would give every measurement a finite value, with no pin left.
+// Whether a release would give every measurement a finite value within its limits, with no pin
+// left.
 fn Drawing.can_spring_back(edit self) -> Bool {
   proved require @refused is none
   claim @is_as_it_was(old self)
@@ -538,7 +601,7 @@ fn Drawing.can_spring_back(edit self) -> Bool {
   @network.propose(@setup, :release) catch _ { panic("all that's required had a plan before") }
   @network.link(@setup, :release, @values, edit @spare_linker)
   @network.take_back(@setup, :release, proof_only(before))
-  @spare_linker.program.has_answer_for(0.0)
+  @spare_linker.program.has_answer_for(0.0, @setup.limits)
 }
 
 // The pin takes over the drag's value, strength and age, so by itself it disturbs nothing. Returns
@@ -657,16 +720,24 @@ fn Drawing.adopt(edit self, amendment: Amendment, input: F64 = 0.0) -> List<Chan
   }
 
   @network.link(@setup, amendment, @values, edit @linker)
-  @linker.program.run(input)
-  if @linker.program.impossible() is some(measurement) {
+  try_out(edit @linker.program, input, @setup.limits, @names) catch refusal {
     @network.take_back(@setup, amendment, proof_only(before))
-    fail :impossible(@names.at(measurement.index))
+    fail refusal
   }
 
   @network.accept(@setup, amendment, @linker.program, @values, proof_only(before))
   @setup.amend(amendment)
   swap(edit @program, edit @linker.program)
   @program.commit(edit @values)
+}
+
+// Runs the program, and fails if its values can't be accepted.
+fn try_out(edit program: Program, input: F64, limits: [Limits], names: Names) fails Refusal {
+  program.run(input)
+  if program.impossible() is some(measurement) { fail :impossible(names.at(measurement.index)) }
+  Change { measurement, value } = program.first_outside(limits) else return
+  limit = limits_at(limits, measurement.index).broken_by(value) else panic("it's outside them")
+  fail :outside_limits(Breach { measurement, name: names.at(measurement.index), value, limit })
 }
 
 fn refusal_for(obstacle: Obstacle, before: Setup, refused: Amendment) -> Refusal {

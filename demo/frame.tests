@@ -1,4 +1,4 @@
-import eitherway { Adjustment, Change, Goal, Pin }
+import eitherway { Adjustment, Change, Goal, Limits, Pin, Refusal }
 import random
 import ../engine/plain_drawing { Edit, PlainDrawing }
 
@@ -395,4 +395,88 @@ test "a seek copies ordinary frames from any six knowns" {
     expect is_found
     copied += 1
   }
+}
+
+fn first_drawn() -> (Drawing, Frame) {
+  var drawing = Drawing.new()
+  frame = draw(edit drawing)
+  (drawing, frame)
+}
+
+// The edit has to be refused for a limit. Returns the name, the value and the limit.
+fn breach_of(action: fn() -> List<Change> fails Refusal) -> Text {
+  _ = action() catch :outside_limits(breach) {
+    return "{breach.name} {breach.value.to_fixed(2)} {breach.limit}"
+  }
+
+  panic("the edit should be refused")
+}
+
+test "a drag is refused while it would make the head tube too short" {
+  var (drawing, frame) = first_drawn()
+  drawing.set_limits(frame.head_tube, 100.0, 220.0)
+  expect breach_of(() => drawing.drag(frame.stack, 380.0)) == "head tube -32.08 100"
+  expect shown(drawing, [frame.stack, frame.head_tube]) == "565.00 161.38"
+  _ = drawing.drag(frame.stack, 520.0)
+  expect shown(drawing, [frame.head_tube]) == "114.32"
+  expect breach_of(() => drawing.drag(frame.stack, 500.0)) == "head tube 93.41 100"
+  expect shown(drawing, [frame.stack, frame.head_tube]) == "520.00 114.32"
+  _ = drawing.drag(frame.stack, 540.0)
+  expect shown(drawing, [frame.head_tube]) == "135.23"
+}
+
+test "new limits replace all the old ones, unless they're refused" {
+  var (drawing, frame) = first_drawn()
+  drawing.set_limits(frame.head_tube, 100.0, 220.0)
+  expect drawing.set_limits(frame.head_tube, 200.0, 100.0) fails :backward_range("head tube")
+  expect drawing.set_limits(frame.head_tube, lowest: F64.nan()) fails :not_finite("head tube")
+  expect drawing.set_limits(frame.head_tube, lowest: 170.0) fails :already_outside(breach)
+    and breach.limit == 170.0
+  expect drawing.limits_of(frame.head_tube) == Limits { lowest: 100.0, highest: 220.0 }
+  drawing.set_limits(frame.head_tube, highest: 180.0)
+  expect drawing.limits_of(frame.head_tube) == Limits { lowest: none, highest: 180.0 }
+  _ = drawing.drag(frame.stack, 380.0)
+  expect shown(drawing, [frame.head_tube]) == "-32.08"
+}
+
+test "a limit's end is allowed, and of two that are broken, the older measurement's is named" {
+  var (drawing, frame) = first_drawn()
+  drawing.set_limits(frame.trail, lowest: 50.0)
+  drawing.set_limits(frame.head_angle, 72.0, 74.0)
+  _ = drawing.drag(frame.head_angle, 74.0)
+  expect shown(drawing, [frame.trail]) == "50.68"
+  expect breach_of(() => drawing.drag(frame.head_angle, 74.001)) == "head angle 74.00 74"
+  expect breach_of(() => drawing.drag(frame.head_angle, 75.0)) == "head angle 75.00 74"
+  expect breach_of(() => drawing.pin(frame.head_angle, 71.0, :required)) == "head angle 71.00 72"
+  expect drawing.pin_of(frame.head_angle) is none
+}
+
+test "limits that are set or removed during a drag count from its next move" {
+  var (drawing, frame) = first_drawn()
+  _ = drawing.drag(frame.stack, 600.0)
+  drawing.set_limits(frame.head_tube, highest: 200.0)
+  expect shown(drawing, [frame.head_tube]) == "197.97" and drawing.source(frame.stack) == :drag
+  expect breach_of(() => drawing.drag(frame.stack, 610.0)) == "head tube 208.43 200"
+  drawing.remove_limits(frame.head_tube)
+  expect drawing.limits_of(frame.head_tube) == Limits {} and drawing.source(frame.stack) == :drag
+  _ = drawing.drag(frame.stack, 610.0)
+  expect shown(drawing, [frame.head_tube]) == "208.43"
+}
+
+test "a pin outside the limits is accepted if it gives way, but can't come back" {
+  var (drawing, frame) = with_the_rider()
+  _ = drawing.pin(frame.head_angle, 73.0, :required)
+  drawing.set_limits(frame.head_tube, 100.0, 220.0)
+  expect drawing.pin(frame.head_tube, 90.0, :weak) == []
+  expect drawing.yielded_pins() == [frame.head_tube]
+  expect breach_of(() => drawing.unpin(frame.stack)) == "head tube 90.00 100"
+  expect drawing.pin_of(frame.stack) == Pin { value: 565.0, strength: :required }
+}
+
+test "a seek counts a value that breaks a limit as impossible" {
+  var (drawing, frame) = with_the_rider()
+  drawing.set_limits(frame.trail, highest: 62.0)
+  expect drawing.seek([Goal(frame.front, 595.0)], [head_angles(frame)]) fails :no_answer(_)
+  _ = drawing.seek([Goal(frame.front, 590.0)], [head_angles(frame)])
+  expect shown(drawing, [frame.head_angle, frame.trail]) == "72.32 61.14"
 }

@@ -247,10 +247,10 @@ pub fn Program.impossible(self) -> Measurement? {
   measurement_at(store.measurement)
 }
 
-// Runs the program, and returns whether each measurement got a finite value.
-pub fn Program.has_answer_for(edit self, input: F64) -> Bool {
+// Runs the program, and returns whether each measurement got a finite value within its limits.
+pub fn Program.has_answer_for(edit self, input: F64, limits: [Limits]) -> Bool {
   @run(input)
-  @impossible() is none
+  @impossible() is none and @first_outside(limits) is none
 }
 
 pub spec fn are_finite(values: [F64]) -> Bool {

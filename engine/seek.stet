@@ -73,7 +73,7 @@ pub fn Seek.search(
       if is_moved[at] { linker.adjust(adjustment.measurement.index, point[at]) }
     }
 
-    if linker.program.has_answer_for(0.0) { @misses(linker, values) } else { none }
+    if linker.program.has_answer_for(0.0, setup.limits) { @misses(linker, values) } else { none }
   })
 }
 

@@ -1,4 +1,5 @@
 // What the user has asked for. An edit is an amendment, which is only made once it's been accepted.
+import ./limits { Limits }
 import ./packed { Packed }
 import ./relationship { Relationship, Strength }
 
@@ -76,7 +77,8 @@ pub spec fn entry_at<V: Copy>(entries: Map<u32, V>, at: Int) -> V? { entries.get
 
 // Relationships are numbered from the oldest. Their members and strengths are kept in the Network.
 pub type Setup {
-  pub readonly pins: List<Pin?> = [],  // By measurement.
+  pub readonly pins: List<Pin?> = [],      // By measurement.
+  pub readonly limits: List<Limits> = [],  // Read these with `limits_at`.
   pub readonly grip: Grip? = none,
   pub readonly names: Set<Text> = Set(),  // By relationship.
   form_numbers: List<u32> = [],           // By relationship.
@@ -94,6 +96,11 @@ pub fn Setup.move_pin(edit self, measurement: u32, value: F64) {
 // Returns the pin that it had.
 pub fn Setup.replace_pin(edit self, measurement: u32, pin: Pin?) -> Pin? {
   replace(edit @pins[measurement], pin)
+}
+
+pub fn Setup.set_limits(edit self, measurement: u32, limits: Limits) {
+  @limits.grow_to(Int(measurement) + 1, Limits {})
+  @limits[measurement] = limits
 }
 
 // A drag never takes along a pin that's stronger than it is.
