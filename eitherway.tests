@@ -285,6 +285,10 @@ test "a refusal reads as a sentence" {
   expect "{Refusal.conflict(["top tube", "gap"])}" == "too much is fixed to satisfy: top tube, gap"
   expect "{Refusal.pinned("reach")}" == "reach is pinned more strongly than it's being dragged"
   expect "{Refusal.no_answer(["reach", "gap"])}" == "no answer was found for: reach, gap"
+  low = Breach { measurement: reach, name: "reach", value: 299.5, limit: 300.0 }
+  expect "{Refusal.outside_limits(low)}" == "reach would be 299.5, below its limit of 300"
+  expect "{Refusal.already_outside(Breach { ..low, limit: 200.0 })}"
+    == "reach is already 299.5, above its limit of 200"
   expect "{Flaw.reads_its_target(reach)}" == "a routine reads the measurement that it solves for"
 }
 
@@ -535,4 +539,114 @@ test "the check catches a goal that's missed, or a measurement that's out of ran
   expect not drawing.check_answer(Seek { ..request, goals: [Goal(y, 9.000002)] })
   expect not drawing.check_answer(Seek { ..request, adjusted: [Adjustment(x, 0.0, 2.9)] })
   expect not drawing.check_answer(Seek { ..request, strength: :weak })
+}
+
+fn Drawing.outside(self, measurement: Measurement, value: F64, limit: F64) -> Move {
+  :refused(:outside_limits(Breach { measurement, name: @name(measurement), value, limit }))
+}
+
+fn strongly(measurement: Measurement) -> Grip {
+  Grip { measurement: measurement.index, strength: :strong }
+}
+
+test "limits are refused in order, and may be a single value or have no ends" {
+  var drawing = sketch()
+  drawing.set_limits(reach, 380.0, 380.0)
+  before = drawing
+  bad = each(F64.nan(), F64.infinity(), -F64.infinity())
+  expect drawing.set_limits(reach, bad, 0.0) fails :not_finite("reach")
+  expect drawing.set_limits(reach, 500.0, bad) fails :not_finite("reach")
+  expect drawing.set_limits(reach, 500.0, 400.0) fails :backward_range("reach")
+  expect drawing.set_limits(reach, 0.0, 379.0) fails :already_outside(breach)
+    and breach == Breach { measurement: reach, name: "reach", value: 380.0, limit: 379.0 }
+  expect drawing.state() == before.state()
+  drawing.set_limits(reach)
+  expect drawing.limits_of(reach) == Limits {} and drawing.limits_of(top_tube) == Limits {}
+}
+
+test "every other refusal comes before a limit's" {
+  var drawing = sketch()
+  root = drawing.measure("root", 0.0)
+  _ = drawing.relate(Relationship("root", [root.from(reach.sqrt())]))
+  drawing.set_limits(reach, lowest: 300.0)
+  expect drawing.pin(reach, -1.0, :required) fails :impossible("root")
+
+  // First when the drag is planned, then from memory, and then while it's in force.
+  for _ in 0..3 {
+    expect drawing.drag(reach, -1.0) fails :impossible("root")
+    expect drawing.move(strongly(reach), 1.0) == drawing.outside(reach, 1.0, 300.0)
+    expect drawing.drag(reach, -1.0) fails :impossible("root")
+    expect drawing.drag(reach, 400.0) succeeds
+  }
+
+  for fixed in [setback, top_tube] { _ = drawing.pin(fixed, drawing.value(fixed), :required) }
+  expect drawing.drag(reach, 1.0) fails :conflict(["top tube"])
+}
+
+test "adding or removing a relationship can't break a limit" {
+  var drawing = sketch()
+  drawing.set_limits(setback, highest: 200.0)
+  before = drawing
+  expect drawing.relate(Relationship("square", [setback.from(reach)])) fails :outside_limits(_)
+  expect drawing.state() == before.state()
+  _ = drawing.relate(Relationship("fixed", [setback.from(170.0)]))
+  _ = drawing.relate(Relationship("square", [setback.from(reach)], :weak))
+  expect drawing.unrelate("fixed") fails :outside_limits(breach) and breach.value == 380.0
+}
+
+test "a drag that was refused is judged again when a limit changes" {
+  var drawing = sketch()
+  drawing.set_limits(top_tube, highest: 560.0)
+  for value in [400.0, 410.0] {
+    expect drawing.move(strongly(reach), value) == drawing.outside(top_tube, value + 170.0, 560.0)
+  }
+
+  drawing.remove_limits(top_tube)
+  drawing.set_limits(reach, highest: 405.0)
+  expect drawing.move(strongly(reach), 410.0) == drawing.outside(reach, 410.0, 405.0)
+  expect drawing.drag(reach, 400.0) == [change(top_tube, 570.0)]
+}
+
+// The reach's pin has given way to the drag, and is outside the limits that it's since been given.
+fn held_from_springing_back() -> Drawing {
+  var drawing = sketch()
+  _ = drawing.pin(setback, 170.0, :required)
+  _ = drawing.pin(reach, 380.0, :medium)
+  _ = drawing.drag(top_tube, 570.0)
+  drawing.set_limits(reach, lowest: 390.0)
+  drawing
+}
+
+test "a release leaves a pin if springing back would break a limit" {
+  var drawing = held_from_springing_back(), freed = copy drawing
+  expect drawing.release() == []
+  expect drawing.pin_of(top_tube) == Pin { value: 570.0, strength: :strong }
+  expect drawing.unpin(top_tube) fails :outside_limits(breach) and breach.limit == 390.0
+
+  freed.remove_limits(reach)
+  expect freed.release() == [change(reach, 380.0), change(top_tube, 550.0)]
+  expect freed.pin_of(top_tube) is none
+}
+
+test "another edit leaves that pin too, unless it's refused either way" {
+  var drawing = held_from_springing_back()
+  stack = drawing.measure("stack", 565.0)
+  drawing.set_limits(stack, highest: 600.0)
+  for value in [610.0, 620.0] {
+    expect drawing.move(strongly(stack), value) == drawing.outside(reach, 380.0, 390.0)
+  }
+
+  expect drawing.pin_of(top_tube) is none and drawing.source(top_tube) == :drag
+  expect drawing.drag(stack, 600.0) == []
+  expect drawing.pin_of(top_tube) == Pin { value: 570.0, strength: :strong }
+}
+
+test "a drag keeps to its limits after it's been batched" {
+  var drawing = Drawing.new()
+  start = long_chain(edit drawing, "long")
+  second = formula.measurement_at(1)
+  drawing.set_limits(second, highest: 4.0)
+  for value in [4.0, 9.0] { _ = drawing.drag(start, value) }
+  expect not drawing.program.is_worth_batching()
+  expect drawing.move(strongly(start), 16.0) == drawing.outside(second, 5.0, 4.0)
 }
