@@ -1,6 +1,6 @@
 // The plain way to keep a drawing, which the real one is tested against. Each edit changes a copy,
 // plans all of it afresh, and works out the formulas one at a time.
-import ../eitherway { Adjustment, Change, Goal, Pin, Refusal, Source }
+import ../eitherway { Adjustment, Breach, Change, Goal, Limits, Pin, Refusal, Source }
 import ./formula { Measurement, measurement_at }
 import ./graph { Graph, Step }
 import ./obstacle { Obstacle }
@@ -26,6 +26,7 @@ pub type PlainDrawing {
   pub readonly values: List<F64> = [],
   entries: List<Entry> = [],
   pub readonly pins: List<Pin?> = [],
+  pub limits: List<Limits> = [],
   precedence: List<u32> = [],  // The measurement that's least willing to move is first.
   grip: Grip? = none,
   held_pins: List<u32> = [],
@@ -41,11 +42,12 @@ pub fn PlainDrawing.measure(edit self, take name: Text, value: F64) {
   @names.push(Frozen.of(name))
   @values.push(value)
   @pins.push(none)
+  @limits.push(Limits {})
 }
 
 pub fn PlainDrawing.perform(edit self, action: Edit) -> List<Change> fails Refusal {
   @perform_alone(action) catch refusal {
-    if refusal is not (:impossible(_) | :no_answer(_)) { fail refusal }
+    if refusal is not (:impossible(_) | :outside_limits(_) | :no_answer(_)) { fail refusal }
     var released = @released_with_a_pin() else fail refusal
     changes: List<Change> = if action is :release {
       []
@@ -284,6 +286,14 @@ fn PlainDrawing.run(edit self) -> List<Change> fails Refusal {
     }
 
     @values[step.output] = value
+  }
+
+  for at, value in @values {
+    Limits { lowest, highest } = @limits[at]
+    limit = value.clamp(lowest else -F64.infinity(), highest else F64.infinity())
+    if limit == value { continue }
+    measurement = measurement_at(u32(at))
+    fail :outside_limits(Breach { measurement, name: @names[at].value, value, limit })
   }
 
   changes

@@ -1,7 +1,7 @@
 // Makes random edits to a drawing, as a user of the package would, and judges each by the rules in
 // NOTES.md. It shares no code with the planner or the bytecode.
 import eitherway {
-  Adjustment, Drawing, Formula, Goal, Measurement, Relationship, Routine, Strength, Term,
+  Adjustment, Drawing, Formula, Goal, Limits, Measurement, Relationship, Routine, Strength, Term,
 }
 import random
 import eitherway/common { right_triangle }
@@ -40,9 +40,12 @@ type Answer =
   | changes(List<(u32, F64)>)
   | pinned
   | impossible
+  | outside(Breach)
   | no_plan(Deadlock)
   | cycle(List<Text>)
   | conflict(List<Text>)
+
+data Breach { at: u32, value: F64, limit: F64 }
 
 // These can't all hold, and none of them may give way.
 data Deadlock { rules: List<Rule>, pins: List<Pin> }
@@ -292,6 +295,8 @@ fn perform(edit drawing: Drawing, handles: [Measurement], action: Edit) -> Answe
       :cycle(names) => :cycle(names)
       :conflict(names) => :conflict(names)
       :impossible(_) if action is not :seek(_) => :impossible
+      :outside_limits(breach) if breach.name == "m{breach.measurement.index}" =>
+        :outside(Breach { at: breach.measurement.index, value: breach.value, limit: breach.limit })
       :no_answer(names) if action is :seek(seek) and names == seek.goals.map(goal => "m{goal.0}") =>
         :impossible
       else => panic("the edit's names and numbers are good")
@@ -342,6 +347,18 @@ type Trial {
   model: Model,
   held: Outcome,
   before_drag: List<F64> = [],  // The values just before the drag's first accepted move.
+  limits: List<Limits>,         // By measurement.
+}
+
+// Looks at every measurement, the oldest first, whether it has moved or not.
+fn first_breach(limits: [Limits], values: [F64]) -> Breach? {
+  for at, value in values {
+    Limits { lowest, highest } = limits[at]
+    allowed = value.clamp(lowest else -F64.infinity(), highest else F64.infinity())
+    if allowed != value { return Breach { at: u32(at), value, limit: allowed } }
+  }
+
+  none
 }
 
 fn Trial.values(self) -> List<F64> { @handles.map(handle => @drawing.value(handle)) }
@@ -375,7 +392,7 @@ fn Trial.expect_no_side_flipped(self, signs: [F64]) {
 // Makes the edit in the model, and returns the answer and the values that should come of it.
 fn Trial.predict(edit self, action: Edit) -> (Answer, List<F64>) {
   first = @attempt(action)
-  if first.0 is not :impossible { return first }
+  if first.0 is not (:impossible | :outside(_)) { return first }
   drag = @stuck_drag() else return first
   var released = Trial { ..self, model: Model { ..@model, drag: none } }
   released.model.place(drag)
@@ -390,11 +407,12 @@ fn Trial.predict(edit self, action: Edit) -> (Answer, List<F64>) {
   second
 }
 
-// The drag that's in force, if springing back from it is impossible.
+// The drag that's in force, if springing back from it is impossible or breaks a limit.
 fn Trial.stuck_drag(self) -> Pin? {
   drag = try @model.drag
   outcome = Model { ..@model, drag: none }.outcome() catch _ { panic("less is asked than before") }
-  if outcome.values_after(@values(), @held.rules, none, @values()) is none { drag } else { none }
+  values = outcome.values_after(@values(), @held.rules, none, @values()) else return drag
+  if first_breach(@limits, values) is none { none } else { drag }
 }
 
 // The same as `predict`, if no pin is left.
@@ -440,6 +458,7 @@ fn Trial.move_to(
   outcome = next.outcome(adjusted) catch deadlock { return (:no_plan(deadlock), before) }
   values = outcome.values_after(before, @held.rules, next.drag?.at, signs)
     else return (:impossible, before)
+  if first_breach(@limits, values) is some(breach) { return (:outside(breach), before) }
   moved = next.touched.filter(at => values[at] != before[at] and next.drag?.at != at)
   (@model, @held, @before_drag) = (next, outcome, signs)
   (:changes(moved.map(at => (at, values[at])).sorted()), values)
@@ -453,6 +472,8 @@ fn Trial.expect_right(edit self, action: Edit) {
   if answer is :no_plan(deadlock) { deadlock.expect_named(given) } else { expect given == answer }
   values = @values()
   expect values == expected
+  expect first_breach(@limits, values) is none
+  expect @handles.map(handle => @drawing.limits_of(handle)) == @limits
   expect @held.rules.all(rule => rule.is_true_of(values))
   expect @held.pins.all(pin => values[pin.at] == pin.value)
   expect @held.still.all(at => values[at] == before[at])
@@ -478,7 +499,44 @@ fn Trial.new(count: Size) -> Trial {
   var drawing = Drawing.new()
   handles = List.filled_by(count, at => drawing.measure("m{at}", F64(at)))
   model = Model { touched: List.filled_by(count, at => u32(at)) }
-  Trial { drawing, handles, model, held: Outcome { rules: [], pins: [] } }
+  limits = List.filled(count, Limits {})
+  Trial { drawing, handles, model, held: Outcome { rules: [], pins: [] }, limits }
+}
+
+// Sets or removes some limits, which are near the present value and mostly allow it. Nothing else
+// changes in the model, so the edits that follow would show if it had in the drawing.
+fn Trial.limit_at_random(edit self, edit rng: random.Rng) {
+  at = rng.below(@handles.size)
+  (handle, before) = (@handles[at], @values())
+  var limits = copy @limits
+  limits[at] = Limits {}
+  if rng.below(5) == 0 {
+    @drawing.remove_limits(handle)
+    @limits = limits
+  } else {
+    if rng.below(3) != 0 { limits[at].lowest = before[at] - F64(rng.below(9) - 1) }
+    if rng.below(3) != 0 { limits[at].highest = before[at] + F64(rng.below(9) - 1) }
+    Limits { lowest, highest } = limits[at]
+    if lowest is some(low) and highest is some(high) and low > high {
+      expect @drawing.set_limits(handle, lowest, highest) fails :backward_range(_)
+    } else if first_breach(limits, before) is some(breach) {
+      expect @drawing.set_limits(handle, lowest, highest) fails :already_outside(given)
+        and (given.measurement, given.value, given.limit) == (handle, breach.value, breach.limit)
+    } else {
+      @drawing.set_limits(handle, lowest, highest)
+      @limits = limits
+    }
+  }
+
+  expect @values() == before
+}
+
+// In a drawing of sums, no limit lies between two values that break none.
+fn Trial.has_clear_way(self, seek: Seek) -> Bool {
+  if @limits.all(limits => limits == Limits {}) { return true }
+  starts = seek.ranges.map(range => @values()[range.at].clamp(range.low, range.high))
+  var tried = copy self
+  @stuck_drag() is none and tried.try_values(seek, starts).0 is :changes(_)
 }
 
 // Mostly has targets that some values in the ranges would meet. If the drawing finds an answer,
@@ -510,7 +568,9 @@ fn Trial.random_seek(self, edit rng: random.Rng) -> Edit {
   (answer, values) = tried.try_values(seek, meant)
   if answer is :changes(_) and rng.below(8) != 0 {
     for edit goal in seek.goals { goal.1 = values[goal.0] }
-    if count == 1 and @model.rules.all(rule => rule.law == :sum) { seek.hint = meant }
+    if count == 1 and @model.rules.all(rule => rule.law == :sum) and @has_clear_way(seek) {
+      seek.hint = meant
+    }
   }
 
   var asked = copy @drawing
@@ -524,9 +584,10 @@ fn Trial.random_seek(self, edit rng: random.Rng) -> Edit {
   :seek(seek)
 }
 
-fn edit_at_random(seed: u64, count: Size, laws: [Law]) {
+fn edit_at_random(seed: u64, count: Size, laws: [Law], has_limits: Bool = false) {
   var rng = random.new(seed), trial = Trial(count)
   for serial in 0..10 * count {
+    if has_limits and rng.below(3) == 0 { trial.limit_at_random(edit rng) }
     action = random_edit(edit rng, trial.model, laws, serial)
     trial.expect_right(action)
     if rng.below(6) == 0 {
@@ -566,6 +627,11 @@ test "random edits follow the rules when values can be impossible" (seed: u64) {
 test "random edits to a larger drawing follow the rules" (seed: u64, is_linear: Bool) {
   laws = if is_linear { Law.all[..1] } else { Law.all[..] }
   edit_at_random(seed, small + 1 + Size(seed % 34), laws)
+}
+
+test "random edits follow the rules when measurements have limits" (seed: u64, is_linear: Bool) {
+  laws = if is_linear { Law.all[..1] } else { Law.all[..] }
+  edit_at_random(seed, small + Size(seed % 6), laws, has_limits: true)
 }
 
 test "random edits follow the rules when a drag can't spring back" (seed: u64) {

@@ -1,7 +1,8 @@
 // Makes the same edits to a drawing and to the plain one. Every answer has to be the same, down to
 // the bits of each value, the order of the changes and the names in a refusal.
 import eitherway {
-  Adjustment, Change, Drawing, Formula, Goal, Measurement, Refusal, Relationship, Strength, Term,
+  Adjustment, Change, Drawing, Formula, Goal, Limits, Measurement, Refusal, Relationship, Strength,
+  Term,
 }
 import random
 import eitherway/common { equal }
@@ -15,6 +16,7 @@ type Pair {
   drawing: Drawing = Drawing.new(),
   plain: PlainDrawing = PlainDrawing.new(),
   handles: List<Measurement> = [],
+  has_limits: Bool = false,  // Whether limits come and go between the edits.
 }
 
 fn perform(edit drawing: Drawing, action: Edit) -> List<Change> {
@@ -36,7 +38,21 @@ fn Pair.share(edit self, handle: Measurement) {
   @handles.push(handle)
 }
 
+// Gives a measurement limits that allow its present value, or none.
+fn Pair.limit_at_random(edit self) {
+  handle = @any_handle()
+  value = @drawing.value(handle)
+  margins = [0.0, 0.005 * value.abs(), 0.05 * value.abs(), 3.0, F64.infinity()]
+  (low, high) = (value - margins[@rng.below(5)], value + margins[@rng.below(5)])
+  var limits = Limits {}
+  if low.is_finite() { limits.lowest = low }
+  if high.is_finite() { limits.highest = high }
+  @drawing.set_limits(handle, limits.lowest, limits.highest)
+  @plain.limits[handle.index] = limits
+}
+
 fn Pair.expect_same(edit self, action: Edit) {
+  if @has_limits and @rng.below(4) == 0 { @limit_at_random() }
   answer = Answer.changes(perform(edit @drawing, action)) catch refusal { Answer.refused(refusal) }
   expected = Answer.changes(@plain.perform(action)) catch refusal { Answer.refused(refusal) }
   expect answer == expected
@@ -44,6 +60,7 @@ fn Pair.expect_same(edit self, action: Edit) {
     == @plain.values.map(value => value.bits())
   expect @handles.map(handle => @drawing.source(handle)) == @plain.sources()
   expect @handles.map(handle => @drawing.pin_of(handle)) == @plain.pins
+  expect @handles.map(handle => @drawing.limits_of(handle)) == @plain.limits
   expect @drawing.yielded_pins() == @plain.yielded_pins()
   expect @drawing.yielded_relationships() == @plain.yielded_relationships()
 }
@@ -148,6 +165,16 @@ test "seeks in generated drawings give the plain answers, and so do the edits th
   }
 }
 
+test "generated drawings with limits give the plain answers" (seed: u64) {
+  var pair = Pair { rng: random.new(seed), has_limits: true }
+  size = 4 + pair.rng.below(12)
+  for _ in 0..size { pair.measure() }
+  for _ in 0..4 {
+    pair.edit_at_random(25, size)
+    pair.seek_at_random(pair.handles)
+  }
+}
+
 // Each link that's taken changes the price of all that were taken before it, so the repair gives
 // up.
 test "a chain that has to be planned afresh gives the plain answers" (seed: u64) {
@@ -211,6 +238,26 @@ test "a range of frames gives the plain answers" (seed: u64) {
     }
 
     pair.expect_same(:release)
+  }
+}
+
+// Many pins give way to these drags, and a limit then often keeps one from springing back.
+test "a pinned frame with limits gives the plain answers" (seed: u64) {
+  var pair = Pair { rng: random.new(seed) }
+  for part in pair.draw_range(1)[0].all() {
+    strength = Strength.all[2 + pair.rng.below(2)]
+    pair.expect_same(:pin(part, pair.drawing.value(part), strength))
+  }
+
+  pair.has_limits = true
+  for _ in 0..25 {
+    dragged = pair.any_handle()
+    for _ in 0..4 {
+      scale = [0.999, 1.001, 1.01, 0.1][pair.rng.below(4)]
+      pair.expect_same(:drag(dragged, pair.drawing.value(dragged) * scale, :strong))
+    }
+
+    if pair.rng.below(3) == 0 { pair.expect_same(:release) }
   }
 }
 
