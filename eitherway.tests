@@ -650,3 +650,25 @@ test "a drag keeps to its limits after it's been batched" {
   expect not drawing.program.is_worth_batching()
   expect drawing.move(strongly(start), 16.0) == drawing.outside(second, 5.0, 4.0)
 }
+
+test "a seek searches just the part of a range that the limits allow" {
+  var (drawing, x, y) = curve(1.0, x => x.squared())
+  drawing.set_limits(x, -3.0, 2.0)
+  expect drawing.seek([Goal(y, 4.0)], [Adjustment(x, 2.5, 9.0)]) fails :no_answer(["y"])
+  expect drawing.seek([Goal(y, 16.0)], [Adjustment(x, -9.0, 9.0)]) fails :no_answer(["y"])
+  _ = drawing.seek([Goal(y, 9.0)], [Adjustment(x, -9.0, 9.0)])
+  expect drawing.value(x).to_fixed(2) == "-3.00"
+}
+
+test "a seek with two goals can use both of its measurements right up to their limits" {
+  var drawing = sketch()
+  area = drawing.measure("area", 0.0)
+  _ = drawing.relate(Relationship("area", [area.from(reach.times(setback))]))
+  drawing.set_limits(reach, 380.0, 400.0)
+  drawing.set_limits(setback, 170.0, 170.0001)
+  _ = drawing.seek(
+    [Goal(top_tube, 570.0001), Goal(area, 68_000.04)],
+    [Adjustment(reach, 0.0, 1000.0), Adjustment(setback, 0.0, 1000.0)],
+  )
+  expect drawing.value(reach).to_fixed(4) == "400.0000"
+}

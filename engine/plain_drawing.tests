@@ -145,8 +145,13 @@ fn PlainDrawing.seek(
   @starts = @values
   ranges = Ranges {
     count: adjusted.size,
-    lows: padded(adjusted.map(adjustment => adjustment.low)),
-    highs: padded(adjusted.map(adjustment => adjustment.high)),
+    lows: padded(adjusted.map(range => max(range.low, @lowest(range.measurement.index)))),
+    highs: padded(adjusted.map(range => min(range.high, @highest(range.measurement.index)))),
+  }
+
+  no_answer = Refusal.no_answer(freed.map(at => @names[at].value))
+  for at, low in ranges.lows {
+    if low > ranges.highs[at] { fail no_answer }
   }
 
   answer = find(ranges, padded(pinned.map(at => @values[at])), point => {
@@ -155,8 +160,11 @@ fn PlainDrawing.seek(
     padded(goals.map(goal => tried.values[goal.measurement.index] - goal.target))
   })
 
-  @pin_at(pinned, answer else fail :no_answer(freed.map(at => @names[at].value)), strength)
+  @pin_at(pinned, answer else fail no_answer, strength)
 }
+
+fn PlainDrawing.lowest(self, at: Int) -> F64 { @limits[at].lowest else -F64.infinity() }
+fn PlainDrawing.highest(self, at: Int) -> F64 { @limits[at].highest else F64.infinity() }
 
 fn padded(numbers: [F64]) -> Point {
   var point = [0.0; 4]
@@ -289,8 +297,7 @@ fn PlainDrawing.run(edit self) -> List<Change> fails Refusal {
   }
 
   for at, value in @values {
-    Limits { lowest, highest } = @limits[at]
-    limit = value.clamp(lowest else -F64.infinity(), highest else F64.infinity())
+    limit = value.clamp(@lowest(at), @highest(at))
     if limit == value { continue }
     measurement = measurement_at(u32(at))
     fail :outside_limits(Breach { measurement, name: @names[at].value, value, limit })

@@ -1,6 +1,7 @@
 // A seek adjusts some measurements until others come right. Its trials replay the program that
 // pinning them would run, and never commit it.
 import ./formula { Measurement }
+import ./limits { Limits, limits_at }
 import ./linker { Linker }
 import ./network { Network }
 import ./relationship { Strength }
@@ -60,7 +61,7 @@ pub fn Seek.search(
 ) -> Point? {
   present = @present(values)
   var linked: [Bool; max_goals]? = none
-  find(@ranges(), present, point => {
+  find(try @ranges(setup.limits), present, point => {
     // A pin at its present value disturbs nothing, so the program depends on which ones move.
     var is_moved = [false; max_goals]
     for at in 0..max_goals { is_moved[at] = point[at] != present[at] }
@@ -77,11 +78,16 @@ pub fn Seek.search(
   })
 }
 
-fn Seek.ranges(self) -> Ranges {
+// Leaves out what the adjusted measurements' own limits forbid, so that the search wastes no trials
+// there and can slide along a limit. Returns none if that's all of a range.
+fn Seek.ranges(self, limits: [Limits]) -> Ranges? {
   var ranges = Ranges { count: @adjusted.size, lows: [0.0; max_goals], highs: [0.0; max_goals] }
   for at, adjustment in @adjusted {
-    ranges.lows[at] = adjustment.low
-    ranges.highs[at] = adjustment.high
+    Adjustment { measurement, low, high } = adjustment
+    Limits { lowest, highest } = limits_at(limits, measurement.index)
+    ranges.lows[at] = max(low, lowest else low)
+    ranges.highs[at] = min(high, highest else high)
+    if ranges.lows[at] > ranges.highs[at] { return none }
   }
 
   ranges
