@@ -732,12 +732,18 @@ fn Drawing.adopt(edit self, amendment: Amendment, input: F64 = 0.0) -> List<Chan
 }
 
 // Runs the program, and fails if its values can't be accepted.
-fn try_out(edit program: Program, input: F64, limits: [Limits], names: Names) fails Refusal {
+inline fn try_out(edit program: Program, input: F64, limits: [Limits], names: Names) fails Refusal {
   program.run(input)
   if program.impossible() is some(measurement) { fail :impossible(names.at(measurement.index)) }
-  Change { measurement, value } = program.first_outside(limits) else return
+  if program.first_outside(limits) is some(change) {
+    fail :outside_limits(breach_by(change, limits, names))
+  }
+}
+
+fn breach_by(change: Change, limits: [Limits], names: Names) -> Breach {
+  Change { measurement, value } = change
   limit = limits_at(limits, measurement.index).broken_by(value) else panic("it's outside them")
-  fail :outside_limits(Breach { measurement, name: names.at(measurement.index), value, limit })
+  Breach { measurement, name: names.at(measurement.index), value, limit }
 }
 
 fn refusal_for(obstacle: Obstacle, before: Setup, refused: Amendment) -> Refusal {

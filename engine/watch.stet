@@ -7,8 +7,11 @@ pub fn Program.forget_limits(edit self) { @has_listed_limits = false }
 
 // Of the measurements that the last run would put outside their limits, returns the one that was
 // added first, with the value that it would have.
-pub fn Program.first_outside(edit self, limits: [Limits]) -> Change? {
-  if limits.is_empty() { return none }
+pub inline fn Program.first_outside(edit self, limits: [Limits]) -> Change? {
+  if limits.is_empty() { none } else { @find_outside(limits) }
+}
+
+fn Program.find_outside(edit self, limits: [Limits]) -> Change? {
   if not @has_listed_limits { @list_limited(limits) }
   var first: Store? = none
   if @input is some(input) {
