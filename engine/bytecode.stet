@@ -30,7 +30,7 @@ pub type Program {
   batches: List<Batch> = [],
   first_places: List<u32> = [],
 
-  // The stores whose measurements have limits, which are listed when they're first needed.
+  // The stores, and the input, whose measurements have limits. They're listed when first needed.
   limited: List<Store> = [],
   has_listed_limits: Bool = false,
 }

@@ -1,5 +1,5 @@
-// Checks a run against the drawing's limits. A program lists which of its stores have any, so a run
-// takes no time for the others.
+// Checks a run against the drawing's limits. A program lists which of the measurements that it
+// updates have any, so a run takes no time for the others.
 part of bytecode
 
 // This has to be called when a measurement gets limits, if the program is to be run again.
@@ -8,30 +8,17 @@ pub fn Program.forget_limits(edit self) { @has_listed_limits = false }
 // Of the measurements that the last run would put outside their limits, returns the one that was
 // added first, with the value that it would have.
 pub inline fn Program.first_outside(edit self, limits: [Limits]) -> Change? {
-  if limits.is_empty() { none } else { @find_outside(limits) }
-}
-
-fn Program.find_outside(edit self, limits: [Limits]) -> Change? {
+  if limits.is_empty() { return none }
   if not @has_listed_limits { @list_limited(limits) }
-  var first: Store? = none
-  if @input is some(input) {
-    dragged = Store { measurement: input, register: input_register }
-    if @is_outside(dragged, limits) { first = dragged }
-  }
-
-  for store in @limited {
-    if @is_outside(store, limits)
-        and (first is not some(found) or store.measurement < found.measurement) {
-      first = store
-    }
-  }
-
-  Store { measurement, register } = try first
-  Change { measurement: measurement_at(measurement), value: @registers[register] }
+  if @limited.is_empty() { none } else { @find_outside(limits) }
 }
 
 fn Program.list_limited(edit self, limits: [Limits]) {
   @limited.clear()
+  if @input is some(input) and not limits_at(limits, input).is_unlimited() {
+    @limited.push(Store { measurement: input, register: input_register })
+  }
+
   for store in @stores {
     if not limits_at(limits, store.measurement).is_unlimited() { @limited.push(store) }
   }
@@ -39,6 +26,15 @@ fn Program.list_limited(edit self, limits: [Limits]) {
   @has_listed_limits = true
 }
 
-fn Program.is_outside(self, store: Store, limits: [Limits]) -> Bool {
-  limits_at(limits, store.measurement).broken_by(@registers[store.register]) is not none
+fn Program.find_outside(self, limits: [Limits]) -> Change? {
+  var first: Change? = none
+  for Store { measurement, register } in @limited {
+    value = @registers[register]
+    if limits_at(limits, measurement).broken_by(value) is none { continue }
+    if first is not some(found) or measurement < found.measurement.index {
+      first = Change { measurement: measurement_at(measurement), value }
+    }
+  }
+
+  first
 }
