@@ -22,7 +22,7 @@ fn time_calls(edit drawing: Drawing, links: [Measurement], moves: Int) -> List<D
   var best = List.filled(3, 1h)
   for round in 0..8 {
     start = Clock.monotonic()
-    _ = drawing.pin(links[0], F64(round), :weak)
+    _ = drawing.pin(links[0], F64(round) + 0.5, :weak)
     best[0] = min(best[0], Clock.monotonic() - start)
     for move in 0..2 { _ = drawing.drag(links[0], F64(move)) }
     dragging = Clock.monotonic()
