@@ -8,7 +8,7 @@ pub module
 
 import ./engine/bytecode { Program, are_finite, lists_the_changes }
 import ./engine/formula
-import ./engine/limits as limiting { limits_at }
+import ./engine/limits as limiting { are_within, limits_at }
 import ./engine/linker { Linker }
 import ./engine/names { Names }
 import ./engine/network { Network }
@@ -128,6 +128,11 @@ pub type Drawing {
   refused: RefusedDrag? = none,
 }
   claim are_finite(@values)
+  claim are_within(@setup.limits, @values) and @program.is_watching(@setup.limits)
+  claim every pub method except [set_limits, remove_limits] {
+    identical(@setup.limits, old @setup.limits)
+  }
+
   claim @program.input == @setup.grip?.measurement and @setup.allows(@setup.grip)
   claim if @refused is some(last) { @has_grounds_for(last) }
 
@@ -145,17 +150,25 @@ spec fn Drawing.has_grounds_for(self, last: RefusedDrag) -> Bool {
     and identical(@values, last.grounds.values)
     and identical(@setup, last.grounds.setup)
     and @network.is_as_it_was(last.grounds.network)
-    and still_stands(last.refusal, last.grip, @linker.program, last.grounds.program)
+    and @still_stands(last.refusal, last.grip, @linker.program, last.grounds.program)
     and if last.second_refusal is some(second) {
-      last.refusal is :impossible(_)
-        and still_stands(second, last.grip, @spare_linker.program, last.grounds.second_program)
+      last.refusal.is_for_values()
+        and @still_stands(second, last.grip, @spare_linker.program, last.grounds.second_program)
     }
 }
 
-spec fn still_stands(refusal: Refusal, grip: Grip, program: Program, linked: Program) -> Bool {
+spec fn Drawing.still_stands(
+  self,
+  refusal: Refusal,
+  grip: Grip,
+  program: Program,
+  linked: Program,
+) -> Bool {
   match refusal {
     :cycle(_) | :conflict(_) => true
-    :impossible(_) => program.is_as_it_was(linked) and program.input == grip.measurement
+    :impossible(_) | :outside_limits(_) => program.is_as_it_was(linked)
+      and program.input == grip.measurement
+      and program.is_watching(@setup.limits)
     else => false
   }
 }
@@ -212,10 +225,30 @@ spec fn Drawing.has_kept_other_pins(self, request: Seek, before: [Pin?]) -> Bool
   }
 }
 
+// The measurement has these limits now. Nothing else has changed, not even a drag that's in force.
+spec fn Drawing.has_only_limited(
+  self,
+  changed: Measurement,
+  limits: Limits,
+  before: Drawing,
+) -> Bool {
+  identical(@names, before.names)
+    and identical(@values, before.values)
+    and identical(@network, before.network)
+    and @program.is_as_it_was(before.program)
+    and @setup.has_only_limited(changed.index, limits, before.setup)
+}
+
+// A drag's own value is only written after its edit is made, and has to be within its limits too.
+spec fn Drawing.allows_input(self, input: F64) -> Bool {
+  @setup.grip is not some(grip) or limits_at(@setup.limits, grip.measurement).allows(input)
+}
+
 // What's true after any accepted edit, apart from its pins.
 spec fn Drawing.has_made(self, amendment: Amendment, before: Drawing, changes: [Change]) -> Bool {
   lists_the_changes(changes, before.values, @values, amendment.grip()?.measurement)
     and @setup.grip == amendment.grip()
+    and identical(@setup.limits, before.setup.limits)
     and @network.has_amended_relationships(amendment, before.network)
     and @network.runs_what_is_new(amendment, before.network, @program)
 }
@@ -347,8 +380,8 @@ pub fn Drawing.release(edit self) -> List<Change> {
   claim lists_the_changes(result, old @values, @values, none)
   claim @setup.grip is none
 
-  // A pin is left just when springing back was tried and found impossible.
-  claim if Drawing.adopt failed :impossible(_) {
+  // A pin is left just when springing back was tried and found impossible, or broke a limit.
+  claim if Drawing.adopt failed :impossible(_) or Drawing.adopt failed :outside_limits(_) {
     identical(@setup.pins, (old self).pins_with_one_left())
   } else {
     identical(@setup.pins, old @setup.pins)
@@ -408,6 +441,20 @@ pub fn Drawing.set_limits(
   lowest: F64? = none,
   highest: F64? = none,
 ) fails Refusal {
+  spec asked = Limits { lowest, highest }
+  spec is_finite = (lowest else 0.0).is_finite() and (highest else 0.0).is_finite()
+  spec is_backward = lowest is some(least) and highest is some(most) and least > most
+  claim (fails :not_finite(_)) == not is_finite
+  claim (fails :backward_range(_)) == (is_finite and is_backward)
+  claim (fails :already_outside(_))
+    == (is_finite and not is_backward and not asked.allows(@value(measurement)))
+  claim succeeds == (is_finite and asked.allows(@value(measurement)))
+  claim if fails {
+    identical(self, old self)
+  } else {
+    @has_only_limited(measurement, asked, old self)
+  }
+
   for end in [lowest, highest] {
     if end is some(number) and not number.is_finite() { fail :not_finite(@name(measurement)) }
   }
@@ -425,11 +472,15 @@ pub fn Drawing.set_limits(
 }
 
 pub fn Drawing.remove_limits(edit self, measurement: Measurement) {
+  claim @has_only_limited(measurement, Limits {}, old self)
+
   @replace_limits(measurement, Limits {})
 }
 
 // Both ends are none if the measurement has no limits.
 pub fn Drawing.limits_of(self, measurement: Measurement) -> Limits {
+  claim measurement.index >= @values.size or result.allows(@value(measurement))
+
   limits_at(@setup.limits, measurement.index)
 }
 
@@ -493,6 +544,7 @@ fn Drawing.repeated_name(self, added: [Relationship]) -> Text? {
 
 fn Drawing.replace_limits(edit self, measurement: Measurement, limits: Limits) {
   require measurement.index < @values.size
+  proved require @values.get(measurement.index) is not some(value) or limits.allows(value)
 
   @refused = none
   @program.forget_limits()
@@ -507,17 +559,21 @@ fn Drawing.check_own_pin(self, measurement: u32, strength: Strength) fails Refus
 
 fn Drawing.begin_drag(edit self, grip: Grip, value: F64) -> List<Change> fails Refusal {
   claim if fails { @is_as_it_was(old self) }
-  claim if succeeds { @has_made(:drag(grip), old self, result) }
+  claim if succeeds {
+    @has_made(:drag(grip), old self, result) and @allows_input(value)
+  }
+
   claim if succeeds { identical(@setup.pins, (old self).pins_after_drag()) }
 
-  // Only the same drag is refused from memory, and an impossible one only if this value is too.
+  // Only the same drag is refused from memory, and if that was for its values, only if this one is
+  // too.
   claim Drawing.make called
     or fails :pinned(_)
     or (old @refused is some(last)
       and last.grip == grip
-      and (last.refusal is not :impossible(_) or @linker.program.has_failed_on(value))
-      and (last.second_refusal is not some(:impossible(_))
-        or @spare_linker.program.has_failed_on(value)))
+      and (not last.refusal.is_for_values() or @linker.program.has_failed_on(value, @setup.limits))
+      and (last.second_refusal is not some(:impossible(_) | :outside_limits(_))
+        or @spare_linker.program.has_failed_on(value, @setup.limits)))
 
   @check_own_pin(grip.measurement, grip.strength)
   if @refused is some(last) and last.grip == grip {
@@ -548,12 +604,16 @@ fn Drawing.replay(edit self, value: F64) -> List<Change> fails Refusal {
 fn Drawing.make(edit self, amendment: Amendment, input: F64 = 0.0) -> List<Change> fails Refusal {
   proved require @setup.are_new_names(amendment.added()), @setup.allows(amendment.grip())
   claim if fails { @is_as_it_was(old self) }
-  claim if succeeds { @has_made(amendment, old self, result) }
+  claim if succeeds {
+    @has_made(amendment, old self, result) and @allows_input(input)
+  }
+
   claim if succeeds {
     identical(@setup.pins, amendment.pins_after((old self).pins_after_drag()))
   }
 
-  claim if fails :impossible(_) { @linker.program.has_failed_on(input) }
+  claim if fails :impossible(_) { @linker.program.has_failed_on(input, []) }
+  claim if fails :outside_limits(_) { @linker.program.has_failed_on(input, @setup.limits) }
 
   @adopt(amendment, input) catch refusal {
     var second_refusal: Refusal? = none
@@ -595,7 +655,7 @@ fn Drawing.make(edit self, amendment: Amendment, input: F64 = 0.0) -> List<Chang
 fn Drawing.can_spring_back(edit self) -> Bool {
   proved require @refused is none
   claim @is_as_it_was(old self)
-  claim result == not @spare_linker.program.has_failed_on(0.0)
+  claim result == not @spare_linker.program.has_failed_on(0.0, @setup.limits)
 
   spec before = @network
   @network.propose(@setup, :release) catch _ { panic("all that's required had a plan before") }
@@ -623,7 +683,10 @@ fn Drawing.adopt_leaving_pin(
   proved require not amendment.is_about(ended.measurement)
   proved require @setup.are_new_names(amendment.added()), @setup.allows(amendment.grip())
   claim if fails { @is_as_it_was(old self) }
-  claim if succeeds { @has_made(amendment, old self, result) }
+  claim if succeeds {
+    @has_made(amendment, old self, result) and @allows_input(input)
+  }
+
   claim if succeeds {
     identical(@setup.pins, amendment.pins_after((old self).pins_with_one_left()))
   }
@@ -662,6 +725,7 @@ fn Drawing.adopt_answer(edit self, request: Seek) -> List<Change> fails Refusal 
   claim if fails { @is_as_it_was(old self) }
   claim if succeeds { lists_the_changes(result, old @values, @values, none) }
   claim if succeeds { @has_answered(request) and @setup.grip is none }
+  claim identical(@setup.limits, old @setup.limits)
   claim if succeeds { @has_kept_other_pins(request, old @setup.pins) }
 
   answer = @find_answer(request)
@@ -708,9 +772,13 @@ fn Drawing.find_answer(edit self, request: Seek) -> Point fails Refusal {
 fn Drawing.adopt(edit self, amendment: Amendment, input: F64 = 0.0) -> List<Change> fails Refusal {
   proved require @setup.are_new_names(amendment.added()), @setup.allows(amendment.grip())
   claim if fails { @is_as_it_was(old self) }
-  claim if succeeds { @has_made(amendment, old self, result) }
+  claim if succeeds {
+    @has_made(amendment, old self, result) and @allows_input(input)
+  }
+
   claim if succeeds { identical(@setup.pins, (old @setup).pins_after(amendment)) }
-  claim if fails :impossible(_) { @linker.program.has_failed_on(input) }
+  claim if fails :impossible(_) { @linker.program.has_failed_on(input, []) }
+  claim if fails :outside_limits(_) { @linker.program.has_failed_on(input, @setup.limits) }
 
   @refused = none
   spec before = @network
@@ -733,6 +801,16 @@ fn Drawing.adopt(edit self, amendment: Amendment, input: F64 = 0.0) -> List<Chan
 
 // Runs the program, and fails if its values can't be accepted.
 inline fn try_out(edit program: Program, input: F64, limits: [Limits], names: Names) fails Refusal {
+  proved require program.is_watching(limits)
+  claim program.is_as_it_was(old program) and program.is_watching(limits)
+  claim fails == program.has_failed_on(input, limits)
+  claim (fails :impossible(_)) == program.has_failed_on(input, [])
+  claim if fails :outside_limits(breach) {
+    at = breach.measurement.index
+    program.is_first_outside(at, breach.value, limits)
+      and limits_at(limits, at).is_broken_at(breach.limit, breach.value)
+  }
+
   program.run(input)
   if program.impossible() is some(measurement) { fail :impossible(names.at(measurement.index)) }
   if program.first_outside(limits) is some(change) {

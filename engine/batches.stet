@@ -55,7 +55,7 @@ pub fn Program.is_worth_batching(self) -> Bool {
 // Replaces the program with one that gives the same answers, using the spare one's memory.
 pub fn Program.batch(edit self, edit spare: Program) {
   claim @input == old @input and @updated() == (old self).updated()
-  claim @stores.size == old @stores.size
+  claim @stores.size == old @stores.size and not @has_listed_limits
   claim every at, was in old @stores {
     @keeps_constant(old self, was.register, @stores[at].register)
   }

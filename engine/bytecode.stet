@@ -3,7 +3,7 @@
 // A program works in its own registers, and only `commit` touches the drawing's values. So a run
 // that goes wrong has nothing to undo.
 import ./formula { Measurement, Op, compute, measurement_at }
-import ./limits { Limits, limits_at }
+import ./limits { Limits, has_limits, limits_at }
 
 part batches, watch
 
@@ -64,7 +64,7 @@ spec fn is_straight_line(code: [Instruction], register_count: Int) -> Bool {
   }
 }
 
-// The same in all but the registers that each run fills in afresh.
+// The same in all but the registers that each run fills in afresh, and the list of what's limited.
 pub spec fn Program.is_as_it_was(self, before: Program) -> Bool {
   @input == before.input
     and @code == before.code
@@ -215,7 +215,7 @@ pub fn runs_alike(take program: Program, take before: Program, input: F64) -> Pr
   program.run(input)
   before.run(input)
   proof results_agree(program.code, program.registers, before.registers, program.registers.size)
-  proof_only(identical(program, before))
+  proof_only(program.is_as_it_was(before) and identical(program.registers, before.registers))
 }
 
 proof fn results_agree(code: [Instruction], a: [F64], b: [F64], count: Int) {
@@ -231,11 +231,12 @@ pub spec fn Program.is_all_finite(self) -> Bool {
   every store in @stores { @registers[store.register].is_finite() }
 }
 
-// Its registers hold a run on this input, which gave some measurement no finite value.
-pub spec fn Program.has_failed_on(self, input: F64) -> Bool {
+// Its registers hold a run on this input, which gave some measurement no finite value, or one
+// outside its limits.
+pub spec fn Program.has_failed_on(self, input: F64, limits: [Limits]) -> Bool {
   identical(@registers.get(input_register), some(input))
     and (every step in @code { has_result(step, @registers) })
-    and not @is_all_finite()
+    and not (@is_all_finite() and @keeps_limits(limits))
 }
 
 // Returns the first measurement that the last run gave no finite value.
@@ -299,14 +300,23 @@ pub fn Program.commit(self, edit values: [F64]) -> List<Change> {
 
   claim every at, value in values { @stores_to(at) or identical(value, (old values)[at]) }
 
+  write_all(@stores, @registers, edit values)
+}
+
+// It's given only what it reads, so that a proof can see that the rest makes no difference.
+fn write_all(stores: [Store], registers: [F64], edit values: [F64]) -> List<Change> {
+  proved require every at, store in stores {
+    every earlier in 0..at { stores[earlier].measurement != store.measurement }
+  }
+
   var changes = List<Change>()
-  changes.reserve(@stores.size)
-  for at, store in @stores {
+  changes.reserve(stores.size)
+  for at, store in stores {
     invariant every change in changes {
-      every later in at..@stores.size { @stores[later].measurement != change.measurement.index }
+      every later in at..stores.size { stores[later].measurement != change.measurement.index }
     }
 
-    value = @registers[store.register]
+    value = registers[store.register]
     if value != values[store.measurement] {
       changes.push(Change { measurement: measurement_at(store.measurement), value })
     }

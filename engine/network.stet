@@ -260,6 +260,7 @@ pub fn Network.link(
   edit linker: Linker,
 ) {
   claim linker.program.input == amendment.grip()?.measurement
+  claim linker.program.is_watching(setup.limits)
 
   dragged = amendment.grip()?.measurement
   linker.start(values.size, dragged)

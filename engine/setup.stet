@@ -1,5 +1,5 @@
 // What the user has asked for. An edit is an amendment, which is only made once it's been accepted.
-import ./limits { Limits }
+import ./limits { Limits, limits_at }
 import ./packed { Packed }
 import ./relationship { Relationship, Strength }
 
@@ -96,6 +96,15 @@ pub fn Setup.move_pin(edit self, measurement: u32, value: F64) {
 // Returns the pin that it had.
 pub fn Setup.replace_pin(edit self, measurement: u32, pin: Pin?) -> Pin? {
   replace(edit @pins[measurement], pin)
+}
+
+pub spec fn Setup.has_only_limited(self, measurement: u32, limits: Limits, before: Setup) -> Bool {
+  identical(self, Setup { ..before, limits: @limits }) and every at: Int {
+    identical(
+      limits_at(@limits, at),
+      if at == measurement { limits } else { limits_at(before.limits, at) },
+    )
+  }
 }
 
 pub fn Setup.set_limits(edit self, measurement: u32, limits: Limits) {

@@ -6,6 +6,7 @@ pub proof fn reads_as_it_did(drawing: Drawing, before: Drawing, measurement: Mea
 
   claim drawing.source(measurement) == before.source(measurement)
   claim identical(drawing.pin_of(measurement), before.pin_of(measurement))
+  claim identical(drawing.limits_of(measurement), before.limits_of(measurement))
   claim drawing.yielded_pins() == before.yielded_pins()
   claim drawing.yielded_relationships() == before.yielded_relationships()
 }
@@ -19,6 +20,15 @@ fn moves_as_it_would(take drawing: Drawing, take before: Drawing, value: F64) ->
 
   grip = before.setup.grip else return proof_only(true)
   _ = bytecode.runs_alike(drawing.program, before.program, value)
+
+  // A program may not have listed its limits yet, but it finds the same breach either way.
+  var tried = copy drawing.program, tried_before = copy before.program
+  tried.run(value)
+  tried_before.run(value)
+  prove identical(tried.impossible(), tried_before.impossible())
+  found = tried.first_outside(drawing.setup.limits)
+  found_before = tried_before.first_outside(before.setup.limits)
+  prove identical(found, found_before)
   answer = drawing.move(grip, value)
   expected = before.move(grip, value)
   proof_only(identical(answer, expected) and identical(drawing.values, before.values))
