@@ -42,8 +42,8 @@ fn main() {
 }
 ```
 
-demo/ has a whole road frame. It prints a drag's bytecode, and ends with a seek. Build it with
-`stet build demo/main.stet -o tmp/demo`, and run `tmp/demo`.
+demo/ has a whole road frame. It prints a drag's bytecode, runs into a limit, and ends with a seek.
+Build it with `stet build demo/main.stet -o tmp/demo`, and run `tmp/demo`.
 
 ## Calls
 | Call | What it does |
@@ -53,20 +53,45 @@ demo/ has a whole road frame. It prints a drag's bytecode, and ends with a seek.
 | `pin(measurement, value, strength)`, `unpin(measurement)` | Hold a value, or free it. |
 | `drag(measurement, value, strength = :strong)` | Moves a measurement. The first call plans, and the next ones replay. |
 | `seek(goals, adjusted, strength = :strong)` | Adjusts some measurements until others come right, and pins them there. |
-| `release()` | Ends a drag, as any edit but `measure` also does. It's never refused. |
+| `release()` | Ends a drag, as any other edit does, apart from `measure` and setting or removing limits. It's never refused. |
+| `set_limits(measurement, lowest, highest)`, `remove_limits(measurement)` | Keep a measurement within limits, or stop doing so. Either end can be left out. |
 | `value(measurement)`, `name(measurement)` | Read a measurement. |
 | `pin_of(measurement)` | Reads its pin's `value` and `strength`, if it has one, whether that holds or has given way. |
+| `limits_of(measurement)` | Reads its `lowest` and `highest`, which are none if it has no such limit. |
 | `source(measurement)`, `yielded_pins()`, `yielded_relationships()`, `listing()` | Show what decides a value, what gave way, and the drag's bytecode. |
 
 An edit returns the measurements that changed, with their new values, each after those that it's
 worked out from. Or it fails with a `Refusal`, such as a `:cycle` or a `:conflict` that names the
-relationships, or an `:impossible` value.
+relationships, an `:impossible` value, or one that's `:outside_limits`.
 
 Formulas are made of measurements and floats, by `plus`, `minus`, `times`, `over`, `at_most`,
 `at_least`, `hypot`, `squared`, `negated`, `abs`, `sqrt`, `sin`, `cos`, `tan`, `asin`, `acos`, `atan`,
 `atan2`, `to_radians` and `to_degrees`. Import `Term` to get those. The module `common` has the
 routines for `equal`, `sum`, `product` and `right_triangle`. Nothing checks that your own routines
 are rearrangements of the same equation.
+
+## Limits
+Give a measurement a lowest value, a highest, or both. Here the demo's frame is as it's first drawn.
+
+```stet
+drawing.set_limits(bike.head_tube, 100.0, 220.0)
+drawing.set_limits(bike.trail, lowest: 50.0)
+_ = drawing.drag(bike.stack, 380.0) catch :outside_limits(breach) {
+  Console.print("{breach.name} {breach.value.to_fixed(2)} {breach.limit}")  // head tube -32.08 100
+}
+```
+
+- The ends are included, exactly. New limits replace all of a measurement's old ones.
+- `set_limits` is refused for the first of these: a number is `:not_finite`, the two make a
+  `:backward_range`, or the measurement is `:already_outside` them.
+- Setting or removing limits moves nothing, and doesn't end a drag. It counts from the next call.
+- An edit or a move that would break a limit is refused as `:outside_limits`, however strong it is, and
+  after every other kind of refusal. Its `Breach` has the `measurement`, its `name`, the `value` that it
+  would have had and the `limit`. If there are several, it's the measurement that was added first.
+- Nothing gives way to a limit, since directions are chosen without looking at values. A pin outside
+  the limits is accepted if it gives way, and an edit that would bring it back is refused.
+- A seek counts a value that would break any limit as impossible.
+- `release` is still never refused. If springing back would break a limit, it leaves a pin, as below.
 
 ## Seeking
 Some knowns determine a frame but can't all be pinned, since that would need a cycle. Pin what you
@@ -104,13 +129,18 @@ goal is above its target at one of those three values and below it at another, w
 impossible value between, the seek succeeds, unless no number is precise enough.
 
 Beyond that, it gives up after about 700 trials, so `:no_answer` doesn't show that there's none. With
-two to four goals, it missed about 1 in 10,000 random frames that had an answer. It can miss:
+two to four goals, it missed about 1 in 10,000 random frames that had an answer and no limits. It
+can miss:
 - an answer in a narrow spike or dip, or in a small patch of possible values among impossible ones
 - with several goals, an answer on the very edge of what's possible, or goals that have jumps, flat
   stretches or many ups and downs
 - with several goals, an answer that's far from the present values, in ranges that are far too wide
+- with several goals, an answer that's close to the limits of measurements that aren't adjusted. With
+  loose limits on all twelve of a frame's usual measurements, it missed under 1 in 100. With tight ones it
+  missed up to 1 in 12, and with every goal's target right on a limit, 1 in 20 for two goals and over half
+  for four. With one goal it missed none
 
-Narrower ranges help with all of these. A side that's solved for keeps its sign in every trial, so an
+Narrower ranges help with most of these. A side that's solved for keeps its sign in every trial, so an
 answer that needs the other sign isn't found.
 
 ## Signs
@@ -131,7 +161,8 @@ That's the whole rule, and it has limits:
 - A pin that isn't required also gives way if it would need a cycle, however strong it is. `pin`
   still succeeds, so look at `yielded_pins()`.
 - What gave way is kept, with its value, and comes back when it can. Directions are chosen without
-  looking at values, so `unpin` and `unrelate` are refused if what comes back is impossible.
+  looking at values, so `unpin` and `unrelate` are refused if what comes back is impossible or breaks
+  a limit.
 - A seek's pins have to hold when they're placed, or it's refused. Later they give way like any others.
 - A drag never gives way. It's refused if something stronger is in its way. It takes its
   measurement's own pin along, unless that pin is stronger.
@@ -139,27 +170,32 @@ That's the whole rule, and it has limits:
   to move, and otherwise those added later move first. A seek's goals count as just added.
 
 ## Letting go
-When a drag ends, what gave way to it springs back. If that has no finite answer, `release` moves
-nothing, and leaves the dragged measurement pinned where it is, at the drag's strength, in place of
-any pin that it had. That's an ordinary pin from then on, and `pin_of` shows it.
+When a drag ends, what gave way to it springs back. If that has no finite answer or would break a
+limit, `release` moves nothing, and leaves the dragged measurement pinned where it is, at the drag's
+strength, in place of any pin that it had. That's an ordinary pin from then on, and `pin_of` shows it.
 
 Any other edit that ends a drag, including a different drag, is first tried with no such pin. If it's
 impossible, and a release would have left the pin, then the pin is left and the edit answers as it
 would just after that release. If it would be refused even then, it gets its first refusal, no pin is
-left, and the drag stays in force. A seek that finds no answer counts as impossible.
+left, and the drag stays in force. A broken limit counts as impossible here, and so does a seek that
+finds no answer.
 
 ## Speed
 An edit repairs the last plan, and runs only the routines that it disturbs. If a repair would take
 too long, the drawing is planned afresh, which is quadratic at worst. `unrelate`, the two `yielded_`
 calls and a refusal for a cycle or a conflict each go through the whole drawing. An edit that adds or
 turns a relationship may search all that's upstream for a cycle, which takes about 1.2 ms for 100,000.
-An edit that ends a drag and is impossible is planned up to three times, to see whether a pin is left.
+An edit that ends a drag and is impossible or breaks a limit is planned up to three times, to see
+whether a pin is left.
 
 A seek plans once to try values, which replays bytecode as a drag does, and again to make the edit. On
 the demo's frame it takes 4 to 30 µs, or 0.15 to 0.3 ms if it finds no answer, and twice that if it's
 then tried again with a pin left. Among 200 unconnected frames it takes about the same, though a cycle
 or a conflict then takes 0.1 ms. If each trial runs 100,000 relationships, it takes about 35 ms, or 0.3 s
 to find no answer.
+
+A move or a seek's trial checks only the limits of what it moves. An edit, or the first move after
+limits change, also looks up which of those have any. Setting limits takes the same time in any drawing.
 
 The checks below add 10 to 30% to most edits, and nothing to a move. Two kinds of edit pay more. One
 that turns a relationship around visits all that's downstream, even if none of it moves, which takes
@@ -186,21 +222,27 @@ that are tied together. Each changes a pin, and drags through 200 moves. Build i
 
 ## How sure it is
 **Proved**
-- A refused edit leaves every value and pin as it was, and which pin is the newer. The same goes for
-  each relationship's name, formulas, members, strength and direction. `source`, `pin_of` and the
-  `yielded_` calls say what they did, and a drag that's in force gives the same answer at its next move.
+- A refused call leaves every value, pin and limit as it was, and which pin is the newer. The same goes
+  for each relationship's name, formulas, members, strength and direction. `source`, `pin_of`,
+  `limits_of` and the `yielded_` calls say what they did, and a drag that's in force gives the same
+  answer at its next move.
 - An edit returns the measurements that changed, once each, with their new values, and no others. A
   drag leaves out the one that's dragged, which gets the value that you gave.
 - `relate` and `unrelate` add or remove just the relationships that you name.
 - `release` is never refused, and ends the drag. That it always finds an answer is checked on every
   call, and it would panic otherwise.
 - No edit changes a pin but those that you name, or the one that a drag leaves. That has the drag's
-  value and strength, and is left only after a trial of springing back gave no finite answer. That the
-  trial runs the right routines is only tested.
-- A drag is only refused from memory if the same drag was refused, and no value, pin or relationship
-  has changed since. If that was for an impossible value, each program that was tried has to fail on
-  the new one.
-- Every value is always a finite number.
+  value and strength, and is left only after a trial of springing back gave no finite answer or broke a
+  limit. That the trial runs the right routines is only tested.
+- A drag is only refused from memory if the same drag was refused, and no value, pin, limit or
+  relationship has changed since. If that was for an impossible value or a limit, each program that was
+  tried has to fail on the new value.
+- Every value is always a finite number, and within its limits.
+- `set_limits` is refused just for its three reasons, in their order. Otherwise it changes that
+  measurement's limits and nothing else, as `remove_limits` does. No other call changes a limit.
+- A run of the bytecode is refused for a limit just when all its values are finite and one is outside
+  its limits. The breach has the oldest such measurement, its value and the limit that it breaks. Which
+  run's refusal an edit returns is only tested.
 
 **Checked at each edit and at the start of each drag.** The planner isn't proved, and if it broke one
 of these rules, the edit would panic. The checks are proved to give each rule for the whole drawing,
@@ -229,7 +271,7 @@ and for each later move of the drag.
 - A drag that isn't `:required` is refused just when it should be, and so is an impossible value. A
   refusal names the right relationships. The right unpinned measurements move, and the values satisfy
   each relationship that holds. Random edits of up to 40 measurements, with nonlinear relationships
-  and impossible values, are compared with a model.
+  and impossible values, are compared with a model. So are smaller ones whose limits come and go.
 - A seek ends, keeps present values that would do, finds what it's promised to, and is refused in the
   right order. Its pins and goals take the right ages, and the rest is as for pinning. Random seeks are
   compared with the model, and with a drawing that makes each trial as a whole edit. Others copy 2,000
@@ -243,5 +285,6 @@ and for each later move of the drag.
   would have, and that planning again would agree with a remembered refusal.
 - The bytecode works out each measurement by its relationship's routine, bit for bit, even when a long
   program is rearranged to run in batches. A routine reads only its relationship's measurements.
-- A small edit at the far end of a chain, a ladder or a hub is about as quick at any size.
+- A small edit at the far end of a chain, a ladder or a hub is about as quick at any size. A call
+  is about as quick with 100,000 limits on measurements that it doesn't move.
 - Nothing panics, if each measurement is used with its own drawing.

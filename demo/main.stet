@@ -50,6 +50,14 @@ fn main() {
   Console.print("\nDragging the chainstay to 60.")
   _ = drawing.drag(bike.chainstay, 60.0) catch refusal { Console.print("  Refused: {refusal}.") }
 
+  Console.print("\nKeeping the head tube from 100 to 220, and dragging the stack to 380.")
+  drawing.set_limits(bike.head_tube, 100.0, 220.0)
+  _ = drawing.drag(bike.stack, 380.0) catch :outside_limits(breach) {
+    Console.print(
+      "  Refused: {breach.name} would be {breach.value.to_fixed(1)}, and its limit is {breach.limit}."
+    )
+  }
+
   Console.print("\nInsisting on the seat angle, the head tube and the down tube too.")
   for fixed in [bike.seat_angle, bike.head_tube, bike.down_tube] {
     _ = drawing.pin(fixed, drawing.value(fixed), :required) catch refusal {
