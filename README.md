@@ -135,13 +135,14 @@ can miss:
 - with several goals, an answer on the very edge of what's possible, or goals that have jumps, flat
   stretches or many ups and downs
 - with several goals, an answer that's far from the present values, in ranges that are far too wide
-- with several goals, an answer that's close to the limits of measurements that aren't adjusted. With
-  loose limits on all twelve of a frame's usual measurements, it missed under 1 in 100. With tight ones it
-  missed up to 1 in 12, and with every goal's target right on a limit, 1 in 20 for two goals and over half
-  for four. With one goal it missed none
+- with several goals, an answer that's close to the limits of measurements that aren't adjusted
 
 Narrower ranges help with most of these. A side that's solved for keeps its sign in every trial, so an
 answer that needs the other sign isn't found.
+
+With loose limits on twelve of a frame's measurements, a seek with several goals missed under 1 in 100
+random frames, and with tight ones up to 1 in 12. With every target right on a limit, it missed 1 in 20
+with two goals, and over half with four. With one goal, it missed none of these.
 
 ## Signs
 When `right_triangle` solves for a short side, that side keeps the sign that it had just before the
@@ -195,7 +196,7 @@ or a conflict then takes 0.1 ms. If each trial runs 100,000 relationships, it ta
 to find no answer.
 
 A move or a seek's trial checks only the limits of what it moves. An edit, or the first move after
-limits change, also looks up which of those have any. Setting limits takes the same time in any drawing.
+limits change, also looks up which of those have any. Setting or removing limits plans nothing.
 
 The checks below add 10 to 30% to most edits, and nothing to a move. Two kinds of edit pay more. One
 that turns a relationship around visits all that's downstream, even if none of it moves, which takes
