@@ -48,6 +48,13 @@ pub fn PlainDrawing.measure(edit self, take name: Text, value: F64) {
 pub fn PlainDrawing.perform(edit self, action: Edit) -> List<Change> fails Refusal {
   @perform_alone(action) catch refusal {
     if refusal is not (:impossible(_) | :outside_limits(_) | :no_answer(_)) { fail refusal }
+
+    // The next move of a drag doesn't end it, so it isn't tried again.
+    if action is :drag(dragged, _, strength)
+        and @grip == Grip { measurement: dragged.index, strength } {
+      fail refusal
+    }
+
     var released = @released_with_a_pin() else fail refusal
     changes: List<Change> = if action is :release {
       []

@@ -370,12 +370,15 @@ fn Trial.pins(self) -> List<Pin> {
   })
 }
 
-// The values whose signs the edit has to keep.
-fn Trial.signs_for(self, action: Edit) -> List<F64> {
-  is_next_move = action is :drag(move)
+fn Trial.is_next_move(self, action: Edit) -> Bool {
+  action is :drag(move)
     and @model.drag is some(drag)
     and (move.at, move.strength) == (drag.at, drag.strength)
-  if is_next_move { @before_drag } else { @values() }
+}
+
+// The values whose signs the edit has to keep.
+fn Trial.signs_for(self, action: Edit) -> List<F64> {
+  if @is_next_move(action) { @before_drag } else { @values() }
 }
 
 // Goes by the drawing's own account of what it solved for.
@@ -392,7 +395,7 @@ fn Trial.expect_no_side_flipped(self, signs: [F64]) {
 // Makes the edit in the model, and returns the answer and the values that should come of it.
 fn Trial.predict(edit self, action: Edit) -> (Answer, List<F64>) {
   first = @attempt(action)
-  if first.0 is not (:impossible | :outside(_)) { return first }
+  if first.0 is not (:impossible | :outside(_)) or @is_next_move(action) { return first }
   drag = @stuck_drag() else return first
   var released = Trial { ..self, model: Model { ..@model, drag: none } }
   released.model.place(drag)

@@ -165,7 +165,7 @@ test "seeks in generated drawings give the plain answers, and so do the edits th
   }
 }
 
-test "generated drawings with limits give the plain answers" (seed: u64) {
+fn edit_with_limits(seed: u64) {
   var pair = Pair { rng: random.new(seed), has_limits: true }
   size = 4 + pair.rng.below(12)
   for _ in 0..size { pair.measure() }
@@ -173,6 +173,12 @@ test "generated drawings with limits give the plain answers" (seed: u64) {
     pair.edit_at_random(25, size)
     pair.seek_at_random(pair.handles)
   }
+}
+
+test "generated drawings with limits give the plain answers" (seed: u64) { edit_with_limits(seed) }
+
+test "a stuck drag's move is refused for a limit, even if a new drag's signs would keep to it" {
+  edit_with_limits(19_255)
 }
 
 // Each link that's taken changes the price of all that were taken before it, so the repair gives
