@@ -223,27 +223,27 @@ that are tied together. Each changes a pin, and drags through 200 moves. Build i
 
 ## How sure it is
 **Proved**
-- A refused call leaves every value, pin and limit as it was, and which pin is the newer. The same goes
-  for each relationship's name, formulas, members, strength and direction. `source`, `pin_of`,
-  `limits_of` and the `yielded_` calls say what they did, and a drag that's in force gives the same
-  answer at its next move.
+- Every value is always a finite number, and within its limits.
+- A refused call leaves every value, pin, limit, relationship and direction as it was, and makes no pin
+  newer or older. `source`, `pin_of`, `limits_of` and the `yielded_` calls answer as before, and so does
+  the next move of a drag that's in force.
 - An edit returns the measurements that changed, once each, with their new values, and no others. A
   drag leaves out the one that's dragged, which gets the value that you gave.
-- `relate` and `unrelate` add or remove just the relationships that you name.
+- `relate` and `unrelate` add or remove just the relationships that you name, with their measurements
+  and strengths. That each one then has the right name and formulas is only tested.
 - `release` is never refused, and ends the drag. That it always finds an answer is checked on every
   call, and it would panic otherwise.
-- No edit changes a pin but those that you name, or the one that a drag leaves. That has the drag's
-  value and strength, and is left only after a trial of springing back gave no finite answer or broke a
-  limit. That the trial runs the right routines is only tested.
-- A drag is only refused from memory if the same drag was refused, and no value, pin, limit or
-  relationship has changed since. If that was for an impossible value or a limit, each program that was
-  tried has to fail on the new value.
-- Every value is always a finite number, and within its limits.
+- An edit changes only the pins that you name, and the one that a drag may leave. That pin has the
+  drag's value and strength. It's left only if springing back was tried, and gave no finite answer or
+  broke a limit.
 - `set_limits` is refused just for its three reasons, in their order. Otherwise it changes that
   measurement's limits and nothing else, as `remove_limits` does. No other call changes a limit.
-- A run of the bytecode is refused for a limit just when all its values are finite and one is outside
-  its limits. The breach has the oldest such measurement, its value and the limit that it breaks. Which
-  run's refusal an edit returns is only tested.
+- The check of an edit's new values finds a breach just when they're all finite and one is outside its
+  limits. The breach has the first such measurement that was added, its value and the limit that it
+  breaks.
+- When you repeat a refused drag, it's refused without planning again only if no value, pin, limit or
+  relationship has changed. If the refusal was for an impossible value or a limit, your new value is
+  still tried.
 
 **Checked at each edit and at the start of each drag.** The planner isn't proved, and if it broke one
 of these rules, the edit would panic. The checks are proved to give each rule for the whole drawing,
@@ -256,23 +256,28 @@ and for each later move of the drag.
   and is held there by a pin of the seek's strength. The search isn't proved either.
 - When the bytecode updates a measurement, it goes on to update each one that's worked out from it.
   It also updates the output of each relationship that has just come to hold.
-- No step that's run writes a measurement that's dragged, that the plan holds still, or that an
-  earlier step wrote or read.
+- No routine that's run writes a measurement that's dragged, that the plan holds still, or that an
+  earlier routine wrote or read.
 - The bytecode stores no measurement twice, and no instruction writes a register that an earlier one
   wrote or read.
-- An edit is only refused for a cycle or a conflict if no choice of directions keeps all that's
+- The planner only reports a cycle or a conflict if no choice of directions keeps all that's
   required. This leaves out drags and seeks that aren't `:required`.
 - **In a drawing of up to 100 measurements and relationships in all,** which is about four frames, a
-  pin or a relationship only gives way if no plan keeps it along with all that holds and beats it.
-  That the newer of two equally strong relationships ranks higher is only tested.
+  pin or a relationship only gives way if keeping it would cost one that beats it, or need a cycle.
+  That the newer of two equally strong relationships beats the older is only tested.
 
 **Only tested**
-- In a larger drawing, a weaker pin gives way before a stronger one. The check would take too long
-  there, so a test runs it after each edit of some long ladders.
-- A drag that isn't `:required` is refused just when it should be, and so is an impossible value. A
-  refusal names the right relationships. The right unpinned measurements move, and the values satisfy
-  each relationship that holds. Random edits of up to 40 measurements, with nonlinear relationships
-  and impossible values, are compared with a model. So are smaller ones whose limits come and go.
+- A good edit is accepted, and a bad one gets the right refusal, with the right names in it. The
+  proofs alone would allow a good edit to be refused.
+- Each measurement is worked out by its relationship's routine, from the others' new values and not
+  their old ones. That goes for trying to spring back too. The answer is the formula's, bit for bit,
+  however long the bytecode is. A routine reads only its relationship's measurements.
+- `source`, `pin_of`, `limits_of` and the `yielded_` calls describe the drawing correctly.
+- With over 100 measurements and relationships, a weaker pin gives way before a stronger one. The check
+  would take too long there, so a test runs it after each edit of some long ladders.
+- The right unpinned measurements move, and the values satisfy each relationship that holds. Random
+  edits of up to 40 measurements, with nonlinear relationships and impossible values, are compared with
+  a model. So are smaller ones whose limits come and go.
 - A seek ends, keeps present values that would do, finds what it's promised to, and is refused in the
   right order. Its pins and goals take the right ages, and the rest is as for pinning. Random seeks are
   compared with the model, and with a drawing that makes each trial as a whole edit. Others copy 2,000
@@ -283,9 +288,7 @@ and for each later move of the drag.
   drags are rare, so a test seeks them out and compares the edits that follow with the model.
 - A repaired plan gives the same answers as one that's made afresh. The planner's working state isn't
   among what a refusal is proved to leave alone, so it's only tested that later edits answer as they
-  would have, and that planning again would agree with a remembered refusal.
-- The bytecode works out each measurement by its relationship's routine, bit for bit, even when a long
-  program is rearranged to run in batches. A routine reads only its relationship's measurements.
+  would have, and that a repeated drag is refused just as planning it again would refuse it.
 - A small edit at the far end of a chain, a ladder or a hub is about as quick at any size. A call
   is about as quick with 100,000 limits on measurements that it doesn't move.
 - Nothing panics, if each measurement is used with its own drawing.
